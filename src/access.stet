@@ -4,6 +4,7 @@
 import json { Json }
 import keys
 import sql { Row }
+import time { Date }
 import server/auth
 import server/http { SignedIn, Staff }
 import server/tables
@@ -66,3 +67,24 @@ pub fn visible_accounts(caller: SignedIn<Text>) -> sql.Rows<Accounts> {
     :student => everyone.where("id = {account_id(caller)}")
   }
 }
+
+// ## Terms
+
+pub data Term is Json, Row { id: Int, name: Text, starts_on: Date, ends_on: Date }
+
+Term is tables.Shared {
+  name = "term"
+  fixed = ["starts_on", "ends_on"]
+}
+
+pub type Holidays {}
+Holidays is tables.Shared { name = "holiday" }
+
+pub fn terms() -> sql.Rows<Term> { Term.rows().read_only() }
+
+pub fn holidays(term_id: Int) -> sql.Rows<Holidays> {
+  Holidays.rows().where("term_id = {term_id}").read_only()
+}
+
+pub fn managed_terms(_: Registrar) -> sql.Writable<Term, sql.Everyone> { Term.rows() }
+pub fn managed_holidays(_: Registrar) -> sql.Writable<Holidays, sql.Everyone> { Holidays.rows() }

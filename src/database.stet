@@ -22,5 +22,21 @@ pub Migrations is db.Schema {
         insert into account (name, role) values ('Registrar', 'registrar')
         """,
     ),
+    db.step(
+      "create_term",
+      """
+        create table term (
+          id bigserial primary key,
+          name text not null,
+          starts_on date not null,
+          ends_on date not null,
+          check (starts_on <= ends_on));
+        create table holiday (
+          term_id bigint not null references term on delete cascade,
+          day date not null,
+          name text not null,
+          primary key (term_id, day))
+        """,
+    ),
   ]
 }

@@ -57,3 +57,57 @@ test "a teacher can list the students, and a student only themselves" {
     expect sam.client.get("/accounts").text_at("items.0.name") == "sam"
   })
 }
+
+// ## Terms
+
+fn post_term(client: TestClient, starts_on: Str, ends_on: Str) -> Reply {
+  body = json.object().put("name", "Term").put("starts_on", starts_on).put("ends_on", ends_on)
+  client.post("/terms", body.finish())
+}
+
+fn set_holiday(term: Int, day: Str) -> Reply {
+  registrar().put("/terms/{term}/holidays/{day}", `{"name":"Holiday"}`)
+}
+
+fn add_term(starts_on: Str, ends_on: Str, holidays: [Str] = []) -> Int {
+  id = post_term(registrar(), starts_on, ends_on).int_at("id")
+  for day in holidays { expect set_holiday(id, day).status() == 204 }
+  id
+}
+
+// Four weeks from a Monday, whose second Monday is a holiday.
+fn add_fall() -> Int { add_term("2026-08-31", "2026-09-27", ["2026-09-07"]) }
+
+test "only the registrar sets terms and holidays" {
+  with_server(() => {
+    (ann, fall) = (add_teacher("ann"), add_fall())
+    expect ann.get("/terms").text_at("items.0.ends_on") == "2026-09-27"
+    expect ann.get("/terms/{fall}/holidays").text_at("0.day") == "2026-09-07"
+
+    expect post_term(ann, "2027-01-01", "2027-02-01").status() == 403
+    expect ann.delete("/terms/{fall}").status() == 403
+    expect ann.put("/terms/{fall}/holidays/2026-09-08", `{"name":"Mine"}`).status() == 403
+    expect ann.delete("/terms/{fall}/holidays/2026-09-07").status() == 403
+
+    expect set_holiday(fall, "2026-09-07").status() == 204
+    expect registrar().delete("/terms/{fall}/holidays/2026-09-07").status() == 204
+    expect ann.get("/terms/{fall}/holidays").body == "[]"
+    expect registrar().delete("/terms/{fall}").status() == 204
+    expect ann.get("/terms/{fall}/holidays").status() == 404
+  })
+}
+
+test "a term lasts from one day to two years, and its holidays are inside it" {
+  with_server(() => {
+    expect post_term(registrar(), "2027-01-02", "2027-01-01").status() == 400
+    expect post_term(registrar(), "2027-01-01", "2027-01-01").status() == 201
+    expect post_term(registrar(), "2027-01-01", "2028-12-31").status() == 201
+    expect post_term(registrar(), "2027-01-01", "2029-01-01").status() == 400
+    expect post_term(registrar(), "9999-12-01", "9999-12-31").status() == 201
+    expect post_term(registrar(), "0000-01-01", "0000-02-01").status() == 400
+
+    fall = add_fall()
+    for day in ["2026-08-30", "2026-09-28"] { expect set_holiday(fall, day).status() == 422 }
+    for day in ["2026-08-31", "2026-09-27"] { expect set_holiday(fall, day).status() == 204 }
+  })
+}
