@@ -1,0 +1,68 @@
+// When a class meets, and how a deadline moves from one term's meetings to another's.
+import json { Json }
+import sql { Row }
+import time { Date }
+
+// In order, since a case's position is compared with `Date.weekday`.
+pub type Weekday = monday | tuesday | wednesday | thursday | friday | saturday | sunday
+pub Weekday is Json
+pub Weekday is Row
+
+pub type Calendar { pub readonly meetings: List<Date> }
+  claim every later in 0..@meetings.size {
+    every earlier in 0..later { @meetings[earlier] < @meetings[later] }
+  }
+
+pub fn Calendar.new(first: Date, last: Date, weekdays: [Weekday], holidays: [Date]) -> Calendar {
+  // The class meets on its weekdays throughout the term, and never on a holiday.
+  claim every day: Date {
+    result.meetings.has(day)
+      == (first <= day <= last
+        and weekdays.any(weekday => Int(weekday) + 1 == day.weekday())
+        and not holidays.has(day))
+  }
+
+  meetings = first.through(last).filter(day => {
+    weekdays.any(weekday => Int(weekday) + 1 == day.weekday()) and not holidays.has(day)
+  })
+
+  Calendar { meetings }
+}
+
+// Whether a deadline belongs to the meeting at `index`: it's on that day, or since the one before.
+pub spec fn Calendar.is_due_by(self, index: Int, due: Date) -> Bool {
+  0 <= index < @meetings.size
+    and due <= @meetings[index]
+    and (index == 0 or @meetings[index - 1] < due)
+}
+
+// The position of the first meeting that's on or after `day`, or none if the last one has passed.
+fn Calendar.meeting_index(self, day: Date) -> Size? {
+  claim every index in 0..@meetings.size { @is_due_by(index, day) == (result == some(index)) }
+  claim if result is some(index) { index < @meetings.size }
+
+  @meetings.find_where(meeting => day <= meeting)
+}
+
+// Returns the meeting of `to` that has the same number as the deadline's meeting in `from`, or none
+// if either calendar has no such meeting.
+pub fn matching_meeting(due: Date, from: Calendar, to: Calendar) -> Date? {
+  claim every index in 0..to.meetings.size {
+    from.is_due_by(index, due) == (result == some(to.meetings[index]))
+  }
+
+  claim if result is some(day) { to.meetings.has(day) }
+
+  to.meetings.get(try from.meeting_index(due))
+}
+
+// Two deadlines never swap, and a later one never fits where an earlier one doesn't. They only come
+// to share a day if no meeting had separated them.
+pub proof fn moving_keeps_order(earlier: Date, later: Date, from: Calendar, to: Calendar) {
+  require earlier <= later
+  claim if matching_meeting(later, from, to) is some(second) {
+    matching_meeting(earlier, from, to) is some(first)
+      and first <= second
+      and (first < second or not from.meetings.any(meeting => earlier <= meeting < later))
+  }
+}
