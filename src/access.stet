@@ -1,13 +1,18 @@
 // Who is calling, and which rows they may reach. A statement takes each table from one of these
 // functions, so a handler can't forget whose rows it may use.
 
+import error
 import json { Json }
 import keys
 import sql { Row }
 import time { Date }
+import uuid { Uuid }
 import server/auth
+import server/db { Tx }
 import server/http { SignedIn, Staff }
 import server/tables
+import server/verbs
+import ./fields { MeetingDays, Title }
 
 // ## Callers
 
@@ -43,6 +48,45 @@ fn account_id(caller: SignedIn<Text>) -> Int {
   caller.id.to_int() else panic("sign_in names each caller by their account's number")
 }
 
+pub check Teacher { pub readonly id: Int }
+
+pub Teacher is verbs.Caller<Text> {
+  checks = ["teacher"]
+  fn admit(take by: SignedIn<Text>, _given: (), edit _tx: Tx) -> Teacher {
+    if by.role != Int(Role.teacher) { fail error.forbidden() }
+    Teacher { id: account_id(by) }
+  }
+}
+
+pub data InCourse { course: Uuid }
+
+// The teacher or a student of the course in the path. To anyone else, that course doesn't exist.
+pub check Member { pub readonly course: Course, account_id: Int }
+
+pub Member is verbs.Caller<Text> {
+  checks = ["member"]
+  fn admit(take by: SignedIn<Text>, given: InCourse, edit tx: Tx) -> Member {
+    find_member(edit tx, by, given.course)
+  }
+}
+
+fn find_member(edit tx: Tx, caller: SignedIn<Text>, course_id: Uuid) -> Member {
+  course = error.found(tx.find<Course>(visible_courses(caller), course_id))
+  Member { course, account_id: account_id(caller) }
+}
+
+// The teacher of the course in the path.
+pub check Instructor { pub readonly teacher: Teacher, pub readonly member: Member }
+
+pub Instructor is verbs.Caller<Text> {
+  checks = ["member", "instructor"]
+  fn admit(take by: SignedIn<Text>, given: InCourse, edit tx: Tx) -> Instructor {
+    member = find_member(edit tx, by, given.course)
+    if member.account_id != member.course.teacher_id { fail error.forbidden() }
+    Instructor { teacher: Teacher { id: member.account_id }, member }
+  }
+}
+
 // ## Accounts
 
 pub type Accounts {}
@@ -68,6 +112,10 @@ pub fn visible_accounts(caller: SignedIn<Text>) -> sql.Rows<Accounts> {
   }
 }
 
+pub fn students(_: Teacher) -> sql.Rows<Accounts> {
+  Accounts.rows().where("role = 'student'").read_only()
+}
+
 // ## Terms
 
 pub data Term is Json, Row { id: Int, name: Text, starts_on: Date, ends_on: Date }
@@ -88,3 +136,50 @@ pub fn holidays(term_id: Int) -> sql.Rows<Holidays> {
 
 pub fn managed_terms(_: Registrar) -> sql.Writable<Term, sql.Everyone> { Term.rows() }
 pub fn managed_holidays(_: Registrar) -> sql.Writable<Holidays, sql.Everyone> { Holidays.rows() }
+
+// ## Courses
+
+pub data Course is Json, Row {
+  id: Uuid,
+  teacher_id: Int,
+  term_id: Int,
+  title: Title,
+  meets_on: MeetingDays,
+}
+
+Course is tables.Shared {
+  name = "course"
+  fixed = ["teacher_id", "term_id"]
+}
+
+pub type Enrollments {}
+
+Enrollments is tables.OfParent {
+  Parent = Course
+  name = "enrollment"
+  parent_column = "course_id"
+}
+
+pub fn visible_courses(caller: SignedIn<Text>) -> sql.Rows<Course> {
+  id = account_id(caller)
+  if caller.role == Int(Role.teacher) {
+    return Course.rows().where("teacher_id = {id}").read_only()
+  }
+
+  enrollments = Enrollments.under(Course.rows().as_parents()).readable().where("student_id = {id}")
+  Course.rows().where("id in (select enrollment.course_id from {enrollments})").read_only()
+}
+
+pub fn taught_courses(teacher: Teacher) -> sql.Writable<Course, sql.Everyone> {
+  Course.rows().restrict_to("teacher_id = {teacher.id}")
+}
+
+// The rows of a table that belong to the member's course.
+fn Member.rows<T: tables.OfParent of Course>(self) -> sql.Writable<T> {
+  this_course = Course.rows().where("id = {@course.id}").as_parents()
+  T.under(this_course).writable().under_parent(@course.id)
+}
+
+pub fn enrollments(instructor: Instructor) -> sql.Writable<Enrollments> {
+  instructor.member.rows<Enrollments>()
+}

@@ -38,5 +38,23 @@ pub Migrations is db.Schema {
           primary key (term_id, day))
         """,
     ),
+    db.step(
+      "create_course",
+      """
+        create table course (
+          id uuid primary key default gen_random_uuid(),
+          teacher_id bigint not null references account,
+          term_id bigint not null references term,
+          title text not null,
+          meets_on text[] not null);
+        create index on course (teacher_id);
+        create index on course (term_id);
+        create table enrollment (
+          course_id uuid not null references course on delete cascade,
+          student_id bigint not null references account,
+          primary key (course_id, student_id));
+        create index on enrollment (student_id)
+        """,
+    ),
   ]
 }
