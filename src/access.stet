@@ -183,3 +183,37 @@ fn Member.rows<T: tables.OfParent of Course>(self) -> sql.Writable<T> {
 pub fn enrollments(instructor: Instructor) -> sql.Writable<Enrollments> {
   instructor.member.rows<Enrollments>()
 }
+
+// ## A course's content
+// Its members read it, and its teacher writes it.
+
+pub type Modules {}
+
+Modules is tables.OfParent {
+  Parent = Course
+  name = "module"
+  parent_column = "course_id"
+}
+
+pub fn modules(member: Member) -> sql.Rows<Modules> { member.rows<Modules>().read_only() }
+
+pub fn editable_modules(instructor: Instructor) -> sql.Writable<Modules> {
+  instructor.member.rows<Modules>()
+}
+
+pub type Prerequisites {}
+
+Prerequisites is tables.OfParent {
+  Parent = Course
+  name = "prerequisite"
+  parent_column = "course_id"
+  mentions = ["module_id", "required_id"]
+}
+
+pub fn prerequisites(member: Member) -> sql.Rows<Prerequisites> {
+  member.rows<Prerequisites>().read_only()
+}
+
+pub fn editable_prerequisites(instructor: Instructor) -> sql.Writable<Prerequisites> {
+  instructor.member.rows<Prerequisites>()
+}

@@ -56,5 +56,30 @@ pub Migrations is db.Schema {
         create index on enrollment (student_id)
         """,
     ),
+
+    // Each foreign key between a course's pieces includes the course, so none can point into
+    // another. `seq` is the order in which rows were added.
+    db.step(
+      "create_module",
+      """
+        create table module (
+          id uuid primary key default gen_random_uuid(),
+          course_id uuid not null references course on delete cascade,
+          seq bigserial,
+          title text not null,
+          body text not null,
+          position integer not null,
+          unique (course_id, id));
+        create table prerequisite (
+          course_id uuid not null references course on delete cascade,
+          seq bigserial,
+          module_id uuid not null,
+          required_id uuid not null,
+          primary key (course_id, module_id, required_id),
+          foreign key (course_id, module_id) references module (course_id, id) on delete cascade,
+          foreign key (course_id, required_id) references module (course_id, id) on delete cascade);
+        create index on prerequisite (course_id, required_id)
+        """,
+    ),
   ]
 }

@@ -8,6 +8,7 @@ import server/row
 import ./calendar { Weekday }
 
 pub type Title = Text where 1 <= it.char_count() <= 200
+pub type Body = Text where it.size <= 30_000
 pub type MeetingDays = List<Weekday> where 1 <= it.size <= 7
 
 // Reads a list's `after` and `limit` from the query string.

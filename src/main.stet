@@ -12,12 +12,16 @@ import ./access { Role }
 import ./accounts
 import ./courses
 import ./database
+import ./modules
+import ./outline
 import ./terms
 
 fn add_routes(edit router: http.Router<Text>) {
   accounts.add_routes(edit router)
   terms.add_routes(edit router)
   courses.add_routes(edit router)
+  modules.add_routes(edit router)
+  outline.add_routes(edit router)
   router.health("/healthz", () => true)
 }
 

@@ -1,6 +1,7 @@
 // These tests run the real server beside an empty database, on a simulated network and clock.
 import json
 import keys { FakeKeys }
+import tasks
 import server/db { Schema }
 import server/scenarios { Reply, TestClient, anonymous, as_user }
 import server/test_db
@@ -166,5 +167,62 @@ test "only its teacher changes a course" {
     expect registrar().delete("/terms/{fall}").status() == 409
     expect ann.delete(course).status() == 204
     expect ann.get(course).status() == 404
+  })
+}
+
+// ## Modules
+
+fn add_module(teacher: TestClient, course: Str, title: Str, body: Str = "") -> Text {
+  teacher.post("{course}/modules", json.object().put("title", title).put("body", body).finish())
+    .text_at("id")
+}
+
+fn add_prerequisite(teacher: TestClient, course: Str, module_id: Str, required_id: Str) -> Int {
+  teacher.put("{course}/modules/{module_id}/prerequisites/{required_id}", "").status()
+}
+
+// One field of each item in a list of the reply.
+fn column(reply: Reply, list: Str, field: Str) -> List<Text> {
+  List.filled_by(reply.int_at("{list}.size"), i => reply.text_at("{list}.{i}.{field}"))
+}
+
+test "a teacher writes and orders modules, and students read them" {
+  with_server(() => {
+    ann = add_teacher("ann")
+    course = add_course(ann, add_fall())
+    sam = enroll(ann, course, "sam").client
+    (cells, genes) =
+      (add_module(ann, course, "Cells", "Read this."), add_module(ann, course, "Genes"))
+    expect column(sam.get("{course}/outline"), "modules", "title") == ["Cells", "Genes"]
+    expect ann.patch("{course}/modules/{cells}", `{"position":1}`).status() == 204
+    expect column(sam.get("{course}/outline"), "modules", "title") == ["Genes", "Cells"]
+    expect sam.get("{course}/modules/{cells}").text_at("body") == "Read this."
+    expect sam.delete("{course}/modules/{cells}").status() == 403
+
+    expect add_prerequisite(ann, course, genes, cells) == 204
+    expect column(sam.get("{course}/outline"), "prerequisites", "required_id") == [cells]
+    expect ann.delete("{course}/modules/{cells}").status() == 204
+    expect sam.get("{course}/outline").json_at("prerequisites") == "[]"
+  })
+}
+
+test "prerequisites stay inside their course, and never form a circle" {
+  with_server(() => {
+    (ann, fall) = (add_teacher("ann"), add_fall())
+    course = add_course(ann, fall)
+    ids = ["A", "B", "C"].map(title => add_module(ann, course, title))
+    elsewhere = add_module(ann, add_course(ann, fall), "D")
+    expect add_prerequisite(ann, course, ids[0], elsewhere) == 404
+    expect add_prerequisite(ann, course, ids[0], ids[0]) == 409
+
+    // Any two of these are allowed, but not all three.
+    statuses = tasks.map_index(3, i => add_prerequisite(ann, course, ids[i], ids[(i + 1) % 3]))
+    expect statuses.sorted() == [204, 204, 409]
+
+    first = ann.get("{course}/outline")
+    (from, to) =
+      (first.text_at("prerequisites.0.module_id"), first.text_at("prerequisites.0.required_id"))
+    expect ann.delete("{course}/modules/{from}/prerequisites/{to}").status() == 204
+    expect ann.get("{course}/outline").int_at("prerequisites.size") == 1
   })
 }
