@@ -217,3 +217,17 @@ pub fn prerequisites(member: Member) -> sql.Rows<Prerequisites> {
 pub fn editable_prerequisites(instructor: Instructor) -> sql.Writable<Prerequisites> {
   instructor.member.rows<Prerequisites>()
 }
+
+pub type Rubrics {}
+
+Rubrics is tables.OfParent {
+  Parent = Course
+  name = "rubric"
+  parent_column = "course_id"
+}
+
+pub fn rubrics(member: Member) -> sql.Rows<Rubrics> { member.rows<Rubrics>().read_only() }
+
+pub fn editable_rubrics(instructor: Instructor) -> sql.Writable<Rubrics> {
+  instructor.member.rows<Rubrics>()
+}

@@ -81,5 +81,17 @@ pub Migrations is db.Schema {
         create index on prerequisite (course_id, required_id)
         """,
     ),
+    db.step(
+      "create_rubric",
+      """
+        create table rubric (
+          id uuid primary key default gen_random_uuid(),
+          course_id uuid not null references course on delete cascade,
+          seq bigserial,
+          title text not null,
+          criteria jsonb not null,
+          unique (course_id, id))
+        """,
+    ),
   ]
 }

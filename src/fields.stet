@@ -9,6 +9,7 @@ import ./calendar { Weekday }
 
 pub type Title = Text where 1 <= it.char_count() <= 200
 pub type Body = Text where it.size <= 30_000
+pub type Points = Int where 0 <= it <= 1_000_000
 pub type MeetingDays = List<Weekday> where 1 <= it.size <= 7
 
 // Reads a list's `after` and `limit` from the query string.

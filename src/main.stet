@@ -14,6 +14,7 @@ import ./courses
 import ./database
 import ./modules
 import ./outline
+import ./rubrics
 import ./terms
 
 fn add_routes(edit router: http.Router<Text>) {
@@ -22,6 +23,7 @@ fn add_routes(edit router: http.Router<Text>) {
   courses.add_routes(edit router)
   modules.add_routes(edit router)
   outline.add_routes(edit router)
+  rubrics.add_routes(edit router)
   router.health("/healthz", () => true)
 }
 

@@ -5,6 +5,7 @@ import tasks
 import server/db { Schema }
 import server/scenarios { Reply, TestClient, anonymous, as_user }
 import server/test_db
+import ./content
 
 with scenarios
 
@@ -224,5 +225,32 @@ test "prerequisites stay inside their course, and never form a circle" {
       (first.text_at("prerequisites.0.module_id"), first.text_at("prerequisites.0.required_id"))
     expect ann.delete("{course}/modules/{from}/prerequisites/{to}").status() == 204
     expect ann.get("{course}/outline").int_at("prerequisites.size") == 1
+  })
+}
+
+// ## Rubrics
+
+fn add_rubric(teacher: TestClient, course: Str, title: Str, description: Str = "Clear") -> Text {
+  body = json.object()
+    .put("title", title)
+    .put("criteria", [content.Criterion { description, points: 5 }])
+  teacher.post("{course}/rubrics", body.finish()).text_at("id")
+}
+
+test "a teacher writes rubrics, and students read them" {
+  with_server(() => {
+    ann = add_teacher("ann")
+    course = add_course(ann, add_fall())
+    sam = enroll(ann, course, "sam").client
+    rubric = "{course}/rubrics/{add_rubric(ann, course, "Lab")}"
+    expect column(sam.get("{course}/outline"), "rubrics", "title") == ["Lab"]
+    expect sam.get(rubric).json_at("criteria") == `[{"description":"Clear","points":5}]`
+
+    expect ann.patch(rubric, `{"criteria":[{"description":"Neat","points":-1}]}`).status() == 400
+    expect ann.patch(rubric, `{"criteria":[{"description":"Neat","points":2}]}`).status() == 204
+    expect sam.get(rubric).int_at("criteria.0.points") == 2
+    expect sam.delete(rubric).status() == 403
+    expect ann.delete(rubric).status() == 204
+    expect sam.get(rubric).status() == 404
   })
 }

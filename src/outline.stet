@@ -15,7 +15,11 @@ pub fn add_routes(edit router: http.Router<Text>) {
 
 data Heading is Json, Row { id: Uuid, title: Text }
 
-data Outline is Json { modules: List<Heading>, prerequisites: List<Prerequisite> }
+data Outline is Json {
+  modules: List<Heading>,
+  prerequisites: List<Prerequisite>,
+  rubrics: List<Heading>,
+}
 
 fn show_outline(member: Member, edit tx: Tx) -> Outline {
   Outline {
@@ -25,5 +29,6 @@ fn show_outline(member: Member, edit tx: Tx) -> Outline {
     prerequisites: tx.all<Prerequisite>(
       "select * from {access.prerequisites(member)} order by seq"
     ),
+    rubrics: tx.all<Heading>("select id, title from {access.rubrics(member)} order by seq"),
   }
 }
