@@ -125,6 +125,12 @@ Term is tables.Shared {
   fixed = ["starts_on", "ends_on"]
 }
 
+pub fn Term.check_includes(self, day: Date) {
+  if not (@starts_on <= day <= @ends_on) {
+    fail error.new(422, "That day is outside the term.", code: "outside_term")
+  }
+}
+
 pub type Holidays {}
 Holidays is tables.Shared { name = "holiday" }
 
@@ -230,4 +236,21 @@ pub fn rubrics(member: Member) -> sql.Rows<Rubrics> { member.rows<Rubrics>().rea
 
 pub fn editable_rubrics(instructor: Instructor) -> sql.Writable<Rubrics> {
   instructor.member.rows<Rubrics>()
+}
+
+pub type Assignments {}
+
+Assignments is tables.OfParent {
+  Parent = Course
+  name = "assignment"
+  parent_column = "course_id"
+  mentions = ["module_id", "rubric_id"]
+}
+
+pub fn assignments(member: Member) -> sql.Rows<Assignments> {
+  member.rows<Assignments>().read_only()
+}
+
+pub fn editable_assignments(instructor: Instructor) -> sql.Writable<Assignments> {
+  instructor.member.rows<Assignments>()
 }

@@ -1,6 +1,7 @@
 // What a teacher writes for a course. Students' work and grades are deliberately not here.
 import json { Json }
 import sql { Row }
+import time { Date }
 import uuid { Uuid }
 import ./fields { Body, Points, Title }
 
@@ -17,3 +18,14 @@ pub Criterion is Json { is_saved = true }
 pub type Criteria = List<Criterion> where it.size <= 40
 pub data RubricDetails is Json, Row { title: Title, criteria: json.AsText<Criteria> }
 pub data Rubric is Row { id: Uuid, details: RubricDetails }
+
+pub data AssignmentDetails is Row {
+  title: Title,
+  body: Body = "",
+  module_id: Uuid? = none,
+  rubric_id: Uuid? = none,
+  due_on: Date? = none,
+}
+
+pub AssignmentDetails is Json { writes_null = true }
+pub data Assignment is Row { id: Uuid, details: AssignmentDetails }

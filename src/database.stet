@@ -1,5 +1,6 @@
 // The tables, and the rules that the database itself keeps.
 import server/db
+import server/db_rules
 import server/idempotency_sql
 
 pub type Migrations {}
@@ -92,6 +93,34 @@ pub Migrations is db.Schema {
           criteria jsonb not null,
           unique (course_id, id))
         """,
+    ),
+    db.step(
+      "create_assignment",
+      """
+        create table assignment (
+          id uuid primary key default gen_random_uuid(),
+          course_id uuid not null references course on delete cascade,
+          seq bigserial,
+          title text not null,
+          body text not null,
+          module_id uuid,
+          rubric_id uuid,
+          due_on date,
+          unique (course_id, id),
+          foreign key (course_id, module_id) references module (course_id, id),
+          foreign key (course_id, rubric_id) references rubric (course_id, id));
+        create index on assignment (due_on)
+        """,
+    ),
+    db_rules.always(
+      "no_deadline_on_a_holiday",
+      "assignment",
+      """
+        not exists (
+          select 1 from course join holiday on holiday.term_id = course.term_id
+          where course.id = assignment.course_id and holiday.day = assignment.due_on)
+        """,
+      message: "A deadline can't be on a holiday.",
     ),
   ]
 }

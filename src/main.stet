@@ -10,6 +10,7 @@ import server/db { Db, Tx }
 import server/http
 import ./access { Role }
 import ./accounts
+import ./assignments
 import ./courses
 import ./database
 import ./modules
@@ -24,6 +25,7 @@ fn add_routes(edit router: http.Router<Text>) {
   modules.add_routes(edit router)
   outline.add_routes(edit router)
   rubrics.add_routes(edit router)
+  assignments.add_routes(edit router)
   router.health("/healthz", () => true)
 }
 

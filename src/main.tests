@@ -254,3 +254,72 @@ test "a teacher writes rubrics, and students read them" {
     expect sam.get(rubric).status() == 404
   })
 }
+
+// ## Assignments
+
+data Draft {
+  title: Text = "Essay",
+  body: Text = "",
+  module_id: Text? = none,
+  rubric_id: Text? = none,
+  due_on: Text? = none,
+}
+
+Draft is json.Json
+
+fn post_assignment(teacher: TestClient, course: Str, draft: Draft) -> Reply {
+  teacher.post("{course}/assignments", json.encode(draft))
+}
+
+fn add_assignment(teacher: TestClient, course: Str, draft: Draft = Draft {}) -> Text {
+  post_assignment(teacher, course, draft).text_at("id")
+}
+
+test "assignments are listed by deadline, which is in the term and not on a holiday" {
+  with_server(() => {
+    ann = add_teacher("ann")
+    course = add_course(ann, add_fall())
+    _ = add_assignment(ann, course, Draft { title: "Reading" })
+    essay = "{course}/assignments/{add_assignment(ann, course, Draft { due_on: "2026-09-13" })}"
+    _ = add_assignment(ann, course, Draft { title: "Quiz", due_on: "2026-09-02" })
+    expect column(ann.get("{course}/outline"), "assignments", "title")
+      == ["Quiz", "Essay", "Reading"]
+
+    expect post_assignment(ann, course, Draft { due_on: "2026-09-07" }).text_at("code") == "holiday"
+    expect ann.patch(essay, `{"due_on":"2026-09-07"}`).text_at("code") == "holiday"
+    expect ann.patch(essay, `{"due_on":"2026-09-28"}`).text_at("code") == "outside_term"
+    expect ann.get(essay).text_at("due_on") == "2026-09-13"
+    expect ann.patch(essay, `{"due_on":null}`).status() == 204
+    expect ann.get(essay).json_at("due_on") == "null"
+  })
+}
+
+test "an assignment's module and rubric are its own course's, and last as long as it does" {
+  with_server(() => {
+    (ann, fall) = (add_teacher("ann"), add_fall())
+    (course, other) = (add_course(ann, fall), add_course(ann, fall))
+    (module_id, rubric_id) = (add_module(ann, course, "Cells"), add_rubric(ann, course, "Lab"))
+    expect post_assignment(ann, other, Draft { module_id }).status() == 422
+    expect post_assignment(ann, other, Draft { rubric_id }).status() == 422
+
+    _ = add_assignment(ann, course, Draft { module_id, rubric_id })
+    expect ann.delete("{course}/modules/{module_id}").status() == 409
+    expect ann.delete("{course}/rubrics/{rubric_id}").status() == 409
+    expect ann.delete(course).status() == 204
+  })
+}
+
+test "the database itself refuses a deadline on a holiday, or a rubric from another course" {
+  with_server(() => {
+    (ann, fall) = (add_teacher("ann"), add_fall())
+    _ = add_assignment(ann, add_course(ann, fall), Draft { due_on: "2026-09-02" })
+    _ = add_rubric(ann, add_course(ann, fall), "Lab")
+    with db.Pool = db.new_pool(), db.Db = test_db.of_scene() {
+      expect db.execute("update assignment set due_on = '2026-09-09'") == 1
+      expect db.execute("update assignment set due_on = '2026-09-07'") fails e and e.status == 409
+      expect db.execute("update holiday set day = '2026-09-09'") fails e and e.status == 409
+      expect db.execute("update assignment set rubric_id = (select id from rubric)") fails e
+        and e.cause is :foreign_key(_)
+    }
+  })
+}

@@ -2,6 +2,7 @@
 // enough for one reply.
 import json { Json }
 import sql { Row }
+import time { Date }
 import uuid { Uuid }
 import server/db { Tx }
 import server/http
@@ -15,10 +16,21 @@ pub fn add_routes(edit router: http.Router<Text>) {
 
 data Heading is Json, Row { id: Uuid, title: Text }
 
+data AssignmentHeading is Row {
+  id: Uuid,
+  title: Text,
+  module_id: Uuid?,
+  rubric_id: Uuid?,
+  due_on: Date?,
+}
+
+AssignmentHeading is Json { writes_null = true }
+
 data Outline is Json {
   modules: List<Heading>,
   prerequisites: List<Prerequisite>,
   rubrics: List<Heading>,
+  assignments: List<AssignmentHeading>,
 }
 
 fn show_outline(member: Member, edit tx: Tx) -> Outline {
@@ -30,5 +42,9 @@ fn show_outline(member: Member, edit tx: Tx) -> Outline {
       "select * from {access.prerequisites(member)} order by seq"
     ),
     rubrics: tx.all<Heading>("select id, title from {access.rubrics(member)} order by seq"),
+    assignments: tx.all<AssignmentHeading>("""
+      select id, title, module_id, rubric_id, due_on from {access.assignments(member)}
+      order by due_on, seq
+      """),
   }
 }

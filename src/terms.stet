@@ -54,10 +54,7 @@ data HolidayName is Json { name: Title }
 
 fn set_holiday(registrar: Registrar, edit tx: Tx, id: Int, day: Date, holiday: HolidayName) {
   term = error.found(tx.find<Term>(access.terms(), id))
-  if not (term.starts_on <= day <= term.ends_on) {
-    fail error.new(422, "That day is outside the term.", code: "outside_term")
-  }
-
+  term.check_includes(day)
   tx.execute("""
     insert into {access.managed_holidays(registrar)} (term_id, day, name)
     values ({id}, {day}, {holiday.name})
