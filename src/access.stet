@@ -254,3 +254,15 @@ pub fn assignments(member: Member) -> sql.Rows<Assignments> {
 pub fn editable_assignments(instructor: Instructor) -> sql.Writable<Assignments> {
   instructor.member.rows<Assignments>()
 }
+
+// The courses that a new holiday disturbs, which are those with a deadline on that day.
+pub fn courses_due_on(_: Registrar, term: Term, day: Date) -> sql.Rows<Course> {
+  due = Assignments.under(Course.rows().as_parents()).readable().where("due_on = {day}")
+  Course.rows()
+    .where("term_id = {term.id} and id in (select assignment.course_id from {due})")
+    .read_only()
+}
+
+pub fn assignments_to_postpone(_: Registrar) -> sql.Writable<Assignments, sql.Children> {
+  Assignments.under(Course.rows().as_parents()).writable()
+}

@@ -56,6 +56,9 @@ fn change_assignment(
   details = patch.applied_to(before.details)
   check_details(instructor.member, edit tx, details)
   tx.save(assignments, before, Assignment { id, details })
+  if details.due_on != before.details.due_on {
+    tx.execute("update {assignments} set postponed_from = null where id = {id}")
+  }
 }
 
 fn delete_assignment(instructor: Instructor, edit tx: Tx, id: Uuid) {

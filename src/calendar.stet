@@ -66,3 +66,31 @@ pub proof fn moving_keeps_order(earlier: Date, later: Date, from: Calendar, to: 
       and (first < second or not from.meetings.any(meeting => earlier <= meeting < later))
   }
 }
+
+// Where a deadline goes once `holiday` has been declared, given the calendar without that day. One
+// on the holiday waits for the next meeting, and so do any that it would otherwise overtake. It has
+// nowhere to go if the class doesn't meet again.
+pub fn postponed(due: Date, holiday: Date, calendar: Calendar) -> Date? {
+  claim if result is some(day) {
+    day == due or (holiday <= due < day and calendar.meetings.has(day))
+  }
+
+  claim if not calendar.meetings.has(holiday) { result != some(holiday) }
+  claim (result is none) == (due == holiday and calendar.meetings.all(day => day < holiday))
+
+  // No deadline is put off past a meeting.
+  claim if result is some(day) { not calendar.meetings.any(meeting => due <= meeting < day) }
+
+  if due < holiday { return due }
+  index = calendar.meeting_index(holiday) else return if due == holiday { none } else { due }
+  next = calendar.meetings[index]
+  if due < next { next } else { due }
+}
+
+pub proof fn postponing_keeps_order(earlier: Date, later: Date, holiday: Date, calendar: Calendar) {
+  require earlier <= later
+  claim if postponed(earlier, holiday, calendar) is some(first)
+      and postponed(later, holiday, calendar) is some(second) {
+    first <= second
+  }
+}

@@ -57,3 +57,16 @@ test "a deadline doesn't fit if either term has run out of meetings" {
   expect matching_meeting(date("2026-08-31"), fall(), never_meets) is none
   expect matching_meeting(date("2027-01-11"), never_meets, fall()) is none
 }
+
+fn after_holiday(due: Str, holiday: Str) -> Text? {
+  postponed(date(due), date(holiday), fall()).map(day => "{day}")
+}
+
+test "a new holiday postpones deadlines up to the next meeting, and no others" {
+  expect after_holiday("2026-09-06", "2026-09-07") == "2026-09-06"
+  expect after_holiday("2026-09-07", "2026-09-07") == "2026-09-09"
+  expect after_holiday("2026-09-08", "2026-09-07") == "2026-09-09"
+  expect after_holiday("2026-09-10", "2026-09-07") == "2026-09-10"
+  expect after_holiday("2026-09-25", "2026-09-25") is none
+  expect after_holiday("2026-09-26", "2026-09-25") == "2026-09-26"
+}

@@ -122,5 +122,6 @@ pub Migrations is db.Schema {
         """,
       message: "A deadline can't be on a holiday.",
     ),
+    db.step("add_postponed_from", "alter table assignment add column postponed_from date"),
   ]
 }

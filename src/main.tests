@@ -323,3 +323,53 @@ test "the database itself refuses a deadline on a holiday, or a rubric from anot
     }
   })
 }
+
+// ## Holidays that are declared late
+
+// Each assignment's title and deadline, in the outline's order.
+fn schedule(client: TestClient, course: Str) -> List<Text> {
+  outline = client.get("{course}/outline")
+  List.filled_by(outline.int_at("assignments.size"), i => {
+    due_on = outline.json_at("assignments.{i}.due_on").replace(`"`, "")
+    "{outline.text_at("assignments.{i}.title")} {due_on}"
+  })
+}
+
+test "a new holiday postpones its deadlines, in order, and leaves other courses alone" {
+  with_server(() => {
+    (ann, fall) = (add_teacher("ann"), add_fall())
+    (course, calm, other_term) =
+      (add_course(ann, fall), add_course(ann, fall), add_course(ann, add_fall()))
+    ids = [("D", "2026-09-23"), ("C", "2026-09-16"), ("B", "2026-09-15"), ("A", "2026-09-14")].map(
+      ((title, due_on)) => add_assignment(ann, course, Draft { title, due_on })
+    )
+    _ = add_assignment(ann, calm, Draft { due_on: "2026-09-15" })
+    _ = add_assignment(ann, other_term, Draft { due_on: "2026-09-14" })
+
+    for day in ["2026-09-14", "2026-09-23"] { expect set_holiday(fall, day).status() == 204 }
+    expect schedule(ann, course) == ["A 2026-09-16", "B 2026-09-16", "C 2026-09-16", "D null"]
+    expect schedule(ann, calm) == ["Essay 2026-09-15"]
+    expect schedule(ann, other_term) == ["Essay 2026-09-14"]
+
+    expect ann.get("{course}/outline").text_at("assignments.3.postponed_from") == "2026-09-23"
+    expect ann.patch("{course}/assignments/{ids[0]}", `{"due_on":"2026-09-24"}`).status() == 204
+    expect ann.get("{course}/outline").json_at("assignments.3.postponed_from") == "null"
+  })
+}
+
+test "a deadline and a holiday that are set at once don't end up on the same day" {
+  with_server(() => {
+    (ann, fall) = (add_teacher("ann"), add_fall())
+    course = add_course(ann, fall)
+    (added, declared) = simulate(
+      only: [],
+      () => tasks.all(
+        () => post_assignment(ann, course, Draft { due_on: "2026-09-14" }).status(),
+        () => set_holiday(fall, "2026-09-14").status(),
+      ),
+    )
+
+    expect declared == 204
+    expect (added, schedule(ann, course)) is (201, ["Essay 2026-09-16"]) | (422, [])
+  })
+}

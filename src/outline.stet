@@ -22,6 +22,7 @@ data AssignmentHeading is Row {
   module_id: Uuid?,
   rubric_id: Uuid?,
   due_on: Date?,
+  postponed_from: Date?,  // The day that the teacher chose, if a later holiday moved it.
 }
 
 AssignmentHeading is Json { writes_null = true }
@@ -43,8 +44,8 @@ fn show_outline(member: Member, edit tx: Tx) -> Outline {
     ),
     rubrics: tx.all<Heading>("select id, title from {access.rubrics(member)} order by seq"),
     assignments: tx.all<AssignmentHeading>("""
-      select id, title, module_id, rubric_id, due_on from {access.assignments(member)}
-      order by due_on, seq
+      select id, title, module_id, rubric_id, due_on, postponed_from from {access.assignments(member)}
+      order by due_on, postponed_from, seq
       """),
   }
 }

@@ -8,6 +8,7 @@ import server/http { Created, SignedIn }
 import server/row
 import server/verbs { Verbs }
 import ./access { Registrar, Term }
+import ./deadlines
 import ./fields { Paging, Title }
 
 pub fn add_routes(edit router: http.Router<Text>) {
@@ -60,6 +61,8 @@ fn set_holiday(registrar: Registrar, edit tx: Tx, id: Int, day: Date, holiday: H
     values ({id}, {day}, {holiday.name})
     on conflict (term_id, day) do update set name = excluded.name
     """)
+
+  deadlines.clear_holiday(registrar, edit tx, term, day)
 }
 
 fn delete_holiday(registrar: Registrar, edit tx: Tx, id: Int, day: Date) {
