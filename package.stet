@@ -7,4 +7,9 @@ limits src/main.stet
 
   // One file says which rows a statement can reach. Plain SQL can reach any (stet doc POSTGRES).
   only src/access may use server/tables
+  only src/deadlines may use src/access.courses_due_on, src/access.assignments_to_postpone
+
+  // So nothing else, and above all no copy, can reach a student's work or grades.
+  only src/submissions may use src/access.own_submissions, src/access.all_submissions
+  only src/main may use src/submissions.stet
   nobody may use db.unchecked

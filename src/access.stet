@@ -87,6 +87,18 @@ pub Instructor is verbs.Caller<Text> {
   }
 }
 
+// A student of the course in the path.
+pub check Student { pub readonly id: Int, pub readonly member: Member }
+
+pub Student is verbs.Caller<Text> {
+  checks = ["member", "student"]
+  fn admit(take by: SignedIn<Text>, given: InCourse, edit tx: Tx) -> Student {
+    member = find_member(edit tx, by, given.course)
+    if by.role != Int(Role.student) { fail error.forbidden() }
+    Student { id: member.account_id, member }
+  }
+}
+
 // ## Accounts
 
 pub type Accounts {}
@@ -265,4 +277,23 @@ pub fn courses_due_on(_: Registrar, term: Term, day: Date) -> sql.Rows<Course> {
 
 pub fn assignments_to_postpone(_: Registrar) -> sql.Writable<Assignments, sql.Children> {
   Assignments.under(Course.rows().as_parents()).writable()
+}
+
+// ## Students' work
+
+pub type Submissions {}
+
+Submissions is tables.OfParent {
+  Parent = Course
+  name = "submission"
+  parent_column = "course_id"
+  mentions = ["assignment_id"]
+}
+
+pub fn own_submissions(student: Student) -> sql.Writable<Submissions> {
+  student.member.rows<Submissions>().restrict_to("student_id = {student.id}")
+}
+
+pub fn all_submissions(instructor: Instructor) -> sql.Writable<Submissions> {
+  instructor.member.rows<Submissions>()
 }

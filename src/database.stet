@@ -123,5 +123,20 @@ pub Migrations is db.Schema {
       message: "A deadline can't be on a holiday.",
     ),
     db.step("add_postponed_from", "alter table assignment add column postponed_from date"),
+    db.step(
+      "create_submission",
+      """
+        create table submission (
+          course_id uuid not null references course,
+          assignment_id uuid not null,
+          student_id bigint not null references account,
+          body text not null,
+          submitted_at timestamptz not null default now(),
+          points integer,
+          feedback text not null default '',
+          primary key (course_id, assignment_id, student_id),
+          foreign key (course_id, assignment_id) references assignment (course_id, id))
+        """,
+    ),
   ]
 }

@@ -16,6 +16,7 @@ import ./database
 import ./modules
 import ./outline
 import ./rubrics
+import ./submissions
 import ./terms
 
 fn add_routes(edit router: http.Router<Text>) {
@@ -26,6 +27,7 @@ fn add_routes(edit router: http.Router<Text>) {
   outline.add_routes(edit router)
   rubrics.add_routes(edit router)
   assignments.add_routes(edit router)
+  submissions.add_routes(edit router)
   router.health("/healthz", () => true)
 }
 

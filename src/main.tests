@@ -373,3 +373,50 @@ test "a deadline and a holiday that are set at once don't end up on the same day
     expect (added, schedule(ann, course)) is (201, ["Essay 2026-09-16"]) | (422, [])
   })
 }
+
+// ## Students' work
+
+fn submit(student: Person, assignment: Str, work: Str) -> Int {
+  student.client.put("{assignment}/submission", json.object().put("body", work).finish()).status()
+}
+
+fn grade(client: TestClient, assignment: Str, student: Person, feedback: Str) -> Int {
+  body = json.object().put("points", 9).put("feedback", feedback).finish()
+  client.put("{assignment}/grades/{student.id}", body).status()
+}
+
+test "work and grades are seen only by their student and the teacher" {
+  with_server(() => {
+    ann = add_person("ann", "teacher")
+    course = add_course(ann.client, add_fall())
+    (sam, tia) = (enroll(ann.client, course, "sam"), enroll(ann.client, course, "tia"))
+    essay = "{course}/assignments/{add_assignment(ann.client, course)}"
+    expect submit(sam, essay, "By Sam") == 204
+    expect submit(ann, essay, "By Ann") == 403
+    expect submit(add_person("uma", "student"), essay, "By Uma") == 404
+    expect tia.client.get("{essay}/submission").status() == 404
+    expect tia.client.get("{essay}/submissions").status() == 403
+
+    for work in ["A draft", "By Tia"] { expect submit(tia, essay, work) == 204 }
+    expect grade(sam.client, essay, sam, "Superb") == 403
+    expect grade(ann.client, essay, sam, "Good") == 204
+    expect sam.client.get("{essay}/submission").int_at("points") == 9
+    expect tia.client.get("{essay}/submission").json_at("points") == "null"
+    expect column(ann.client.get("{essay}/submissions"), "items", "body") == ["By Sam", "By Tia"]
+  })
+}
+
+test "graded work can't be replaced, and no work is deleted" {
+  with_server(() => {
+    ann = add_teacher("ann")
+    course = add_course(ann, add_fall())
+    (sam, essay) =
+      (enroll(ann, course, "sam"), "{course}/assignments/{add_assignment(ann, course)}")
+    expect grade(ann, essay, sam, "Good") == 404
+    expect submit(sam, essay, "By Sam") == 204 and grade(ann, essay, sam, "Good") == 204
+    expect submit(sam, essay, "Better") == 409
+    expect ann.delete(essay).status() == 409 and ann.delete(course).status() == 409
+    expect ann.delete("{course}/students/{sam.id}").status() == 204
+    expect column(ann.get("{essay}/submissions"), "items", "body") == ["By Sam"]
+  })
+}
