@@ -29,3 +29,31 @@ pub data AssignmentDetails is Row {
 
 pub AssignmentDetails is Json { writes_null = true }
 pub data Assignment is Row { id: Uuid, details: AssignmentDetails }
+
+pub data Content {
+  modules: List<Module>,
+  prerequisites: List<Prerequisite>,
+  rubrics: List<Rubric>,
+  assignments: List<Assignment>,
+}
+
+pub spec fn Content.has_module(self, id: Uuid) -> Bool {
+  any module in @modules { module.id == id }
+}
+
+pub spec fn Content.has_rubric(self, id: Uuid) -> Bool {
+  any rubric in @rubrics { rubric.id == id }
+}
+
+// Every module or rubric that a piece refers to is here too.
+pub spec fn Content.is_self_contained(self) -> Bool {
+  (every each in @prerequisites {
+    @has_module(each.module_id) and @has_module(each.required_id)
+  })
+    and (every each in @assignments {
+      if each.details.module_id is some(id) { @has_module(id) }
+    })
+    and (every each in @assignments {
+      if each.details.rubric_id is some(id) { @has_rubric(id) }
+    })
+}
