@@ -1,0 +1,56 @@
+import ./samples { id }
+
+// 1 is the course, 2 is copied and 3 is left behind.
+fn targets() -> Targets {
+  Map.of_pairs([(id(1), some(id(101))), (id(2), some(id(102))), (id(3), none)])
+}
+
+test "a link is rewired in any syntax" {
+  expect rewire("See [the lab](/courses/{id(1)}/assignments/{id(2)}).", targets())
+    == "See [the lab](/courses/{id(101)}/assignments/{id(102)})."
+  expect rewire("https://school.example/go?to=%2Fcourses%2F{id(1)}#top", targets())
+    == "https://school.example/go?to=%2Fcourses%2F{id(101)}#top"
+}
+
+test "a link to what's left behind is broken, and one to another course is kept" {
+  text = "/courses/{id(1)}/modules/{id(3)} and /courses/{id(4)}"
+  expect rewire(text, targets()) == "/courses/{id(101)}/modules/missing and /courses/{id(4)}"
+  expect broken(text, targets()) == [id(3)]
+}
+
+type Fragment =
+  | copied
+  | shouted
+  | left_behind
+  | foreign
+  | start_of_id
+  | hex
+  | hyphen
+  | accent
+  | words(Text)
+
+test "rewiring agrees with replacing each id in turn" (fragments: List<Fragment>) {
+  shouted = "{id(2)}".upper_ascii()
+  text = fragments
+    .map(fragment => match fragment {
+      :copied => "{id(2)}"
+      :shouted => copy shouted
+      :left_behind => "{id(3)}"
+      :foreign => "{id(4)}"
+      :start_of_id => "{id(2)}".first_bytes(32) + ""
+      :hex => "f"
+      :hyphen => "-"
+      :accent => "é"
+      :words(words) => copy words
+    })
+    .join("")
+
+  rewired = rewire(text, targets())
+  expect rewired == text
+    .replace("{id(2)}", "{id(102)}")
+    .replace(shouted, "{id(102)}")
+    .replace("{id(3)}", "missing")
+  expect targets().all((old_id, _) => not rewired.lower_ascii().contains("{old_id}"))
+  expect rewired.size <= text.size
+  expect broken(text, targets()).size == text.count("{id(3)}")
+}
