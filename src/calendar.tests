@@ -1,14 +1,4 @@
-fn date(text: Str) -> Date { Date.parse(text) else panic("the test's date is wrong") }
-
-// Mondays and Wednesdays, apart from the second Monday.
-fn fall() -> Calendar {
-  Calendar(date("2026-08-31"), date("2026-09-27"), [:monday, :wednesday], [date("2026-09-07")])
-}
-
-// Tuesdays and Thursdays, apart from the first Thursday.
-fn spring() -> Calendar {
-  Calendar(date("2027-01-11"), date("2027-01-31"), [:thursday, :tuesday], [date("2027-01-14")])
-}
+import ./samples { date, fall, spring }
 
 fn moved(due: Str) -> Text? {
   matching_meeting(date(due), fall(), spring()).map(day => "{day}")

@@ -37,6 +37,10 @@ pub data Content {
   assignments: List<Assignment>,
 }
 
+pub fn Content.ids(self) -> List<Uuid> {
+  @modules.map(each => each.id) + @rubrics.map(each => each.id) + @assignments.map(each => each.id)
+}
+
 pub spec fn Content.has_module(self, id: Uuid) -> Bool {
   any module in @modules { module.id == id }
 }

@@ -2,9 +2,23 @@
 import json
 import time { Date }
 import uuid { Uuid }
+import ./calendar { Calendar }
 import ./content {
   Assignment, AssignmentDetails, Content, Criterion, Module, ModuleDetails, Prerequisite, Rubric,
   RubricDetails,
+}
+import ./copier { Copier }
+
+pub fn date(text: Str) -> Date { Date.parse(text) else panic("the test's date is wrong") }
+
+// Mondays and Wednesdays, apart from the second Monday.
+pub fn fall() -> Calendar {
+  Calendar(date("2026-08-31"), date("2026-09-27"), [:monday, :wednesday], [date("2026-09-07")])
+}
+
+// Tuesdays and Thursdays, apart from the first Thursday.
+pub fn spring() -> Calendar {
+  Calendar(date("2027-01-11"), date("2027-01-31"), [:thursday, :tuesday], [date("2027-01-14")])
 }
 
 pub fn id(number: u8) -> Uuid { Uuid { high: 0xabcd_ef01_2345_6789, low: number } }
@@ -44,4 +58,36 @@ pub fn biology() -> Content {
       assignment(24, "Finches", 3, 12, "2026-09-23"),
     ],
   }
+}
+
+pub const old_course: Uuid = id(100)
+pub const new_course: Uuid = id(200)
+
+// Adds the links to every body and criterion. A title only has room for the last one.
+pub fn with_links_to(take course: Content, ids: [Uuid]) -> Content {
+  (links, last) = (ids.map(each => " {each}").join(""), " {ids[ids.size - 1]}")
+  for edit each in course.modules {
+    each.details.title = each.details.title + last
+    each.details.body = links
+  }
+
+  for edit each in course.assignments {
+    each.details.title = each.details.title + last
+    each.details.body = links
+  }
+
+  for edit each in course.rubrics {
+    criteria: content.Criteria = [Criterion { description: "Clear{links}", points: 5 }]
+    each.details = RubricDetails {
+      title: each.details.title + last,
+      criteria: json.AsText(criteria),
+    }
+  }
+
+  course
+}
+
+pub fn copier_for(whole: Content, picked: Content) -> Copier {
+  targets = copier.link_targets(old_course, new_course, whole, picked)
+  Copier { new_course, targets, from: fall(), to: spring() }
 }

@@ -1,0 +1,115 @@
+// Turns selected pieces into a new course's: new ids, rewired links and moved deadlines.
+import json
+import sha256
+import uuid { Uuid }
+import ./calendar { Calendar }
+import ./content {
+  Assignment, AssignmentDetails, Content, Criteria, Criterion, Module, ModuleDetails, Prerequisite,
+  Rubric, RubricDetails,
+}
+import ./links
+
+// A copy's id follows from the original's, so everything that shared a piece shares its one copy.
+pub fn new_id(new_course: Uuid, old_id: Uuid) -> Uuid {
+  uuid.of_version(8, sha256.sha256(concat([new_course.bytes(), old_id.bytes()])))
+}
+
+pub fn link_targets(
+  old_course: Uuid,
+  new_course: Uuid,
+  whole: Content,
+  picked: Content,
+) -> links.Targets {
+  var targets = links.Targets()
+  for id in whole.ids() { targets[id] = none }
+  for id in picked.ids() { targets[id] = some(new_id(new_course, id)) }
+  targets[old_course] = some(new_course)
+  targets
+}
+
+pub data Copier { new_course: Uuid, targets: links.Targets, from: Calendar, to: Calendar }
+
+pub fn Copier.copy_of(self, picked: Content) -> Content {
+  // No module, rubric or prerequisite of the copy is found anywhere but in the copy.
+  claim if picked.is_self_contained() { result.is_self_contained() }
+
+  // Each piece is copied once, and what it referred to is replaced by that piece's copy.
+  claim result.modules.size == picked.modules.size
+  claim result.rubrics.size == picked.rubrics.size
+  claim result.assignments.size == picked.assignments.size
+  claim result.prerequisites.size == picked.prerequisites.size
+  claim every i, original in picked.modules { result.modules[i].id == @id(original.id) }
+  claim every i, original in picked.rubrics { result.rubrics[i].id == @id(original.id) }
+  claim every i, original in picked.prerequisites {
+    result.prerequisites[i].module_id == @id(original.module_id)
+      and result.prerequisites[i].required_id == @id(original.required_id)
+  }
+
+  claim every i, original in picked.assignments {
+    result.assignments[i].id == @id(original.id)
+      and result.assignments[i].details.module_id == original.details.module_id.map(id => @id(id))
+      and result.assignments[i].details.rubric_id == original.details.rubric_id.map(id => @id(id))
+  }
+
+  // Each deadline is at the matching meeting, and so on a day when the new class meets.
+  claim every i, original in picked.assignments {
+    result.assignments[i].details.due_on
+      == if original.details.due_on is some(due) {
+        calendar.matching_meeting(due, @from, @to)
+      } else {
+        none
+      }
+  }
+
+  claim every copied in result.assignments {
+    if copied.details.due_on is some(day) { @to.meetings.has(day) }
+  }
+
+  Content {
+    modules: picked.modules.map(each => @module(each)),
+    prerequisites: picked.prerequisites.map(each => {
+      Prerequisite { module_id: @id(each.module_id), required_id: @id(each.required_id) }
+    }),
+    rubrics: picked.rubrics.map(each => @rubric(each)),
+    assignments: picked.assignments.map(each => @assignment(each)),
+  }
+}
+
+pub fn Copier.id(self, old_id: Uuid) -> Uuid { new_id(@new_course, old_id) }
+pub fn Copier.text(self, text: Str) -> Text { links.rewire(text, @targets) }
+
+// These name every field, so that a new one isn't carried over without being rewired.
+
+fn Copier.module(self, original: Module) -> Module {
+  ModuleDetails { title, body, position } = original.details
+  Module {
+    id: @id(original.id),
+    details: ModuleDetails { title: @text(title), body: @text(body), position },
+  }
+}
+
+fn Copier.rubric(self, original: Rubric) -> Rubric {
+  RubricDetails { title, criteria } = original.details
+  rewired: Criteria = criteria.value.map(each => {
+    Criterion { description: @text(each.description), points: each.points }
+  })
+
+  Rubric {
+    id: @id(original.id),
+    details: RubricDetails { title: @text(title), criteria: json.AsText(rewired) },
+  }
+}
+
+fn Copier.assignment(self, original: Assignment) -> Assignment {
+  AssignmentDetails { title, body, module_id, rubric_id, due_on } = original.details
+  Assignment {
+    id: @id(original.id),
+    details: AssignmentDetails {
+      title: @text(title),
+      body: @text(body),
+      module_id: module_id.map(id => @id(id)),
+      rubric_id: rubric_id.map(id => @id(id)),
+      due_on: if due_on is some(due) { calendar.matching_meeting(due, @from, @to) } else { none },
+    },
+  }
+}
