@@ -41,6 +41,24 @@ pub fn Content.ids(self) -> List<Uuid> {
   @modules.map(each => each.id) + @rubrics.map(each => each.id) + @assignments.map(each => each.id)
 }
 
+// Visits every text that can hold a link, with the id of the piece that it's in.
+pub fn Content.for_each_text(self, visit: fn(Uuid, Str)) {
+  for each in @modules {
+    visit(each.id, each.details.title)
+    visit(each.id, each.details.body)
+  }
+
+  for each in @rubrics {
+    visit(each.id, each.details.title)
+    for criterion in each.details.criteria.value { visit(each.id, criterion.description) }
+  }
+
+  for each in @assignments {
+    visit(each.id, each.details.title)
+    visit(each.id, each.details.body)
+  }
+}
+
 pub spec fn Content.has_module(self, id: Uuid) -> Bool {
   any module in @modules { module.id == id }
 }
