@@ -87,6 +87,12 @@ pub Instructor is verbs.Caller<Text> {
   }
 }
 
+// For a course that isn't in the path, such as a new copy. It's none unless they teach it.
+pub fn Teacher.as_instructor_of(self, edit tx: Tx, course_id: Uuid) -> Instructor? {
+  course = try tx.find<Course>(taught_courses(self), course_id)
+  Instructor { teacher: Teacher { id: @id }, member: Member { course, account_id: @id } }
+}
+
 // A student of the course in the path.
 pub check Student { pub readonly id: Int, pub readonly member: Member }
 
@@ -277,6 +283,20 @@ pub fn courses_due_on(_: Registrar, term: Term, day: Date) -> sql.Rows<Course> {
 
 pub fn assignments_to_postpone(_: Registrar) -> sql.Writable<Assignments, sql.Children> {
   Assignments.under(Course.rows().as_parents()).writable()
+}
+
+// ## Copy reports
+
+pub type CopyReports {}
+
+CopyReports is tables.OfParent {
+  Parent = Course
+  name = "copy_report"
+  parent_column = "course_id"
+}
+
+pub fn copy_reports(instructor: Instructor) -> sql.Writable<CopyReports> {
+  instructor.member.rows<CopyReports>()
 }
 
 // ## Students' work

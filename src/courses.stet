@@ -5,7 +5,6 @@ import sql { Row }
 import uuid { Uuid }
 import server/db { Page, Tx }
 import server/http { Created, SignedIn }
-import server/row
 import server/verbs { Verbs }
 import ./access { Course, Instructor, Member, Teacher, Term }
 import ./fields { Added, MeetingDays, Paging, Title }
@@ -29,21 +28,23 @@ fn list_courses(caller: SignedIn<Text>, edit tx: Tx, paging: Paging) -> Page<Cou
 
 pub data NewCourse is Json { title: Title, term_id: Int, meets_on: MeetingDays }
 
-pub fn create(teacher: Teacher, edit tx: Tx, new: NewCourse) -> Uuid {
+pub fn create(teacher: Teacher, edit tx: Tx, id: Uuid, new: NewCourse) {
   if tx.find<Term>(access.terms(), new.term_id) is none {
     fail error.new(422, "There's no such term.", code: "unknown_term")
   }
 
   courses = access.taught_courses(teacher)
   fields.check_quota(tx.one<Int>("select count(*) from {courses}"), max_courses_per_teacher)
-  row.required(tx.execute_one<Uuid>("""
-    insert into {courses} (teacher_id, term_id, title, meets_on)
-    values ({teacher.id}, {new.term_id}, {new.title}, {new.meets_on}::text[]) returning id
-    """))
+  tx.execute("""
+    insert into {courses} (id, teacher_id, term_id, title, meets_on)
+    values ({id}, {teacher.id}, {new.term_id}, {new.title}, {new.meets_on}::text[])
+    """)
 }
 
 fn add_course(teacher: Teacher, edit tx: Tx, new: NewCourse) -> Created<Added> {
-  Created(Added { id: create(teacher, edit tx, new) })
+  id = uuid.v4(Random.bytes(16))
+  create(teacher, edit tx, id, new)
+  Created(Added { id })
 }
 
 fn show_course(member: Member, edit _tx: Tx) -> Course { member.course }

@@ -138,5 +138,13 @@ pub Migrations is db.Schema {
           foreign key (course_id, assignment_id) references assignment (course_id, id))
         """,
     ),
+    db.step(
+      "create_copy_report",
+      """
+        create table copy_report (
+          course_id uuid primary key references course on delete cascade,
+          report jsonb not null)
+        """,
+    ),
   ]
 }

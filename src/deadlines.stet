@@ -16,6 +16,11 @@ fn holidays_of(edit tx: Tx, term: Term) -> List<Date> {
   tx.all<Date>("select day from {access.holidays(term.id)}")
 }
 
+pub fn calendar_of(edit tx: Tx, course: Course) -> Calendar {
+  term = term_of(edit tx, course)
+  Calendar(term.starts_on, term.ends_on, course.meets_on, holidays_of(edit tx, term))
+}
+
 // A teacher may choose any day of the term that isn't a holiday, whether or not the class meets.
 pub fn check_day(edit tx: Tx, course: Course, day: Date) {
   term = term_of(edit tx, course)

@@ -11,6 +11,7 @@ import server/http
 import ./access { Role }
 import ./accounts
 import ./assignments
+import ./copies
 import ./courses
 import ./database
 import ./modules
@@ -28,6 +29,7 @@ fn add_routes(edit router: http.Router<Text>) {
   rubrics.add_routes(edit router)
   assignments.add_routes(edit router)
   submissions.add_routes(edit router)
+  copies.add_routes(edit router)
   router.health("/healthz", () => true)
 }
 

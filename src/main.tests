@@ -420,3 +420,106 @@ test "graded work can't be replaced, and no work is deleted" {
     expect column(ann.get("{essay}/submissions"), "items", "body") == ["By Sam"]
   })
 }
+
+// ## Copies
+
+// Three weeks from a Monday, whose first Thursday is a holiday.
+fn add_spring() -> Int { add_term("2027-01-11", "2027-01-31", ["2027-01-14"]) }
+
+data Biology { course: Text, cells: Text, genes: Text, evolution: Text, lab: Text, finches: Text }
+
+// It meets on August 31, and on September 2, 9, 14, 16, 21 and 23.
+fn add_biology(teacher: TestClient) -> Biology {
+  course = add_course(teacher, add_fall())
+  cells = add_module(teacher, course, "Cells")
+  genes = add_module(teacher, course, "Genes", "Review {course}/modules/{cells} first.")
+  evolution = add_module(teacher, course, "Evolution", "After {course}/modules/{genes}.")
+  expect add_prerequisite(teacher, course, genes, cells) == 204
+  expect add_prerequisite(teacher, course, evolution, genes) == 204
+
+  lab = add_rubric(teacher, course, "Lab", "As in {course}/modules/{genes}")
+  _ = add_rubric(teacher, course, "Spare")
+  ids = [
+    ("Onion", cells, "2026-08-31"),
+    ("Flies", genes, "2026-09-13"),
+    ("Mice", genes, "2026-09-12"),
+    ("Peas", genes, "2026-09-02"),
+    ("Finches", evolution, "2026-09-23"),
+  ].map(((title, module_id, due_on)) => {
+    add_assignment(teacher, course, Draft { title, module_id, rubric_id: lab, due_on })
+  })
+
+  Biology { course, cells, genes, evolution, lab, finches: ids[4] }
+}
+
+// Copies the last two modules into a class that meets on Tuesdays and Thursdays.
+fn copy_biology(client: TestClient, biology: Biology, term: Int) -> Reply {
+  body = json.object()
+    .put("term_id", term)
+    .put("meets_on", ["tuesday", "thursday"])
+    .put("modules", [biology.evolution, biology.genes])
+  client.post("{biology.course}/copies", body.finish())
+}
+
+const spring_schedule: List<Text> = [
+  "Peas 2027-01-19", "Mice 2027-01-26", "Flies 2027-01-26", "Finches null",
+]
+
+test "a copy has the chosen modules, their one rubric, new links and new deadlines" {
+  with_server(() => {
+    ann = add_teacher("ann")
+    biology = add_biology(ann)
+    before = ann.get("{biology.course}/outline").body
+    reply = copy_biology(ann, biology, add_spring())
+    expect reply.status() == 201
+    expect ann.get("{biology.course}/outline").body == before
+
+    course = "/courses/{reply.text_at("id")}"
+    outline = ann.get("{course}/outline")
+    (genes, evolution) = (outline.text_at("modules.0.id"), outline.text_at("modules.1.id"))
+    lab = outline.text_at("rubrics.0.id")
+    expect ann.get(course).text_at("title") == "Biology"
+    expect column(outline, "modules", "title") == ["Genes", "Evolution"]
+    expect column(outline, "rubrics", "title") == ["Lab"]
+    expect column(outline, "assignments", "rubric_id") == [lab, lab, lab, lab]
+    expect column(outline, "assignments", "module_id") == [genes, genes, genes, evolution]
+    expect column(outline, "prerequisites", "module_id") == [evolution]
+    expect column(outline, "prerequisites", "required_id") == [genes]
+    expect schedule(ann, course) == spring_schedule
+
+    expect ann.get("{course}/modules/{evolution}").text_at("body")
+      == "After {course}/modules/{genes}."
+    expect ann.get("{course}/modules/{genes}").text_at("body")
+      == "Review {course}/modules/missing first."
+    expect ann.get("{course}/rubrics/{lab}").text_at("criteria.0.description")
+      == "As in {course}/modules/{genes}"
+
+    report = ann.get("{course}/copy-report")
+    expect report.body == reply.json_at("report")
+    expect column(report, "added_rubrics", "rubric_id") == [lab]
+    expect column(report, "dropped_prerequisites", "module_id") == [genes]
+    expect column(report, "dropped_prerequisites", "required_title") == ["Cells"]
+    expect column(report, "unplaced_deadlines", "assignment_id")
+      == [outline.text_at("assignments.3.id")]
+    expect column(report, "unplaced_deadlines", "was_due_on") == ["2026-09-23"]
+    expect column(report, "broken_links", "missing_title") == ["Cells"]
+    expect column(report, "broken_links", "linked_from.0") == [genes]
+  })
+}
+
+test "a refused copy leaves nothing behind" {
+  with_server(() => {
+    ann = add_teacher("ann")
+    (biology, spring) = (add_biology(ann), add_spring())
+    expect copy_biology(add_teacher("bo"), biology, spring).status() == 404
+    expect copy_biology(enroll(ann, biology.course, "sam").client, biology, spring).status() == 403
+    expect copy_biology(ann, biology, spring + 1).text_at("code") == "unknown_term"
+
+    elsewhere = Biology { ..biology, genes: add_biology(ann).genes }
+    expect copy_biology(ann, elsewhere, spring).text_at("code") == "unknown_piece"
+    nothing = json.object().put("term_id", spring).finish()
+    expect ann.post("{biology.course}/copies", nothing).text_at("code") == "nothing_chosen"
+    expect ann.get("/courses").int_at("items.size") == 2
+    expect ann.get("{biology.course}/copy-report").status() == 404
+  })
+}
