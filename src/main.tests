@@ -2,6 +2,7 @@
 import json
 import keys { FakeKeys }
 import tasks
+import server/access_test { Customer }
 import server/db { Schema }
 import server/scenarios { Reply, TestClient, anonymous, as_user }
 import server/test_db
@@ -522,4 +523,171 @@ test "a refused copy leaves nothing behind" {
     expect ann.get("/courses").int_at("items.size") == 2
     expect ann.get("{biology.course}/copy-report").status() == 404
   })
+}
+
+// Every row of a course and its content, as text.
+fn stored_text(course: Str) -> Text {
+  rows = test_db.rows("""
+    select id::text, course::text from course
+    union all select course_id::text, module::text from module
+    union all select course_id::text, prerequisite::text from prerequisite
+    union all select course_id::text, rubric::text from rubric
+    union all select course_id::text, assignment::text from assignment
+    union all select course_id::text, copy_report::text from copy_report
+    """)
+
+  rows
+    .filter(row => row[0] == course.trim_prefix("/courses/") + "")
+    .map(row => row[1] else panic("a whole row is never null"))
+    .join("\n")
+}
+
+test "a copy has no students, work or grades, and nothing of it points back" {
+  with_server(() => {
+    ann = add_teacher("ann")
+    biology = add_biology(ann)
+    (sam, finches) =
+      (enroll(ann, biology.course, "sam"), "{biology.course}/assignments/{biology.finches}")
+    expect submit(sam, finches, "Sam's work") == 204
+      and grade(ann, finches, sam, "Sam's grade") == 204
+    expect ann.patch(biology.course, json.object().put("title", finches).finish()).status() == 204
+
+    course = "/courses/{copy_biology(ann, biology, add_spring()).text_at("id")}"
+    expect ann.get("{course}/students").json_at("items") == "[]"
+    expect sam.client.get(course).status() == 404
+    expect test_db.rows("select '/courses/' || course_id from submission")
+      == [[some(biology.course)]]
+
+    stored = stored_text(course)
+    expect stored.contains("Finches") and not stored.contains("Sam's")
+    old_outline = ann.get("{biology.course}/outline")
+    old_ids =
+      ["modules", "rubrics", "assignments"].flat_map(list => column(old_outline, list, "id"))
+    for id in old_ids { expect not stored.contains(id) }
+    expect not stored.contains(biology.course.trim_prefix("/courses/"))
+
+    expect enroll(ann, course, "tia").client.get("{course}/copy-report").status() == 403
+  })
+}
+
+test "a copy outlives its original, and can be copied in turn" {
+  with_server(() => {
+    ann = add_teacher("ann")
+    biology = add_biology(ann)
+    first = "/courses/{copy_biology(ann, biology, add_spring()).text_at("id")}"
+    expect ann.delete(biology.course).status() == 204
+
+    body = json.object()
+      .put("term_id", add_term("2027-08-30", "2027-12-17"))
+      .put("title", "Biology again")
+      .put("assignments", column(ann.get("{first}/outline"), "assignments", "id"))
+    second = "/courses/{ann.post("{first}/copies", body.finish()).text_at("id")}"
+    expect ann.get(second).text_at("title") == "Biology again"
+    expect ann.get("{second}/outline").json_at("modules") == "[]"
+    expect schedule(ann, second)
+      == ["Peas 2027-09-02", "Mice 2027-09-09", "Flies 2027-09-09", "Finches null"]
+  })
+}
+
+test "a copy that's retried after any fault is made once, and whole" {
+  set_time_limit(5m)
+  with_server(() => {
+    ann = add_teacher("ann")
+    (biology, spring) = (add_biology(ann), add_spring())
+    retrying = ann.with_header("idempotency-key", "k")
+    _ = simulate(() => copy_biology(retrying, biology, spring))
+
+    reply = copy_biology(retrying, biology, spring)
+    expect reply.status() == 201 and reply.int_at("report.dropped_prerequisites.size") == 1
+    expect ann.get("/courses").int_at("items.size") == 2
+    expect schedule(ann, "/courses/{reply.text_at("id")}") == spring_schedule
+  })
+}
+
+test "a holiday that's declared during a copy gets no deadline" {
+  set_time_limit(2m)
+  with_server(() => {
+    ann = add_teacher("ann")
+    (biology, spring) = (add_biology(ann), add_spring())
+    (id, declared) = simulate(
+      only: [],
+      () => tasks.all(
+        () => copy_biology(ann, biology, spring).text_at("id"),
+        () => set_holiday(spring, "2027-01-19").status(),
+      ),
+    )
+
+    // The holiday came either before the copy counted meetings, or after it had placed deadlines.
+    expect declared == 204
+    expect schedule(ann, "/courses/{id}") is [
+      "Peas 2027-01-21", "Mice 2027-01-28", "Flies 2027-01-28", "Finches null",
+    ] | ["Peas 2027-01-21", "Mice 2027-01-26", "Flies 2027-01-26", "Finches null"]
+  })
+}
+
+// ## Every route
+
+fn set_up_class(name: Str) -> Customer {
+  (teacher, fall) = (add_teacher("{name} teacher"), add_fall())
+  course = add_course(teacher, fall, "{name} course")
+  (student, classmate) =
+    (enroll(teacher, course, "{name} student"), enroll(teacher, course, "{name} classmate"))
+  leaver = enroll(teacher, course, "{name} leaver")
+
+  first = add_module(teacher, course, "{name} first", "{name} notes")
+  module_id = add_module(teacher, course, "{name} second")
+  _ = add_prerequisite(teacher, course, module_id, first)
+  rubric_id = add_rubric(teacher, course, "{name} rubric")
+  draft = Draft { title: "{name} essay", module_id, rubric_id, due_on: "2026-09-02" }
+  essay = "{course}/assignments/{add_assignment(teacher, course, draft)}"
+  _ = submit(student, essay, "{name} work")
+  _ = submit(classmate, essay, "{name} private work")
+  _ = grade(teacher, essay, classmate, "{name} private feedback")
+
+  body = json.object().put("term_id", fall).put("modules", [module_id]).finish()
+  _ = teacher.get("/courses/{teacher.post("{course}/copies", body).text_at("id")}/copy-report")
+
+  Customer {
+    people: [teacher, student.client],
+    staff: [registrar()],
+    staff_only: [
+      "POST /accounts",
+      "POST /terms",
+      "DELETE /terms/:id",
+      "PUT /terms/:id/holidays/:day",
+      "DELETE /terms/:id/holidays/:day",
+    ],
+    never_sees: [
+      ([student.client], "select body, feedback from submission where body like '%private%'"),
+    ],
+    never_changes: [
+      ([student.client], "select * from course"),
+      ([student.client], "select * from enrollment"),
+      ([student.client], "select * from module"),
+      ([student.client], "select * from prerequisite"),
+      ([student.client], "select * from rubric"),
+      ([student.client], "select * from assignment"),
+      ([student.client], "select * from submission where points is not null"),
+    ],
+    leavers: [(leaver.client, teacher.new_request("DELETE", "{course}/students/{leaver.id}", ""))],
+  }
+}
+
+// This finds each route by itself, including any that are added later.
+test "each route keeps classes apart" {
+  set_time_limit(10m)
+  access_test.run(
+    with_server,
+    set_up_class,
+    [
+      :shared("/terms/*"),
+      :shared_input("POST /courses", "term_id"),
+      :shared_input("POST /courses/:course/copies", "term_id"),
+      :shared_input("PUT /courses/:course/students/:student", "student"),  // Any may be enrolled.
+      // It signs this test's people out. See the first scene.
+      :untested("POST /accounts/:id/token"),
+      :shared("GET /accounts"),  // Every teacher can list the school's students.
+    ],
+    read_rows: test_db.rows,
+  )
 }
