@@ -19,7 +19,7 @@ import ./selection { Choice }
 
 pub fn add_routes(edit router: http.Router<Text>) {
   // The largest course has about 45 MB of text.
-  router.with(http.Options { cpu: 10s, memory: 1 << 30 }, group => {
+  router.with(http.Options { cpu: 10s, memory: 512 << 20 }, group => {
     group.change_then("POST /courses/:course/copies", copy_course, show_copy)
     group.query("GET /courses/:course/copy-report", show_report)
   })
@@ -48,6 +48,7 @@ fn copy_course(
   new_course = uuid.v4(Random.bytes(16))
   targets = copier.link_targets(old_course.id, new_course, whole, picked)
   courses.create(source.teacher, edit tx, new_course, NewCourse {
+    // allow(slow-guard): a title has at most 200 characters to count.
     title: links.rewire(request.title else old_course.title, targets),
     term_id: request.term_id,
     meets_on: request.meets_on else old_course.meets_on,
