@@ -23,3 +23,30 @@ SPEC.md is a short brief, so these were decided here. The owner may want them ot
 6. Nothing is dropped without my being told: the report lists each prerequisite that was dropped,
    and each deadline that no longer fits.
 7. As a student I see only my own courses, and no other student sees my work or grades.
+
+## Other rules
+- A deadline is a day, with no time. A teacher may put it on any day of the term but a holiday.
+- A holiday belongs to one term, and is inside it. A term's dates can't be changed.
+- A late holiday postpones its deadlines to the course's next meeting, along with any that they
+  would overtake. If the class doesn't meet again, they're left with no deadline. The outline shows
+  the old day as `postponed_from`, until the teacher sets another.
+- Removing a holiday, or changing a course's meeting days, moves no deadline. A copy counts meetings
+  by the calendar as it is at that moment.
+- A copy always makes a new course, for the same teacher and with no students. It may be in any
+  term, even the same one. At least one piece has to be chosen.
+- A prerequisite is between two modules of one course, and they can't form a circle. It's shown to
+  students, and locks nothing.
+- A prerequisite is reported as dropped if its module is copied and the one that it requires isn't.
+  It isn't passed on to that module's own prerequisites.
+- Links to other courses are copied as they are. So is the id of a piece that was already deleted,
+  and that isn't reported. Nor is a broken link in the course's own title.
+- A report is as it was when the copy was made, and only the teacher sees it.
+- A course has one teacher. To anyone but them and its students, the registrar included, it's a 404.
+  But a registrar hands out every token, so has to be trusted with every account.
+- Any teacher can list the school's students, and enroll any of them.
+- Work may be handed in late, and replaced until it's graded. It stays if the student is unenrolled.
+- These can't be deleted (409): a term with courses, a module or a rubric that an assignment uses,
+  and an assignment or a course that has students' work.
+- A term lasts up to 731 days. A teacher has up to 1,000 courses, and a course 200 modules, 200
+  rubrics and 1,000 assignments. A title has up to 200 characters, a body 30,000 bytes, and a rubric
+  40 criteria of 1,000 bytes. Points are whole numbers from 0 to 1,000,000.

@@ -1,4 +1,100 @@
 # Next Term's Course Copy
 
-An HTTP service on Postgres that copies chosen parts of a class into a new term. SPEC.md has the
-brief, and NOTES.md the rules.
+An HTTP service on Postgres that copies chosen parts of a class into a new term. It adds the rubrics
+that they need, points links at the new copies, puts each deadline at the matching class meeting,
+and reports what didn't carry over. NOTES.md has its rules, limits and open questions.
+
+## Running it
+Build it with `stet build`, and start it on Postgres 14 or later. It makes its own tables, and
+listens on 127.0.0.1:8080 unless HOST or PORT is set.
+
+    export REGISTRAR_TOKEN=$(openssl rand -hex 16)
+    DATABASE_URL=postgres://user:password@localhost/courses tmp/main &
+
+The registrar adds a teacher and two terms. The teacher then builds a course, and copies it:
+
+    api() { curl -sS -X "$2" "127.0.0.1:8080$3" -H "Authorization: Bearer $1" ${4:+--json "$4"}; }
+    get() { python3 -c "import json, sys; print(json.load(sys.stdin)['$1'])"; }
+    R=$REGISTRAR_TOKEN
+
+    ann=$(api $R POST /accounts '{"name": "Ann", "role": "teacher"}' | get id)
+    T=$(api $R POST /accounts/$ann/token | get token)
+    fall=$(api $R POST /terms '{"name": "Fall", "starts_on": "2026-08-31", "ends_on": "2026-12-11"}' | get id)
+    spring=$(api $R POST /terms '{"name": "Spring", "starts_on": "2027-01-11", "ends_on": "2027-04-30"}' | get id)
+    api $R PUT /terms/$spring/holidays/2027-01-18 '{"name": "Martin Luther King Day"}'
+
+    old=$(api $T POST /courses '{"title": "Biology", "term_id": '$fall', "meets_on": ["monday", "wednesday"]}' | get id)
+    lab=$(api $T POST /courses/$old/rubrics '{"title": "Lab", "criteria": [{"description": "Method", "points": 5}]}' | get id)
+    cells=$(api $T POST /courses/$old/modules '{"title": "Cells"}' | get id)
+    api $T POST /courses/$old/assignments '{"title": "Onion", "due_on": "2026-09-07",
+      "module_id": "'$cells'", "rubric_id": "'$lab'", "body": "Read /courses/'$old'/modules/'$cells'"}'
+
+    new=$(api $T POST /courses/$old/copies '{"term_id": '$spring', "modules": ["'$cells'"]}' | get id)
+    api $T GET /courses/$new/outline        # Onion is due at the third meeting, now 2027-01-20
+    api $T GET /courses/$new/copy-report    # The Lab rubric was added
+
+## Copying
+`POST /courses/:course/copies` takes a `term_id`, and lists of the `modules`, `assignments` and
+`rubrics` to copy. `title` and `meets_on` are the old course's unless they're given. A module brings
+its assignments, and an assignment brings its rubric but not its module.
+
+A link is any mention of the course's id or one of its pieces', in a title, a body or a criterion.
+It gets the copy's id, or the word `missing` if its target is left behind.
+
+The reply has the new course's `id` and its `report`:
+
+| List | Each entry |
+|-|-|
+| `dropped_prerequisites` | `module_id`, `title`, and the `required_title` of the module left behind |
+| `unplaced_deadlines` | `assignment_id`, `title` and `was_due_on`. The copy has no deadline |
+| `broken_links` | `missing_title`, and the ids of the pieces that it's `linked_from` |
+| `added_rubrics` | `rubric_id` and `title` of one that was needed but not chosen |
+
+## Routes
+Send a bearer token, and JSON. A write that's repeated with the same `Idempotency-Key` header is
+done once. A list with `items` and `next` takes `?after=` and `?limit=`. Below, `C` stands for
+`/courses/:course`, members are its teacher and students, and `?` marks an optional field.
+
+| Route | Who | Body |
+|-|-|-|
+| `GET /accounts`, `/terms`, `/terms/:id/holidays`, `/courses` | Anyone signed in | |
+| `POST /accounts` | Registrar | `name`, `role` (`student`, `teacher` or `registrar`) |
+| `POST /accounts/:id/token`, which ends the last token | Registrar | |
+| `POST /terms`, `DELETE /terms/:id` | Registrar | `name`, `starts_on`, `ends_on` |
+| `PUT`, `DELETE /terms/:id/holidays/:day` | Registrar | `name` |
+| `POST /courses` | Any teacher | `title`, `term_id`, `meets_on` |
+| `GET C`, `C/outline`, `C/modules/:id`, `C/rubrics/:id`, `C/assignments/:id` | Members | |
+| `PATCH`, `DELETE C` | Its teacher | `title?`, `meets_on?` |
+| `GET C/students`; `PUT`, `DELETE C/students/:student` | Its teacher | |
+| `POST C/modules`; `PATCH`, `DELETE C/modules/:id` | Its teacher | `title`, `body?`, `position?` |
+| `PUT`, `DELETE C/modules/:id/prerequisites/:required` | Its teacher | |
+| `POST C/rubrics`; `PATCH`, `DELETE C/rubrics/:id` | Its teacher | `title`, `criteria` (`description`, `points`) |
+| `POST C/assignments`; `PATCH`, `DELETE C/assignments/:id` | Its teacher | `title`, `body?`, `module_id?`, `rubric_id?`, `due_on?` |
+| `PUT`, `GET C/assignments/:id/submission` | Its students | `body` |
+| `GET C/assignments/:id/submissions`; `PUT C/assignments/:id/grades/:student` | Its teacher | `points`, `feedback?` |
+| `POST C/copies`, `GET C/copy-report` | Its teacher | See above |
+| `GET /healthz` | Anyone | |
+
+## What's proved, and what isn't
+**Proved,** of the code that works out a copy. Loading its inputs and saving it are only tested.
+- A class meets on just its weekdays within the term, and never on a holiday.
+- Each copied deadline is at the meeting with the same number. If there's none, it has no deadline
+  and is in the report.
+- Two deadlines never swap in a copy, and only come to share a day if no meeting had separated them.
+- The copy has just the chosen pieces, their modules' assignments and the rubrics that those need.
+  A rubric is copied once, and every assignment that shared it refers to that copy.
+- Every module or rubric that a copied assignment or prerequisite refers to is in the copy.
+- Each prerequisite of a chosen module is either copied, or has an entry in the report under that
+  module. The report's titles are only tested.
+- The day to which a late holiday postpones a deadline is a meeting, isn't that holiday, and swaps
+  no deadlines. Finding the deadlines to postpone is only tested.
+
+**Checked by the compiler.** Only the routes for handing in and grading can reach students' work, so
+a copy can't.
+
+**Checked by the database, on every write.** No deadline is on a holiday, and no assignment or
+prerequisite refers to another course's module or rubric.
+
+**Only tested.** That links in text are rewired, reported if broken, and never point back. Who may
+see and change what, on every route. That a copy is made whole and once, despite crashes, retries
+and a holiday that's declared meanwhile. The largest course, of 40 MB, copies in about 3 seconds.

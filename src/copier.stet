@@ -30,7 +30,7 @@ pub fn link_targets(
 pub data Copier { new_course: Uuid, targets: links.Targets, from: Calendar, to: Calendar }
 
 pub fn Copier.copy_of(self, picked: Content) -> Content {
-  // No module, rubric or prerequisite of the copy is found anywhere but in the copy.
+  // Every module or rubric that a copied piece refers to is in the copy.
   claim if picked.is_self_contained() { result.is_self_contained() }
 
   // Each piece is copied once, and what it referred to is replaced by that piece's copy.

@@ -18,7 +18,7 @@ import ./report { Report }
 import ./selection { Choice }
 
 pub fn add_routes(edit router: http.Router<Text>) {
-  // The largest course has about 45 MB of text.
+  // The largest course has about 40 MB of text.
   router.with(http.Options { cpu: 10s, memory: 512 << 20 }, group => {
     group.change_then("POST /courses/:course/copies", copy_course, show_copy)
     group.query("GET /courses/:course/copy-report", show_report)
