@@ -92,9 +92,10 @@ done once. A list with `items` and `next` takes `?after=` and `?limit=`. Below, 
 **Checked by the compiler.** Only the routes for handing in and grading can reach students' work, so
 a copy can't.
 
-**Checked by the database, on every write.** No deadline is on a holiday, and no assignment or
-prerequisite refers to another course's module or rubric.
+**Checked by the database, on every write.** No deadline is on a holiday, no two pieces of a kind
+share an id, and no assignment or prerequisite refers to another course's module or rubric.
 
-**Only tested.** That links in text are rewired, reported if broken, and never point back. Who may
-see and change what, on every route. That a copy is made whole and once, despite crashes, retries
-and a holiday that's declared meanwhile. The largest course, of 40 MB, copies in about 3 seconds.
+**Only tested.** That text is carried over, and that its links are rewired, reported if broken, and
+never point back. Who may see and change what, on every route. That a copy is made whole and once,
+despite crashes, retries and a holiday that's declared meanwhile. The largest course, of 40 MB,
+copies in about 3 seconds.

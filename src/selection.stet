@@ -47,6 +47,13 @@ pub fn select(course: Content, choice: Choice) -> Content {
     }
   }
 
+  // Nothing is made up or repeated.
+  claim every module in result.modules { course.modules.has(module) }
+  claim every rubric in result.rubrics { course.rubrics.has(rubric) }
+  claim every each in result.prerequisites { course.prerequisites.has(each) }
+  claim result.modules.size == course.modules.count(each => choice.modules.has(each.id))
+  claim result.assignments.size == course.assignments.count(each => is_wanted(each, choice))
+
   // A rubric is taken if it's chosen or needed, and no more often than the course has it.
   claim every rubric in course.rubrics {
     result.rubrics.has(rubric)
