@@ -146,5 +146,16 @@ pub Migrations is db.Schema {
           report jsonb not null)
         """,
     ),
+    db_rules.always(
+      "deadline_is_in_its_term",
+      "assignment",
+      """
+        not exists (
+          select 1 from course join term on term.id = course.term_id
+          where course.id = assignment.course_id
+            and assignment.due_on not between term.starts_on and term.ends_on)
+        """,
+      message: "A deadline has to be inside its course's term.",
+    ),
   ]
 }

@@ -325,6 +325,24 @@ test "the database itself refuses a deadline on a holiday, or a rubric from anot
   })
 }
 
+test "the database itself keeps a deadline inside its term, whichever of them changes" {
+  with_server(() => {
+    ann = add_teacher("ann")
+    (course, later) = (add_course(ann, add_fall()), add_term("2027-01-11", "2027-01-31"))
+    _ = add_assignment(ann, course)
+    with db.Pool = db.new_pool(), db.Db = test_db.of_scene() {
+      expect db.execute("update assignment set due_on = '2026-08-30'") fails e and e.status == 409
+      expect db.execute("update assignment set due_on = '2026-09-28'") fails e and e.status == 409
+      expect db.execute("update assignment set due_on = '2026-08-31'") == 1
+      expect db.execute("update assignment set due_on = '2026-09-27'") == 1
+      expect db.execute("update term set ends_on = ends_on - 1") fails e and e.status == 409
+      expect db.execute("update course set term_id = {later}") fails e and e.status == 409
+      expect db.execute("update assignment set due_on = null") == 1
+      expect db.execute("update course set term_id = {later}") == 1
+    }
+  })
+}
+
 // ## Holidays that are declared late
 
 // Each assignment's title and deadline, in the outline's order.
