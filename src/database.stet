@@ -157,5 +157,39 @@ pub Migrations is db.Schema {
         """,
       message: "A deadline has to be inside its course's term.",
     ),
+
+    // Imagine a student who, in each round, finishes every module whose prerequisites are done.
+    // There's no circle just if a round comes when no module is left waiting. A circle's modules
+    // all lie between some module and a newer one that it requires, so only those wait at first,
+    // and most courses have none. A set of modules is a multirange of their `seq`s.
+    //
+    // The rule is on the course, so that a copy is checked once. It has no joins, because the
+    // planner takes a new copy for an empty course, and picks one that needs 20 s for the largest.
+    db_rules.always(
+      "no_circle_of_prerequisites",
+      "course",
+      """
+        exists (
+          with recursive
+            needs as materialized (
+              select later.seq, (
+                select range_agg(int8range(earlier.seq, earlier.seq, '[]')) from module earlier
+                where earlier.course_id = course.id and earlier.id = any(array(
+                  select required_id from prerequisite
+                  where prerequisite.course_id = course.id and prerequisite.module_id = later.id))
+              ) as required
+              from module later where later.course_id = course.id),
+            rounds as (
+              select range_agg(int8range(needs.seq, upper(needs.required))) as waiting
+              from needs where needs.seq < upper(needs.required)
+              union
+              select (
+                select range_agg(int8range(needs.seq, needs.seq, '[]')) from needs
+                where rounds.waiting @> needs.seq and rounds.waiting && needs.required)
+              from rounds)
+          select 1 from rounds where rounds.waiting is null)
+        """,
+      message: "Prerequisites can't form a circle.",
+    ),
   ]
 }

@@ -1,4 +1,5 @@
 // These tests run the real server beside an empty database, on a simulated network and clock.
+import error
 import json
 import keys { FakeKeys }
 import tasks
@@ -226,6 +227,71 @@ test "prerequisites stay inside their course, and never form a circle" {
       (first.text_at("prerequisites.0.module_id"), first.text_at("prerequisites.0.required_id"))
     expect ann.delete("{course}/modules/{from}/prerequisites/{to}").status() == 204
     expect ann.get("{course}/outline").int_at("prerequisites.size") == 1
+  })
+}
+
+// Adds a prerequisite behind the server's back. Returns false if the database refuses it.
+fn insert_prerequisite(module_id: Str, required_id: Str) -> Bool {
+  with db.Pool = db.new_pool(), db.Db = test_db.of_scene() {
+    added = db.execute("""
+      insert into prerequisite (course_id, module_id, required_id)
+      select course_id, id, {required_id}::uuid from module where id = {module_id}::uuid
+      on conflict (course_id, module_id, required_id) do update set seq = excluded.seq
+      """) catch error.Error { status: 409, .. } {
+      0
+    }
+
+    added == 1
+  }
+}
+
+type OneOfFive = Int where 0 <= it < 5
+type Pairs = List<(OneOfFive, OneOfFive)> where it.size <= 12
+
+test "the server and the database each refuse just the prerequisites that close a circle" (
+  pairs: Pairs,
+) {
+  with_server(() => {
+    ann = add_teacher("ann")
+    course = add_course(ann, add_fall())
+    ids = ["A", "B", "C", "D", "E"].map(title => add_module(ann, course, title))
+
+    // Each module, paired with itself and with all that it needs at any depth.
+    var needs = Set.of(List.filled_by(5, i => (i, i)))
+    for (later, earlier) in pairs {
+      is_allowed = not needs.has((earlier, later))
+      expect insert_prerequisite(ids[later], ids[earlier]) == is_allowed
+      expect add_prerequisite(ann, course, ids[later], ids[earlier])
+        == if is_allowed { 204 } else { 409 }
+
+      if not is_allowed { continue }
+      for a in 0..5 {
+        for b in 0..5 {
+          if needs.has((a, later)) and needs.has((earlier, b)) { needs.add((a, b)) }
+        }
+      }
+    }
+  })
+}
+
+test "the database itself refuses a long circle, or one that's made by an update or a race" {
+  with_server(() => {
+    ann = add_teacher("ann")
+    course = add_course(ann, add_fall())
+    ids = List.filled_by(12, i => add_module(ann, course, "Week {i}"))
+    for i in 1..10 { expect insert_prerequisite(ids[i], ids[i - 1]) }
+    expect not insert_prerequisite(ids[0], ids[9])
+    with db.Pool = db.new_pool(), db.Db = test_db.of_scene() {
+      expect db.execute(
+        "update prerequisite set required_id = {ids[9]}::uuid where module_id = {ids[1]}::uuid"
+      ) fails e and e.status == 409
+    }
+
+    added = simulate(only: [], () => {
+      tasks.map_index(2, i => insert_prerequisite(ids[10 + i], ids[11 - i]))
+    })
+
+    expect added.sorted() == [false, true]
   })
 }
 
