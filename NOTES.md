@@ -40,6 +40,8 @@ SPEC.md is a short brief, so these were decided here. The owner may want them ot
   It isn't passed on to that module's own prerequisites.
 - Links to other courses are copied as they are. So is the id of a piece that was already deleted,
   and that isn't reported. Nor is a broken link in the course's own title.
+- An id is recognized in its 36-character form, in capitals or not. If a new id and the digits beside
+  it happen to spell an old id, that becomes `missing` too, and isn't reported.
 - A report is as it was when the copy was made, and only the teacher sees it.
 - A course has one teacher. To anyone but them and its students, the registrar included, it's a 404.
   But a registrar hands out every token, so has to be trusted with every account.

@@ -1,6 +1,8 @@
 // Finds and rewrites the links in a teacher's text. Ids are UUIDs, so one can't turn up by chance.
 // Each mention of one therefore counts as a link, whether it's in a path, a full URL, Markdown or
 // HTML, and no syntax has to be understood.
+part proofs/links
+
 import uuid { Uuid }
 
 // For the old course and each of its pieces, the id of its copy, or none if it's left behind.
@@ -12,39 +14,141 @@ const id_size = 36
 // within its limit. Neither of its ends is a hex digit, so it can't become part of another id.
 const missing: Str = "missing"
 
+// The id that's written at `at`, in capitals or not.
+spec fn id_at(text: [u8], at: Int) -> Uuid? {
+  if 0 <= at <= text.size - 36 { uuid.parse(text[at..at + 36]) } else { none }
+}
+
+pub spec fn mentions(text: [u8], id: Uuid) -> Bool {
+  any at in 0..text.size { id_at(text, at) == some(id) }
+}
+
+spec fn is_link_at(text: [u8], at: Int, targets: Targets) -> Bool {
+  id_at(text, at) is some(id) and targets.has(id)
+}
+
+pub spec fn has_no_links(text: [u8], targets: Targets) -> Bool {
+  every at in 0..text.size { not is_link_at(text, at, targets) }
+}
+
+// The text from `at` on, with each link replaced, and every other byte as it was.
+pub spec fn relinked(text: [u8], targets: Targets, at: Int) -> [u8] {
+  decreases text.size - at
+
+  if not (0 <= at < text.size) { return [] }
+  if id_at(text, at) is some(old_id) and targets.get(old_id) is some(target) {
+    replacement = if target is some(new_id) { uuid.text_of(new_id) } else { "missing".bytes }
+    replacement + relinked(text, targets, at + 36)
+  } else {
+    [text[at]] + relinked(text, targets, at + 1)
+  }
+}
+
 data Link { at: Size, old_id: Uuid, new_id: Uuid? }
 
-fn find_links(text: Str, targets: Targets) -> List<Link> {
-  var links = List<Link>(), at = 0
-  while at <= text.size - id_size {
-    // The test for the first hyphen saves parsing at nearly every byte.
-    if text.bytes[at + 8] == '-'
-        and uuid.parse(text.bytes[at..at + id_size]) is some(old_id)
-        and targets.get(old_id) is some(new_id) {
-      links.push(Link { at, old_id, new_id })
-      at += id_size
-    } else {
-      at += 1
-    }
+// The first link that starts at `from` or later.
+fn next_link(text: Str, from: Size, targets: Targets) -> Link? {
+  claim every at in from..(if result is some(link) { link.at } else { text.size }) {
+    not is_link_at(text, at, targets)
   }
 
-  links
+  claim if result is some(link) {
+    from <= link.at <= text.size - id_size
+      and id_at(text, link.at) == some(link.old_id)
+      and targets.get(link.old_id) == some(link.new_id)
+  }
+
+  var at = from
+  while at <= text.size - id_size {
+    // The tests for the outer hyphens save parsing at nearly every byte.
+    if text.bytes[at + 8] == '-'
+        and text.bytes[at + 23] == '-'
+        and uuid.parse(text.bytes[at..at + id_size]) is some(old_id)
+        and targets.get(old_id) is some(new_id) {
+      return Link { at, old_id, new_id }
+    }
+
+    at += 1
+  }
+
+  none
 }
 
 // Points each link at its target's copy, and leaves the rest of the text as it is.
 pub fn rewire(text: Str, targets: Targets) -> Text {
+  // Whatever the text and the new ids are, no old id is left.
+  claim has_no_links(result, targets)
+
+  // Nothing but the links is changed, unless that would have made an old id.
+  claim if has_no_links(text, targets) { result == text }
+  claim if has_no_links(relinked(text, targets, 0), targets) {
+    result == relinked(text, targets, 0)
+  }
+
   var rewired = "", done = 0
-  for link in find_links(text, targets) {
+  rewired.reserve(text.size)
+  while next_link(text, done, targets) is some(link) {
+    invariant 0 <= done <= text.size
+    invariant if done == 0 { rewired == "" }
+    invariant if has_no_links(text, targets) { done == 0 }
+    invariant rewired + relinked(text, targets, done) == relinked(text, targets, 0)
+
+    proof plain_text_is_kept(text, targets, done, link.at)
     rewired.add(text[done..link.at])
     if link.new_id is some(id) { rewired.add("{id}") } else { rewired.add(missing) }
     done = link.at + id_size
   }
 
+  proof plain_text_is_kept(text, targets, done, text.size)
   rewired.add(text[done..])
-  rewired
+  if done == 0 or next_link(rewired, 0, targets) is none { return rewired }
+
+  // A new id's last digits can complete an old id that followed it with its first digits cut off.
+  without_links(rewired, targets)
+}
+
+// Breaks every link, even one whose target is copied.
+fn without_links(text: Str, targets: Targets) -> Text {
+  claim has_no_links(result, targets)
+
+  var cleared = "", done = 0
+  while next_link(text, done, targets) is some(link) {
+    invariant 0 <= done <= text.size
+    invariant has_no_links(cleared, targets)
+    invariant cleared.size == 0 or cleared.bytes[cleared.size - 1] == 'g'
+
+    proof part_has_no_links(text, targets, done, link.at)
+    proof joining_makes_no_link(cleared, text[done..link.at], targets)
+    proof joining_makes_no_link(cleared + text[done..link.at], missing, targets)
+    cleared.add(text[done..link.at])
+    cleared.add(missing)
+    done = link.at + id_size
+  }
+
+  proof part_has_no_links(text, targets, done, text.size)
+  proof joining_makes_no_link(cleared, text[done..], targets)
+  cleared.add(text[done..])
+  cleared
 }
 
 // The old ids of the pieces that the text links to, and that are left behind.
 pub fn broken(text: Str, targets: Targets) -> List<Uuid> {
-  find_links(text, targets).filter(link => link.new_id is none).map(link => link.old_id)
+  claim every id: Uuid {
+    result.has(id) == (mentions(text, id) and targets.get(id) == some(none))
+  }
+
+  var ids = List<Uuid>(), done = 0
+  while next_link(text, done, targets) is some(link) {
+    invariant 0 <= done <= text.size
+    invariant every id in ids { mentions(text, id) and targets.get(id) == some(none) }
+    invariant every at in 0..done {
+      if id_at(text, at) is some(id) and targets.get(id) == some(none) { ids.has(id) }
+    }
+
+    if link.new_id is none { ids.push(link.old_id) }
+    proof ids_overlap_by_one_group(text, link.at)
+    done = link.at + id_size - 8  // The next one's first 8 digits may be this one's last.
+  }
+
+  ids
 }

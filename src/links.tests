@@ -54,3 +54,18 @@ test "rewiring agrees with replacing each id in turn" (fragments: List<Fragment>
   expect rewired.size <= text.size
   expect broken(text, targets()).size == text.count("{id(3)}")
 }
+
+test "a new id can't complete an old one that follows it with its start cut off" {
+  old_id = Uuid { high: 0x7777_7777_2345_6789, low: 5 }
+  new_id = Uuid { high: 1, low: 0x7777_7777 }
+  with_both: Targets = Map.of_pairs([(id(1), some(new_id)), (old_id, some(id(102)))])
+  cut = each(1..=8)
+  rewired = rewire("See {id(1)}{"{old_id}"[cut..]}.", with_both)
+  expect rewired == "See {"{new_id}"[..36 - cut]}missing."
+}
+
+test "a link is reported as broken even if it shares digits with the one before" {
+  overlapping = Uuid { high: 0x2000_0000_2345_6789, low: 5 }
+  with_both: Targets = Map.of_pairs([(id(2), some(id(101))), (overlapping, none)])
+  expect broken("{id(2)}{"{overlapping}"[1..]}", with_both) == [overlapping]
+}
