@@ -38,6 +38,8 @@ pub data Content {
 }
 
 pub fn Content.ids(self) -> List<Uuid> {
+  claim every id: Uuid { result.has(id) == @has_piece(id) }
+
   @modules.map(each => each.id) + @rubrics.map(each => each.id) + @assignments.map(each => each.id)
 }
 
@@ -65,6 +67,37 @@ pub spec fn Content.has_module(self, id: Uuid) -> Bool {
 
 pub spec fn Content.has_rubric(self, id: Uuid) -> Bool {
   any rubric in @rubrics { rubric.id == id }
+}
+
+pub spec fn Content.has_piece(self, id: Uuid) -> Bool {
+  @has_module(id) or @has_rubric(id) or any assignment in @assignments { assignment.id == id }
+}
+
+// Whether this is one of the piece's texts. It and the three below name every field, so that a new
+// one has to be considered here.
+pub spec fn Content.has_text(self, piece: Uuid, text: Str) -> Bool {
+  Content { modules, prerequisites: _, rubrics, assignments } = self
+  (any each in modules { each.id == piece and each.details.has_text(text) })
+    or (any each in rubrics { each.id == piece and each.details.has_text(text) })
+    or (any each in assignments { each.id == piece and each.details.has_text(text) })
+}
+
+spec fn ModuleDetails.has_text(self, text: Str) -> Bool {
+  ModuleDetails { title, body, position: _ } = self
+  text == title or text == body
+}
+
+spec fn RubricDetails.has_text(self, text: Str) -> Bool {
+  RubricDetails { title, criteria } = self
+  text == title or any each in criteria.value {
+    Criterion { description, points: _ } = each
+    text == description
+  }
+}
+
+spec fn AssignmentDetails.has_text(self, text: Str) -> Bool {
+  AssignmentDetails { title, body, module_id: _, rubric_id: _, due_on: _ } = self
+  text == title or text == body
 }
 
 // Every module or rubric that a piece refers to is here too.

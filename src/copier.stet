@@ -20,9 +20,45 @@ pub fn link_targets(
   whole: Content,
   picked: Content,
 ) -> links.Targets {
+  // A link leads to its target's copy if there is one, and nowhere if that's left behind. No other
+  // id is touched.
+  claim every id: Uuid {
+    result.get(id)
+      == if id == old_course {
+        some(some(new_course))
+      } else if picked.has_piece(id) {
+        some(some(new_id(new_course, id)))
+      } else if whole.has_piece(id) {
+        some(none)
+      } else {
+        none
+      }
+  }
+
   var targets = links.Targets()
-  for id in whole.ids() { targets[id] = none }
-  for id in picked.ids() { targets[id] = some(new_id(new_course, id)) }
+  (old_ids, copied_ids) = (whole.ids(), picked.ids())
+  for at, id in old_ids {
+    invariant every other: Uuid {
+      targets.get(other) == if old_ids[..at].has(other) { some(none) } else { none }
+    }
+
+    targets[id] = none
+  }
+
+  spec left_behind = targets
+  for at, id in copied_ids {
+    invariant every other: Uuid {
+      targets.get(other)
+        == if copied_ids[..at].has(other) {
+          some(some(new_id(new_course, other)))
+        } else {
+          left_behind.get(other)
+        }
+    }
+
+    targets[id] = some(new_id(new_course, id))
+  }
+
   targets[old_course] = some(new_course)
   targets
 }
@@ -49,6 +85,33 @@ pub fn Copier.copy_of(self, picked: Content) -> Content {
     result.assignments[i].id == @id(original.id)
       and result.assignments[i].details.module_id == original.details.module_id.map(id => @id(id))
       and result.assignments[i].details.rubric_id == original.details.rubric_id.map(id => @id(id))
+  }
+
+  // Each piece keeps its position, its points and its texts, with their links rewired.
+  claim every i, original in picked.modules {
+    result.modules[i].details.title == links.rewire(original.details.title, @targets)
+      and result.modules[i].details.body == links.rewire(original.details.body, @targets)
+      and result.modules[i].details.position == original.details.position
+  }
+
+  claim every i, original in picked.rubrics {
+    (was, now) = (original.details.criteria.value, result.rubrics[i].details.criteria.value)
+    result.rubrics[i].details.title == links.rewire(original.details.title, @targets)
+      and now.size == was.size
+      and every k, criterion in was {
+        now[k].description == links.rewire(criterion.description, @targets)
+          and now[k].points == criterion.points
+      }
+  }
+
+  claim every i, original in picked.assignments {
+    result.assignments[i].details.title == links.rewire(original.details.title, @targets)
+      and result.assignments[i].details.body == links.rewire(original.details.body, @targets)
+  }
+
+  // No text of the copy has an old id.
+  claim every piece: Uuid, text: Text {
+    if result.has_text(piece, text) { links.has_no_links(text, @targets) }
   }
 
   // Each deadline is at the matching meeting, and so on a day when the new class meets.
