@@ -43,22 +43,30 @@ pub fn Content.ids(self) -> List<Uuid> {
   @modules.map(each => each.id) + @rubrics.map(each => each.id) + @assignments.map(each => each.id)
 }
 
-// Visits every text that can hold a link, with the id of the piece that it's in.
-pub fn Content.for_each_text(self, visit: fn(Uuid, Str)) {
-  for each in @modules {
-    visit(each.id, each.details.title)
-    visit(each.id, each.details.body)
+// A text that can hold a link, with the id of the piece that it's in.
+pub data Passage { piece: Uuid, text: Str }
+
+pub fn Content.passages(self) -> List<Passage> {
+  claim every piece: Uuid, text: Text {
+    @has_text(piece, text) == any each in result { each.piece == piece and each.text == text }
   }
 
-  for each in @rubrics {
-    visit(each.id, each.details.title)
-    for criterion in each.details.criteria.value { visit(each.id, criterion.description) }
-  }
+  @modules.flat_map(each => each.passages())
+    + @rubrics.flat_map(each => each.passages())
+    + @assignments.flat_map(each => each.passages())
+}
 
-  for each in @assignments {
-    visit(each.id, each.details.title)
-    visit(each.id, each.details.body)
-  }
+fn Module.passages(self) -> List<Passage> {
+  [Passage { piece: @id, text: @details.title }, Passage { piece: @id, text: @details.body }]
+}
+
+fn Rubric.passages(self) -> List<Passage> {
+  [Passage { piece: @id, text: @details.title }]
+    + @details.criteria.value.map(each => Passage { piece: @id, text: each.description })
+}
+
+fn Assignment.passages(self) -> List<Passage> {
+  [Passage { piece: @id, text: @details.title }, Passage { piece: @id, text: @details.body }]
 }
 
 pub spec fn Content.has_module(self, id: Uuid) -> Bool {

@@ -4,7 +4,7 @@ import json { Json }
 import time { Date }
 import uuid { Uuid }
 import ./calendar
-import ./content { Content, Prerequisite }
+import ./content { Assignment, Content }
 import ./copier { Copier }
 import ./links
 import ./selection { Choice }
@@ -38,9 +38,43 @@ pub fn Report.new(whole: Content, choice: Choice, picked: Content, copier: Copie
     calendar.matching_meeting(entry.was_due_on, copier.from, copier.to) is none
   }
 
-  // There's an entry for each dropped prerequisite, under the module that lost it.
+  // It's listed once, under its own title, and nothing else is.
+  spec unplaced = picked.assignments.filter(each => loses_deadline(each, copier))
+  claim result.unplaced_deadlines.size == unplaced.size
+  claim every i, original in unplaced {
+    entry = result.unplaced_deadlines[i]
+    entry.assignment_id == copier.id(original.id)
+      and some(entry.was_due_on) == original.details.due_on
+      and is_title_of(entry.title, original.id, whole, copier)
+  }
+
+  // There's an entry for each dropped prerequisite, under the module that lost it, and it names the
+  // module that was required.
+  spec dropped = selection.dropped_prerequisites(whole, choice)
   claim result.dropped_prerequisites.map(entry => entry.module_id)
-    == selection.dropped_prerequisites(whole, choice).map(each => copier.id(each.module_id))
+    == dropped.map(each => copier.id(each.module_id))
+
+  claim every i, original in dropped {
+    entry = result.dropped_prerequisites[i]
+    is_title_of(entry.title, original.module_id, whole, copier)
+      and is_title_of(entry.required_title, original.required_id, whole, copier)
+  }
+
+  // There's an entry for each rubric that's copied without having been chosen.
+  spec added = picked.rubrics.filter(each => not choice.rubrics.has(each.id))
+  claim result.added_rubrics.size == added.size
+  claim every i, original in added {
+    result.added_rubrics[i].rubric_id == copier.id(original.id)
+      and is_title_of(result.added_rubrics[i].title, original.id, whole, copier)
+  }
+
+  // There's one entry for each piece that's linked to and left behind, with all that link to it.
+  spec broken = link_sources(picked, copier).entry_list()
+  claim result.broken_links.size == broken.size
+  claim every i, link in broken {
+    is_title_of(result.broken_links[i].missing_title, link.key, whole, copier)
+      and result.broken_links[i].linked_from == link.value.keys()
+  }
 
   titles = rewired_titles(whole, copier)
   Report {
@@ -63,14 +97,33 @@ pub fn Report.new(whole: Content, choice: Choice, picked: Content, copier: Copie
         was_due_on: due,
       }
     }),
-    broken_links: broken_links(picked, copier, titles),
+    broken_links: link_sources(picked, copier).map((target, pieces) => {
+      BrokenLink { missing_title: title_of(titles, target), linked_from: pieces.keys() }
+    }),
   }
+}
+
+spec fn loses_deadline(assignment: Assignment, copier: Copier) -> Bool {
+  assignment.details.due_on is some(due)
+    and calendar.matching_meeting(due, copier.from, copier.to) is none
+}
+
+// Whether `title` is that of the piece with this old id, once its links are rewired.
+spec fn is_title_of(title: Str, id: Uuid, whole: Content, copier: Copier) -> Bool {
+  links.has_no_links(title, copier.targets)
+    and ((any each in whole.modules { each.id == id and title == copier.text(each.details.title) })
+      or (any each in whole.rubrics { each.id == id and title == copier.text(each.details.title) })
+      or (any each in whole.assignments {
+        each.id == id and title == copier.text(each.details.title)
+      }))
 }
 
 // By each piece's old id.
 type Titles = Map<Uuid, Text>
 
 fn rewired_titles(whole: Content, copier: Copier) -> Titles {
+  claim every id, title in result { is_title_of(title, id, whole, copier) }
+
   var titles = Titles()
   for each in whole.modules { titles[each.id] = copier.text(each.details.title) }
   for each in whole.rubrics { titles[each.id] = copier.text(each.details.title) }
@@ -82,16 +135,43 @@ fn title_of(titles: Titles, id: Uuid) -> Text {
   titles.get(id) else panic("a course's pieces only refer to each other")
 }
 
-fn broken_links(picked: Content, copier: Copier, titles: Titles) -> List<BrokenLink> {
-  var sources = Map<Uuid, Set<Uuid>>()
-  picked.for_each_text((piece, text) => {
-    source = copier.id(piece)
-    for target in links.broken(text, copier.targets) {
-      sources.get_or_insert(target, Set()).add(source)
-    }
-  })
+// By the old id of each piece that's linked to and left behind, the copies that link to it.
+fn link_sources(picked: Content, copier: Copier) -> Map<Uuid, Set<Uuid>> {
+  claim every _, pieces in result { not pieces.is_empty() }
+  claim every target: Uuid, source: Uuid {
+    (result.get(target) is some(pieces) and pieces.has(source))
+      == (copier.targets.get(target) == some(none) and any passage in picked.passages() {
+        copier.id(passage.piece) == source and links.mentions(passage.text, target)
+      })
+  }
 
-  sources.map((target, pieces) => {
-    BrokenLink { missing_title: title_of(titles, target), linked_from: pieces.keys() }
-  })
+  var sources = Map<Uuid, Set<Uuid>>()
+  passages = picked.passages()
+  for at, passage in passages {
+    invariant every _, pieces in sources { not pieces.is_empty() }
+    invariant every target: Uuid, source: Uuid {
+      (sources.get(target) is some(pieces) and pieces.has(source))
+        == (copier.targets.get(target) == some(none) and any earlier in passages[..at] {
+          copier.id(earlier.piece) == source and links.mentions(earlier.text, target)
+        })
+    }
+
+    add_source(edit sources, links.broken(passage.text, copier.targets), copier.id(passage.piece))
+  }
+
+  sources
+}
+
+fn add_source(edit sources: Map<Uuid, Set<Uuid>>, targets: [Uuid], source: Uuid) {
+  claim if every _, pieces in old sources { not pieces.is_empty() } {
+    every _, pieces in sources { not pieces.is_empty() }
+  }
+
+  claim every target: Uuid, piece: Uuid {
+    (sources.get(target) is some(pieces) and pieces.has(piece))
+      == (((old sources).get(target) is some(earlier) and earlier.has(piece))
+        or (piece == source and targets.has(target)))
+  }
+
+  for target in targets { sources.get_or_insert(target, Set()).add(source) }
 }
