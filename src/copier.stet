@@ -109,6 +109,11 @@ pub fn Copier.copy_of(self, picked: Content) -> Content {
       and result.assignments[i].details.body == links.rewire(original.details.body, @targets)
   }
 
+  // The id that a link is given is that of a piece of the copy.
+  claim every id: Uuid {
+    if picked.has_piece(id) { result.has_piece(new_id(@new_course, id)) }
+  }
+
   // No text of the copy has an old id.
   claim every piece: Uuid, text: Text {
     if result.has_text(piece, text) { links.has_no_links(text, @targets) }

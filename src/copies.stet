@@ -35,11 +35,82 @@ data CopyRequest is Json {
   rubrics: List<Uuid> = [],
 }
 
+spec fn CopyRequest.choice(self) -> Choice {
+  Choice { modules: @modules, assignments: @assignments, rubrics: @rubrics }
+}
+
+// Whether `used` takes the chosen pieces of `source` to the course that was made for them, and
+// takes deadlines from the old course's calendar to that one's.
+spec fn is_set_up(
+  used: Copier,
+  source: Instructor,
+  destination: Instructor,
+  whole: Content,
+  picked: Content,
+) -> Bool {
+  (any load(member, _) returned loaded { identical(member, source.member) and loaded == whole })
+    and (any courses.create(_, _, id, _) returned _ { id == used.new_course })
+    and (any access.Teacher.as_instructor_of(_, _, id) returned found {
+      id == used.new_course and identical(found, some(destination))
+    })
+    and identical(
+      used.targets,
+      copier.link_targets(source.member.course.id, used.new_course, whole, picked),
+    )
+    and (any deadlines.calendar_of(_, course) returned from {
+      course == source.member.course and from == used.from
+    })
+    and (any deadlines.calendar_of(_, course) returned to {
+      course == destination.member.course and to == used.to
+    })
+}
+
 fn copy_course(
   source: Instructor,
   edit tx: Tx,
   request: CopyRequest,
 ) -> http.Noted<db.NoNote, Uuid> {
+  // The new course is this teacher's, in the term and on the days that they asked for.
+  claim before courses.create(teacher, _, id, new) {
+    teacher.id == source.teacher.id
+      and new.term_id == request.term_id
+      and new.meets_on == (request.meets_on else source.member.course.meets_on)
+      and any load(_, _) returned whole {
+        picked = selection.select(whole, request.choice())
+        targets = copier.link_targets(source.member.course.id, id, whole, picked)
+        new.title == links.rewire(request.title else source.member.course.title, targets)
+          and is_free_of(new.title, source.member.course.id, whole)
+      }
+  }
+
+  // What's saved is the copy of what was chosen, and the report on that same copy.
+  claim before save(destination, _, copied, report) {
+    any Copier.copy_of(used, picked) returned made {
+      made == copied and any load(_, _) returned whole {
+        picked == selection.select(whole, request.choice())
+          and is_set_up(used, source, destination, whole, picked)
+          and report == Report(whole, request.choice(), picked, used)
+      }
+    }
+  }
+
+  // No text that's saved mentions the old course, or any of its pieces.
+  claim before save(_, _, copied, _) {
+    any load(member, _) returned whole {
+      identical(member, source.member) and every piece: Uuid, text: Text {
+        if copied.has_text(piece, text) { is_free_of(text, source.member.course.id, whole) }
+      }
+    }
+  }
+
+  // A request that succeeds has made one course and filled it, and answers with that one.
+  claim if succeeds {
+    courses.create.calls.size == 1
+      and save.calls.size == 1
+      and save returned _
+      and any courses.create(_, _, id, _) returned _ { id == result.reply }
+  }
+
   old_course = source.member.course
   whole = load(source.member, edit tx)
   choice = checked_choice(request, whole)
@@ -62,13 +133,29 @@ fn copy_course(
     to: deadlines.calendar_of(edit tx, destination.member.course),
   }
 
-  save(destination, edit tx, to_new_course.copy_of(picked))
-  summary = json.AsText(Report(whole, choice, picked, to_new_course))
-  tx.insert(access.copy_reports(destination), SavedReport { report: summary })
+  copied = to_new_course.copy_of(picked)
+  save(destination, edit tx, copied, Report(whole, choice, picked, to_new_course))
   http.Noted { note: (), reply: new_course }
 }
 
+spec fn is_free_of(text: Str, old_course: Uuid, whole: Content) -> Bool {
+  every id: Uuid {
+    if links.mentions(text, id) { id != old_course and not whole.has_piece(id) }
+  }
+}
+
 fn checked_choice(request: CopyRequest, whole: Content) -> Choice {
+  // Any choice of the course's own pieces is accepted, unless it's empty.
+  claim succeeds
+    == (request.modules.size + request.assignments.size + request.rubrics.size > 0
+      and (every id in request.modules { whole.has_module(id) })
+      and (every id in request.assignments {
+        any each in whole.assignments { each.id == id }
+      })
+      and (every id in request.rubrics { whole.has_rubric(id) }))
+
+  claim if succeeds { result == request.choice() }
+
   if request.modules.is_empty() and request.assignments.is_empty() and request.rubrics.is_empty() {
     fail error.new(422, "Choose a module, an assignment or a rubric.", code: "nothing_chosen")
   }
@@ -101,11 +188,31 @@ fn load(member: Member, edit tx: Tx) -> Content {
   }
 }
 
-fn save(instructor: Instructor, edit tx: Tx, copied: Content) {
+fn save(instructor: Instructor, edit tx: Tx, copied: Content, take report: Report) {
+  // Each list is sent to the database whole, and so is the report.
+  claim if succeeds {
+    (any Tx.insert_all<access.Modules, sql.OneOwner, Module>(_, _, items, _) returned _ {
+      items == copied.modules
+    })
+      and (any Tx.insert_all<access.Prerequisites, sql.OneOwner, Prerequisite>(
+        _, _, items, _,
+      ) returned _ { items == copied.prerequisites })
+      and (any Tx.insert_all<access.Rubrics, sql.OneOwner, Rubric>(_, _, items, _) returned _ {
+        items == copied.rubrics
+      })
+      and (any Tx.insert_all<access.Assignments, sql.OneOwner, Assignment>(
+        _, _, items, _,
+      ) returned _ { items == copied.assignments })
+      and (any Tx.insert<access.CopyReports, sql.OneOwner, SavedReport>(_, _, saved) returned _ {
+        saved.report.value == old report
+      })
+  }
+
   _ = tx.insert_all(access.editable_modules(instructor), copied.modules)
   _ = tx.insert_all(access.editable_prerequisites(instructor), copied.prerequisites)
   _ = tx.insert_all(access.editable_rubrics(instructor), copied.rubrics)
   _ = tx.insert_all(access.editable_assignments(instructor), copied.assignments)
+  tx.insert(access.copy_reports(instructor), SavedReport { report: json.AsText(report) })
 }
 
 data SavedReport is Row { report: json.AsText<Report> }

@@ -17,6 +17,16 @@ fn holidays_of(edit tx: Tx, term: Term) -> List<Date> {
 }
 
 pub fn calendar_of(edit tx: Tx, course: Course) -> Calendar {
+  // It's made from this course's weekdays, and from the dates and holidays of its own term.
+  claim if succeeds {
+    any term_of(_, asked) returned term {
+      asked == course and any holidays_of(_, of_term) returned holidays {
+        of_term == term
+          and result == Calendar(term.starts_on, term.ends_on, course.meets_on, holidays)
+      }
+    }
+  }
+
   term = term_of(edit tx, course)
   Calendar(term.starts_on, term.ends_on, course.meets_on, holidays_of(edit tx, term))
 }
