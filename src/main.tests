@@ -8,6 +8,8 @@ import server/db { Schema }
 import server/scenarios { Reply, TestClient, anonymous, as_user }
 import server/test_db
 import ./content
+import ./model { Piece, Plan }
+import ./samples
 
 with scenarios
 
@@ -706,6 +708,162 @@ test "a holiday that's declared during a copy gets no deadline" {
     expect schedule(ann, "/courses/{id}") is [
       "Peas 2027-01-21", "Mice 2027-01-28", "Flies 2027-01-28", "Finches null",
     ] | ["Peas 2027-01-21", "Mice 2027-01-26", "Flies 2027-01-26", "Finches null"]
+  })
+}
+
+// ## Any course, against a model
+
+fn days_after(start: Str, days: Int) -> Text {
+  "{samples.date(start).plus_days(days) else panic("that's past the last date")}"
+}
+
+fn old_day(day: Int) -> Text { days_after("2026-08-31", day) }
+fn new_day(day: Int) -> Text { days_after("2027-01-11", day) }
+
+const weekday_names: List<Text> = [
+  "monday", "tuesday", "wednesday", "thursday", "friday", "saturday", "sunday",
+]
+
+// Builds the plan's course, and returns the id of each piece by its name.
+fn add_planned_course(teacher: TestClient, plan: Plan) -> Map<Text, Text> {
+  holidays = plan.old_holidays.map(day => old_day(day))
+  term = add_term(old_day(0), old_day(20), holidays.map(day => day[..]))
+  course = add_course(teacher, term)
+  var ids = Map<Text, Text>()
+  ids["course"] = course.trim_prefix("/courses/")
+  for each in model.Module.all { ids[each.name] = add_module(teacher, course, "Untitled") }
+  for each in model.Rubric.all { ids[each.name] = add_rubric(teacher, course, "Untitled") }
+  for each in model.Assignment.all {
+    ids[each.name] = add_assignment(teacher, course, Draft {
+      module_id: plan.assignments[Int(each)].module.map(module => copy ids[module.name]),
+      rubric_id: plan.assignments[Int(each)].rubric.map(rubric => copy ids[rubric.name]),
+      due_on: plan.due(each).map(day => old_day(day)),
+    })
+  }
+
+  for (module, required) in plan.prerequisites() {
+    expect add_prerequisite(teacher, course, ids[module.name], ids[required.name]) == 204
+  }
+
+  // The texts come last, since they link to any piece.
+  for piece in Piece.all {
+    (id, linked) = (ids[piece.name], plan.links(piece))
+    titled = json.object().put("title", "{piece.name} {ids[linked.title.name]}")
+    text = "See {ids[linked.text.name].upper_ascii()}"
+    (path, patch) = if model.Module.from_name(piece.name) is some(module) {
+      position = Int(plan.modules[Int(module)].position)
+      ("/modules/{id}", titled.put("body", text).put("position", position))
+    } else if model.Rubric.from_name(piece.name) is some(rubric) {
+      criterion = content.Criterion { description: text, points: plan.rubrics[Int(rubric)].points }
+      ("/rubrics/{id}", titled.put("criteria", [criterion]))
+    } else if piece is :course {
+      ("", titled.put("meets_on", plan.old_weekdays.map(day => copy weekday_names[day])))
+    } else {
+      ("/assignments/{id}", titled.put("body", text))
+    }
+
+    expect teacher.patch("{course}{path}", patch.finish()).status() == 204
+  }
+
+  ids
+}
+
+fn copy_as_planned(teacher: TestClient, plan: Plan, ids: Map<Text, Text>) -> Reply {
+  holidays = plan.new_holidays.filter(day => day <= plan.new_last_day()).map(day => new_day(day))
+  modules = model.Module.all.filter(each => plan.modules[Int(each)].is_chosen)
+  rubrics = model.Rubric.all.filter(each => plan.rubrics[Int(each)].is_chosen)
+  assignments = model.Assignment.all.filter(each => plan.assignments[Int(each)].is_chosen)
+  var body = json.object()
+    .put(
+      "term_id",
+      add_term(new_day(0), new_day(plan.new_last_day()), holidays.map(day => day[..])),
+    )
+    .put("modules", modules.map(each => copy ids[each.name]))
+    .put("rubrics", rubrics.map(each => copy ids[each.name]))
+    .put("assignments", assignments.map(each => copy ids[each.name]))
+  if plan.new_weekdays is some(days) {
+    body = body.put("meets_on", days.map(day => copy weekday_names[day]))
+  }
+
+  teacher.post("/courses/{ids["course"]}/copies", body.finish())
+}
+
+// Some fields of a reply, on one line.
+fn fields_of(reply: Reply, prefix: Str, names: [Str]) -> Text {
+  names.map(name => reply.json_at("{prefix}{name}").replace(`"`, "")).join(", ")
+}
+
+fn entries(reply: Reply, list: Str, label: Str, names: [Str]) -> List<Text> {
+  List.filled_by(
+    reply.int_at("{list}.size"),
+    i => "{label}: {fields_of(reply, "{list}.{i}.", names)}",
+  )
+}
+
+// Reads a copy and its report from the server, in the words of `Plan.expected`.
+fn described(teacher: TestClient, id: Str) -> List<Text> {
+  course = "/courses/{id}"
+  (settings, outline) = (teacher.get(course), teacher.get("{course}/outline"))
+  weekdays = List.filled_by(settings.int_at("meets_on.size"), i => {
+    weekday_names.find(settings.text_at("meets_on.{i}")) else panic("no such weekday")
+  })
+
+  var lines: List<Text> = ["course: {settings.text_at("title")}, {weekdays}"]
+  var names = Map<Text, Text>()
+  names[id] = "<course>"
+  for kind in ["module", "rubric", "assignment"] {
+    for piece in column(outline, "{kind}s", "id") {
+      reply = teacher.get("{course}/{kind}s/{piece}")
+      names[piece] = "<{reply.text_at("title").cut(' ').0}>"
+      shown: List<Str> = match kind {
+        "module" => ["title", "body", "position"]
+        "rubric" => ["title", "criteria.0.description", "criteria.0.points"]
+        else => ["title", "body", "module_id", "rubric_id", "due_on"]
+      }
+
+      lines.push("{kind}: {fields_of(reply, "", shown)}")
+    }
+  }
+
+  report = teacher.get("{course}/copy-report")
+  lines += entries(outline, "prerequisites", "prerequisite", ["module_id", "required_id"])
+  lines += entries(report, "added_rubrics", "added", ["rubric_id", "title"])
+  lines += entries(report, "dropped_prerequisites", "dropped", [
+    "module_id", "title", "required_title",
+  ])
+  lines += entries(report, "unplaced_deadlines", "unplaced", [
+    "assignment_id", "title", "was_due_on",
+  ])
+  for i, title in column(report, "broken_links", "missing_title") {
+    sources = List.filled_by(report.int_at("broken_links.{i}.linked_from.size"), k => {
+      copy names[report.text_at("broken_links.{i}.linked_from.{k}")]
+    })
+
+    lines.push("broken: {title}, {sources.sorted().join(" ")}")
+  }
+
+  for day in 0..21 {
+    names[old_day(day)] = "old day {day}"
+    names[new_day(day)] = "new day {day}"
+  }
+
+  for edit line in lines {
+    for written, name in names { line = line.replace(written, name) }
+  }
+
+  lines
+}
+
+test "a copy of any course, into any term, is what the model says" (plan: Plan) {
+  set_time_limit(2m)
+  with_server(() => {
+    ann = add_teacher("ann")
+    reply = copy_as_planned(ann, plan, add_planned_course(ann, plan))
+    if Piece.all.any(piece => piece != :course and plan.is_copied(piece)) {
+      expect described(ann, reply.text_at("id")).sorted() == plan.expected().sorted()
+    } else {
+      expect reply.text_at("code") == "nothing_chosen"
+    }
   })
 }
 

@@ -1,0 +1,161 @@
+// A plain model of copying, written from README.md and NOTES.md. It shares no code with the server.
+// A day is a number, counted from the Monday on which its term starts.
+
+pub type Day = Int where 0 <= it < 21
+pub type Days = List<Day> where it.size <= 4
+pub type Weekday = Int where 0 <= it < 7
+pub type Weekdays = List<Weekday> where 1 <= it.size <= 4
+
+pub type Module = m0 | m1 | m2
+pub type Rubric = r0 | r1
+pub type Assignment = a0 | a1 | a2 | a3
+pub type Piece = course | m0 | m1 | m2 | r0 | r1 | a0 | a1 | a2 | a3
+
+// What a piece's title and its other text link to.
+pub data Links { title: Piece, text: Piece }
+pub data ModulePlan { is_chosen: Bool, links: Links, position: i8 }
+pub data RubricPlan { is_chosen: Bool, links: Links, points: u8 }
+
+pub data AssignmentPlan {
+  is_chosen: Bool,
+  links: Links,
+  module: Module?,
+  rubric: Rubric?,
+  due: Day?,
+}
+
+// A course, and a request to copy it.
+pub data Plan {
+  title_link: Piece,
+  modules: [ModulePlan; 3],
+  rubrics: [RubricPlan; 2],
+  assignments: [AssignmentPlan; 4],
+  has_prerequisite: [Bool; 3],  // Of those in `possible_prerequisites`.
+  old_weekdays: Weekdays,
+  old_holidays: Days,
+  new_weekdays: Weekdays?,
+  new_holidays: Days,
+  days_cut_from_new_term: Day,
+}
+
+const possible_prerequisites: List<(Module, Module)> = [(:m1, :m0), (:m0, :m2), (:m1, :m2)]
+
+pub fn Plan.prerequisites(self) -> List<(Module, Module)> {
+  possible_prerequisites.filter(pair => {
+    @has_prerequisite[possible_prerequisites.find(pair) else panic("it's from that list")]
+  })
+}
+
+pub fn Plan.new_last_day(self) -> Int { 20 - @days_cut_from_new_term }
+
+// The server refuses a deadline on a holiday, so such an assignment has none.
+pub fn Plan.due(self, assignment: Assignment) -> Day? {
+  day = try @assignments[Int(assignment)].due
+  if @old_holidays.has(day) { none } else { day }
+}
+
+fn meetings(last_day: Int, weekdays: [Weekday], holidays: [Day]) -> List<Int> {
+  List
+    .filled_by(last_day + 1, day => day)
+    .filter(
+      day => weekdays.any(weekday => weekday == day % 7) and not holidays.any(off => off == day)
+    )
+}
+
+fn Plan.moved(self, due: Int) -> Int? {
+  before = meetings(20, @old_weekdays, @old_holidays)
+  after = meetings(@new_last_day(), @new_weekdays else @old_weekdays, @new_holidays)
+  passed = before.count(day => day < due)
+  if passed < before.size { after.get(passed) } else { none }
+}
+
+fn Plan.has_module(self, module: Module) -> Bool { @modules[Int(module)].is_chosen }
+
+fn Plan.has_assignment(self, assignment: Assignment) -> Bool {
+  plan = @assignments[Int(assignment)]
+  plan.is_chosen or plan.module is some(module) and @has_module(module)
+}
+
+fn Plan.has_rubric(self, rubric: Rubric) -> Bool {
+  @rubrics[Int(rubric)].is_chosen
+    or Assignment.all.any(
+      user => @has_assignment(user) and @assignments[Int(user)].rubric == rubric
+    )
+}
+
+pub fn Plan.is_copied(self, piece: Piece) -> Bool {
+  if Module.from_name(piece.name) is some(module) { return @has_module(module) }
+  if Rubric.from_name(piece.name) is some(rubric) { return @has_rubric(rubric) }
+  if Assignment.from_name(piece.name) is some(assignment) { return @has_assignment(assignment) }
+  true
+}
+
+pub fn Plan.links(self, piece: Piece) -> Links {
+  if Module.from_name(piece.name) is some(module) { return @modules[Int(module)].links }
+  if Rubric.from_name(piece.name) is some(rubric) { return @rubrics[Int(rubric)].links }
+  if Assignment.from_name(piece.name) is some(each) { return @assignments[Int(each)].links }
+  Links { title: @title_link, text: @title_link }
+}
+
+pub fn piece(name: Str) -> Piece { Piece.from_name(name) else panic("no piece has that name") }
+
+fn Plan.link(self, to: Piece) -> Text {
+  if @is_copied(to) { "<{to.name}>" } else { "missing" }
+}
+
+fn Plan.title(self, name: Str) -> Text { "{name} {@link(@links(piece(name)).title)}" }
+fn Plan.text(self, name: Str) -> Text { "See {@link(@links(piece(name)).text)}" }
+
+// A line for each thing that the copy and its report should have, in no order. The id of a piece's
+// copy is written as its name in angle brackets.
+pub fn Plan.expected(self) -> List<Text> {
+  var lines = List<Text>()
+  lines.push("course: {@title("course")}, {@new_weekdays else @old_weekdays}")
+  for module in Module.all.filter(each => @has_module(each)) {
+    position = @modules[Int(module)].position
+    lines.push("module: {@title(module.name)}, {@text(module.name)}, {position}")
+  }
+
+  for (module, required) in @prerequisites().filter(pair => @has_module(pair.0)) {
+    lines.push(
+      if @has_module(required) {
+        "prerequisite: <{module.name}>, <{required.name}>"
+      } else {
+        "dropped: <{module.name}>, {@title(module.name)}, {@title(required.name)}"
+      }
+    )
+  }
+
+  for rubric in Rubric.all.filter(each => @has_rubric(each)) {
+    plan = @rubrics[Int(rubric)]
+    lines.push("rubric: {@title(rubric.name)}, {@text(rubric.name)}, {plan.points}")
+    if not plan.is_chosen { lines.push("added: <{rubric.name}>, {@title(rubric.name)}") }
+  }
+
+  for assignment in Assignment.all.filter(each => @has_assignment(each)) {
+    (name, plan) = (assignment.name, @assignments[Int(assignment)])
+    module = if plan.module is some(its) and @has_module(its) { "<{its.name}>" } else { "null" }
+    rubric = plan.rubric.map(its => "<{its.name}>") else "null"
+    var due = "null"
+    if @due(assignment) is some(was) {
+      match @moved(was) {
+        some(day) => due = "new day {day}"
+        none => lines.push("unplaced: <{name}>, {@title(name)}, old day {was}")
+      }
+    }
+
+    lines.push("assignment: {@title(name)}, {@text(name)}, {module}, {rubric}, {due}")
+  }
+
+  for target in Piece.all.filter(each => not @is_copied(each)) {
+    sources = Piece.all
+      .filter(each => each != :course and @is_copied(each))
+      .filter(each => @links(each).title == target or @links(each).text == target)
+      .map(each => "<{each.name}>")
+    if not sources.is_empty() {
+      lines.push("broken: {@title(target.name)}, {sources.sorted().join(" ")}")
+    }
+  }
+
+  lines
+}
