@@ -7,6 +7,7 @@ import server/access_test { Customer }
 import server/db { Schema }
 import server/scenarios { Reply, TestClient, anonymous, as_user }
 import server/test_db
+import server/two_worlds
 import ./content
 import ./model { Piece, Plan }
 import ./samples
@@ -868,6 +869,52 @@ test "a copy of any course, into any term, is what the model says" (plan: Plan) 
 }
 
 // ## Every route
+
+// A write takes seconds to try in two worlds. These never look at students' work, and a student's
+// role alone gets them refused, so they're left to the test of access below.
+const unrelated_writes: List<Str> = [
+  "POST /accounts",
+  "POST /accounts/:id/token",
+  "POST /terms",
+  "DELETE /terms/:id",
+  "PUT /terms/:id/holidays/:day",
+  "DELETE /terms/:id/holidays/:day",
+  "POST /courses",
+  "PUT /courses/:course/students/:student",
+  "DELETE /courses/:course/students/:student",
+  "POST /courses/:course/modules",
+  "PATCH /courses/:course/modules/:id",
+  "DELETE /courses/:course/modules/:id",
+  "PUT /courses/:course/modules/:id/prerequisites/:required",
+  "DELETE /courses/:course/modules/:id/prerequisites/:required",
+  "POST /courses/:course/rubrics",
+  "PATCH /courses/:course/rubrics/:id",
+  "DELETE /courses/:course/rubrics/:id",
+  "POST /courses/:course/assignments",
+  "PATCH /courses/:course/assignments/:id",
+]
+
+test "no reply tells a student of a classmate's work or grade, or that their course was copied" {
+  set_time_limit(5m)
+  two_worlds.run(with_server, except: unrelated_writes, worlds => {
+    (ann, fall) = (add_teacher("ann"), add_fall())
+    course = add_course(ann, fall)
+    (sam, tia) = (enroll(ann, course, "sam"), enroll(ann, course, "tia"))
+    id = add_assignment(ann, course)
+    essay = "{course}/assignments/{id}"
+    _ = worlds.secretly(owner: ann, outsiders: [tia.client], () => {
+      expect submit(sam, essay, "By Sam") == 204 and grade(ann, essay, sam, "Good") == 204
+      ann.post(
+        "{course}/copies",
+        json.object().put("term_id", fall).put("assignments", [id]).finish(),
+      )
+    })
+
+    _ = tia.client.delete(essay)
+    _ = grade(tia.client, essay, sam, "Poor")
+    _ = submit(tia, essay, "By Tia")
+  })
+}
 
 fn set_up_class(name: Str) -> Customer {
   (teacher, fall) = (add_teacher("{name} teacher"), add_fall())
