@@ -9,7 +9,7 @@ import server/scenarios { Reply, TestClient, anonymous, as_user }
 import server/test_db
 import server/two_worlds
 import ./content
-import ./model { Piece, Plan }
+import ./model { Piece, Plan, Timetable }
 import ./samples
 
 with scenarios
@@ -864,6 +864,30 @@ test "a copy of any course, into any term, is what the model says" (plan: Plan) 
       expect described(ann, reply.text_at("id")).sorted() == plan.expected().sorted()
     } else {
       expect reply.text_at("code") == "nothing_chosen"
+    }
+  })
+}
+
+test "late holidays move each course's deadlines as the model says" (
+  timetables: [Timetable; 3],
+  holidays: model.Days,
+) {
+  set_time_limit(2m)
+  with_server(() => {
+    (ann, term) = (add_teacher("ann"), add_term(old_day(0), old_day(20)))
+    paths = timetables.map(timetable => {
+      course = add_course(ann, term)
+      meets_on = timetable.weekdays.map(day => copy weekday_names[day])
+      expect ann.patch(course, json.object().put("meets_on", meets_on).finish()).status() == 204
+      timetable.deadlines.map(day => {
+        "{course}/assignments/{add_assignment(ann, course, Draft { due_on: old_day(day) })}"
+      })
+    })
+
+    for day in holidays { expect set_holiday(term, old_day(day)).status() == 204 }
+    for i, timetable in timetables {
+      expect paths[i].map(path => fields_of(ann.get(path), "", ["due_on"]))
+        == timetable.after(holidays).map(due => due.map(day => old_day(day)) else "null")
     }
   })
 }

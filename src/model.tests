@@ -1,5 +1,5 @@
-// A plain model of copying, written from README.md and NOTES.md. It shares no code with the server.
-// A day is a number, counted from the Monday on which its term starts.
+// A plain model of copying and of late holidays, written from README.md and NOTES.md. It shares no
+// code with the server. A day is a number, counted from the Monday on which its term starts.
 
 pub type Day = Int where 0 <= it < 21
 pub type Days = List<Day> where it.size <= 4
@@ -158,4 +158,24 @@ pub fn Plan.expected(self) -> List<Text> {
   }
 
   lines
+}
+
+// A course's weekdays, and the deadline of each of its assignments.
+pub data Timetable { weekdays: Weekdays, deadlines: Days }
+
+// Where the deadlines end up once these holidays have been declared, one after another.
+pub fn Timetable.after(self, holidays: [Day]) -> List<Int?> {
+  var deadlines: List<Int?> = @deadlines.map(day => some(Int(day)))
+  for at, holiday in holidays {
+    if not deadlines.has(some(holiday)) { continue }
+    next = meetings(20, @weekdays, holidays[..=at])
+      .first_where(day => day > holiday)
+      .map(day => copy day)
+    for edit due in deadlines {
+      day = due else continue
+      if day == holiday or (next is some(meeting) and holiday < day < meeting) { due = next }
+    }
+  }
+
+  deadlines
 }
