@@ -118,9 +118,11 @@ fn copy_course(
 
   new_course = uuid.v4(Random.bytes(16))
   targets = copier.link_targets(old_course.id, new_course, whole, picked)
+  title = links.rewire(request.title else old_course.title, targets)
+  proof no_links_leaves_no_old_id(title, targets, old_course.id, whole)
   courses.create(source.teacher, edit tx, new_course, NewCourse {
     // allow(slow-guard): a title has at most 200 characters to count.
-    title: links.rewire(request.title else old_course.title, targets),
+    title,
     term_id: request.term_id,
     meets_on: request.meets_on else old_course.meets_on,
   })
@@ -134,6 +136,15 @@ fn copy_course(
   }
 
   copied = to_new_course.copy_of(picked)
+
+  // The copy's texts have no links, and every old id would count as one.
+  prove every piece: Uuid, text: Text {
+    if copied.has_text(piece, text) { is_free_of(text, old_course.id, whole) }
+  } by {
+    prove links.has_no_links(text, to_new_course.targets)
+    no_links_leaves_no_old_id(text, to_new_course.targets, old_course.id, whole)
+  }
+
   save(destination, edit tx, copied, Report(whole, choice, picked, to_new_course))
   http.Noted { note: (), reply: new_course }
 }
@@ -142,6 +153,21 @@ spec fn is_free_of(text: Str, old_course: Uuid, whole: Content) -> Bool {
   every id: Uuid {
     if links.mentions(text, id) { id != old_course and not whole.has_piece(id) }
   }
+}
+
+proof fn no_links_leaves_no_old_id(
+  text: Str,
+  targets: links.Targets,
+  old_course: Uuid,
+  whole: Content,
+) {
+  require links.has_no_links(text, targets)
+  require targets.has(old_course),
+    every id: Uuid {
+      if whole.has_piece(id) { targets.has(id) }
+    }
+
+  claim is_free_of(text, old_course, whole)
 }
 
 fn checked_choice(request: CopyRequest, whole: Content) -> Choice {
