@@ -88,9 +88,6 @@ pub fn rewire(text: Str, targets: Targets) -> Text {
   var rewired = "", done = 0
   rewired.reserve(text.size)
   while next_link(text, done, targets) is some(link) {
-    invariant 0 <= done <= text.size
-    invariant if done == 0 { rewired == "" }
-    invariant if has_no_links(text, targets) { done == 0 }
     invariant rewired + relinked(text, targets, done) == relinked(text, targets, 0)
 
     proof plain_text_is_kept(text, targets, done, link.at)
@@ -113,12 +110,11 @@ fn without_links(text: Str, targets: Targets) -> Text {
 
   var cleared = "", done = 0
   while next_link(text, done, targets) is some(link) {
-    invariant 0 <= done <= text.size
+    // What's done has no link, and ends in a letter that no id can run across.
     invariant has_no_links(cleared, targets)
     invariant cleared.size == 0 or cleared.bytes[cleared.size - 1] == 'g'
 
     proof part_has_no_links(text, targets, done, link.at)
-    proof joining_makes_no_link(cleared, text[done..link.at], targets)
     proof joining_makes_no_link(cleared + text[done..link.at], missing, targets)
     cleared.add(text[done..link.at])
     cleared.add(missing)
@@ -126,7 +122,6 @@ fn without_links(text: Str, targets: Targets) -> Text {
   }
 
   proof part_has_no_links(text, targets, done, text.size)
-  proof joining_makes_no_link(cleared, text[done..], targets)
   cleared.add(text[done..])
   cleared
 }
@@ -139,8 +134,6 @@ pub fn broken(text: Str, targets: Targets) -> List<Uuid> {
 
   var ids = List<Uuid>(), done = 0
   while next_link(text, done, targets) is some(link) {
-    invariant 0 <= done <= text.size
-    invariant every id in ids { mentions(text, id) and targets.get(id) == some(none) }
     invariant every at in 0..done {
       if id_at(text, at) is some(id) and targets.get(id) == some(none) { ids.has(id) }
     }

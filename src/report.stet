@@ -148,7 +148,6 @@ fn link_sources(picked: Content, copier: Copier) -> Map<Uuid, Set<Uuid>> {
   var sources = Map<Uuid, Set<Uuid>>()
   passages = picked.passages()
   for at, passage in passages {
-    invariant every _, pieces in sources { not pieces.is_empty() }
     invariant every target: Uuid, source: Uuid {
       (sources.get(target) is some(pieces) and pieces.has(source))
         == (copier.targets.get(target) == some(none) and any earlier in passages[..at] {

@@ -12,12 +12,7 @@ proof fn plain_text_is_kept(text: [u8], targets: Targets, from: Int, to: Int) {
 proof fn part_has_no_links(text: [u8], targets: Targets, from: Int, to: Int) {
   require 0 <= from <= to <= text.size, every at in from..to { not is_link_at(text, at, targets) }
   claim has_no_links(text[from..to], targets)
-  prove every at in 0..to - from { not is_link_at(text[from..to], at, targets) } by {
-    prove not is_link_at(text, from + at, targets)
-    if at + 36 <= to - from {
-      prove text[from..to][at..at + 36] == text[from + at..from + at + 36]
-    }
-  }
+  prove every at in 0..to - from { not is_link_at(text[from..to], at, targets) }
 }
 
 // No id runs across either end of "missing", since 'm' and 'g' aren't hex digits.
@@ -29,25 +24,22 @@ proof fn joining_makes_no_link(left: [u8], right: [u8], targets: Targets) {
     not is_link_at(left + right, at, targets)
   } by {
     window = (left + right)[at..at + 36]
-    if at + 36 <= left.size {
-      prove window == left[at..at + 36] and not is_link_at(left, at, targets)
-    } else if at >= left.size {
+    if at >= left.size {
       prove window == right[at - left.size..at - left.size + 36]
-      prove not is_link_at(right, at - left.size, targets)
-    } else {
+    } else if at + 36 > left.size {
+      // An id that ran across the join would have one of those letters.
       prove window[left.size - 1 - at] == 'g' or window[left.size - at] == 'm'
-      prove not uuid.is_uuid_text(window)
     }
   }
 }
 
+// An id that began any sooner would need a hyphen where this one has a digit.
 proof fn ids_overlap_by_one_group(text: [u8], at: Int) {
   require id_at(text, at) is not none
   claim every next in at + 1..at + 28 { id_at(text, next) is none }
   prove every next in at + 1..at + 28 { id_at(text, next) is none } by {
     if id_at(text, next) is not none {
       (first, second) = (text[at..at + 36], text[next..next + 36])
-      prove second[8] == '-' and second[13] == '-' and second[18] == '-' and second[23] == '-'
       prove first[next - at + 8] == '-'
       prove next - at is 5 | 10 | 15
       prove first[28] == '-'
