@@ -23,6 +23,8 @@ SPEC.md is a short brief, so these were decided here. The owner may want them ot
 6. Nothing is dropped without my being told: the report lists each prerequisite that was dropped,
    and each deadline that no longer fits.
 7. As a student I see only my own courses, and no other student sees my work or grades.
+8. My copy keeps the titles, bodies, positions and points of what I chose. Only its links change.
+9. No deadline is outside its term, and no prerequisites form a circle.
 
 ## Other rules
 - A deadline is a day, with no time. A teacher may put it on any day of the term but a holiday.
@@ -34,8 +36,7 @@ SPEC.md is a short brief, so these were decided here. The owner may want them ot
   by the calendar as it is at that moment.
 - A copy always makes a new course, for the same teacher and with no students. It may be in any
   term, even the same one. At least one piece has to be chosen.
-- A prerequisite is between two modules of one course, and they can't form a circle. It's shown to
-  students, and locks nothing.
+- A prerequisite is between two modules of one course. It's shown to students, and locks nothing.
 - A prerequisite is reported as dropped if its module is copied and the one that it requires isn't.
   It isn't passed on to that module's own prerequisites.
 - Links to other courses are copied as they are. So is the id of a piece that was already deleted,

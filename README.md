@@ -76,26 +76,52 @@ done once. A list with `items` and `next` takes `?after=` and `?limit=`. Below, 
 | `GET /healthz` | Anyone | |
 
 ## What's proved, and what isn't
-**Proved,** of the code that works out a copy. Loading its inputs and saving it are only tested.
+**Proved,** of the code that works out a copy:
 - A class meets on just its weekdays within the term, and never on a holiday.
-- Each copied deadline is at the meeting with the same number. If there's none, it has no deadline
-  and is in the report.
+- Each copied deadline is at the meeting with the same number. If there's none, it has no deadline.
 - Two deadlines never swap in a copy, and only come to share a day if no meeting had separated them.
 - The copy has just the chosen pieces, their modules' assignments and the rubrics that those need.
   A rubric is copied once, and every assignment that shared it refers to that copy.
-- Every module or rubric that a copied assignment or prerequisite refers to is in the copy.
-- Each prerequisite of a chosen module is either copied, or has an entry in the report under that
-  module. The report's titles are only tested.
-- The day to which a late holiday postpones a deadline is a meeting, isn't that holiday, and swaps
-  no deadlines. Finding the deadlines to postpone is only tested.
+- Every module or rubric that a copied assignment or prerequisite refers to is in the copy, given
+  that it was in the old course, which the database checks.
+- No title, body or criterion of the copy has the id of the old course or of one of its pieces. Nor
+  does the new course's title, or a title in the report. This is about an id's usual 36 characters,
+  in capitals or not, and not about one that's encoded or has lost its hyphens.
+- Each piece keeps its position, its points and its texts. In a text, a link gets the id of its
+  target's copy, or `missing`, and every other byte stays. The exception is a text in which that
+  would happen to spell an old id. The old id is proved to be gone, but the rest is only tested.
+- The report has one entry for each deadline that's lost, each prerequisite that's dropped and each
+  rubric that's added, with the right ids and titles, and no others. It has one for each piece that's
+  linked to and left behind, with just the pieces that link to it.
+
+**Proved,** of the copy route:
+- Its check of the choice refuses just one that's empty, or has a piece that isn't the course's.
+- It asks for one new course, for this teacher, in the term and on the days that were requested.
+- It moves deadlines from the old course's calendar to the new one's. Each is made from that course's
+  weekdays, and the dates and holidays that were read for its term.
+- If it succeeds, it has sent the database the whole copy of what it loaded, and the report on that.
+
+**Proved,** of a late holiday: the day to which it postpones a deadline is a meeting, isn't that
+holiday, and swaps no deadlines. Finding the deadlines to postpone is only tested.
+
+**Where the proofs stop.** They're about calls that return, so they don't rule out a panic, which
+would fail the request and save nothing. They can't see what a SQL statement does. So it's only
+tested that the right rows are read, that they're saved as sent and under the new course, and that
+the reply shows the saved report. A copy's ids are hashes, and nothing proves that those differ.
 
 **Checked by the compiler.** Only the routes for handing in and grading can reach students' work, so
 a copy can't.
 
-**Checked by the database, on every write.** No deadline is on a holiday, no two pieces of a kind
-share an id, and no assignment or prerequisite refers to another course's module or rubric.
+**Checked by the database, on every write.** No deadline is on a holiday or outside its term. No
+prerequisites form a circle. No two pieces of a kind share an id, and no assignment or prerequisite
+refers to another course's module or rubric.
 
-**Only tested.** That text is carried over, and that its links are rewired, reported if broken, and
-never point back. Who may see and change what, on every route. That a copy is made whole and once,
-despite crashes, retries and a holiday that's declared meanwhile. The largest course, of 40 MB,
-copies in about 3 seconds.
+**Only tested.**
+- That the server agrees with a plain model, on copies of small generated courses and on late
+  holidays.
+- Who may see and change what, on every route but the one for tokens, which has a scene of its own.
+- That no reply to a student depends on a classmate's work or grade, or on a copy of their course.
+  That covers the reads, and the writes that involve work or the course as a whole.
+- That a copy is made whole and once, despite crashes, retries and a holiday that's declared
+  meanwhile.
+- That the largest course, of 40 MB, can be copied. It takes 2 to 3 seconds.
