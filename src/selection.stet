@@ -53,6 +53,9 @@ pub fn select(course: Content, choice: Choice) -> Content {
   claim every each in result.prerequisites { course.prerequisites.has(each) }
   claim result.modules.size == course.modules.count(each => choice.modules.has(each.id))
   claim result.assignments.size == course.assignments.count(each => is_wanted(each, choice))
+  claim result.prerequisites.size == course.prerequisites.count(each => {
+    choice.modules.has(each.module_id) and choice.modules.has(each.required_id)
+  })
 
   // A rubric is taken if it's chosen or needed, and no more often than the course has it.
   claim every rubric in course.rubrics {
@@ -108,6 +111,11 @@ pub fn dropped_prerequisites(course: Content, choice: Choice) -> List<Prerequisi
       == (course.prerequisites.has(each)
         and choice.modules.has(each.module_id)
         and not choice.modules.has(each.required_id))
+  }
+
+  // None is listed more often than the course has it.
+  claim every each: Prerequisite {
+    result.count(other => other == each) <= course.prerequisites.count(other => other == each)
   }
 
   course.prerequisites.filter(each => {
