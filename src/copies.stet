@@ -3,7 +3,7 @@ import error
 import json { Json }
 import sql { Row }
 import uuid { Uuid }
-import server/db { Tx }
+import server/db { Db, Tx }
 import server/http { Created }
 import server/row
 import server/verbs { Verbs }
@@ -70,6 +70,14 @@ fn copy_course(
   edit tx: Tx,
   request: CopyRequest,
 ) -> http.Noted<db.NoNote, Uuid> {
+  // It writes nothing but the new course and what's saved in it.
+  claim never uses Db.write except [courses.create, save]
+
+  // No course is made until the choice has been checked against the old course's pieces.
+  claim before courses.create(_, _, _, _) {
+    any load(_, _) returned whole { checked_choice(request, whole) returned _ }
+  }
+
   // The new course is this teacher's, in the term and on the days that they asked for.
   claim before courses.create(teacher, _, id, new) {
     teacher.id == source.teacher.id
@@ -233,6 +241,10 @@ fn save(instructor: Instructor, edit tx: Tx, copied: Content, take report: Repor
         saved.report.value == old report
       })
   }
+
+  // Nothing else is written.
+  claim never uses Db.write except [Tx.insert_all, Tx.insert]
+  claim Tx.insert_all.calls.size <= 4 and Tx.insert.calls.size <= 1
 
   _ = tx.insert_all(access.editable_modules(instructor), copied.modules)
   _ = tx.insert_all(access.editable_prerequisites(instructor), copied.prerequisites)
