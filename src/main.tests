@@ -940,6 +940,32 @@ test "no reply tells a student of a classmate's work or grade, or that their cou
   })
 }
 
+// Above, Tia has handed in her own work, and Sam's is graded. Here she's sent the refusals for a
+// student who hasn't, and there's work that's waiting for a grade too.
+test "no reply tells a student who has handed in nothing of their classmates' work" {
+  set_time_limit(5m)
+  tried_above: List<Str> = [
+    "PATCH /courses/:course",
+    "DELETE /courses/:course",
+    "POST /courses/:course/copies",
+  ]
+
+  two_worlds.run(with_server, except: unrelated_writes + tried_above, worlds => {
+    ann = add_teacher("ann")
+    course = add_course(ann, add_fall())
+    (rex, sam, tia) =
+      (enroll(ann, course, "rex"), enroll(ann, course, "sam"), enroll(ann, course, "tia"))
+    essay = "{course}/assignments/{add_assignment(ann, course)}"
+    _ = worlds.secretly(owner: ann, outsiders: [tia.client], () => {
+      expect submit(sam, essay, "By Sam") == 204 and grade(ann, essay, sam, "Good") == 204
+      expect submit(rex, essay, "By Rex") == 204
+      ann.get("{essay}/submissions")
+    })
+
+    _ = tia.client.delete(essay)
+  })
+}
+
 fn set_up_class(name: Str) -> Customer {
   (teacher, fall) = (add_teacher("{name} teacher"), add_fall())
   course = add_course(teacher, fall, "{name} course")
