@@ -36,6 +36,7 @@ SPEC.md is a short brief, so these were decided here. The owner may want them ot
   by the calendar as it is at that moment.
 - A copy always makes a new course, for the same teacher and with no students. It may be in any
   term, even the same one. At least one piece has to be chosen.
+- A copy lists its pieces in the old outline's order, even if their deadlines now share a day.
 - A prerequisite is between two modules of one course. It's shown to students, and locks nothing.
 - A prerequisite is reported as dropped if its module is copied and the one that it requires isn't.
   It isn't passed on to that module's own prerequisites.

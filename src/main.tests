@@ -595,6 +595,32 @@ test "a copy has the chosen modules, their one rubric, new links and new deadlin
   })
 }
 
+test "a copy keeps the outline's order, even of deadlines that a holiday has put on one day" {
+  with_server(() => {
+    (ann, fall) = (add_teacher("ann"), add_fall())
+    course = add_course(ann, fall)
+    modules = ["Last", "First", "Second"].map(title => add_module(ann, course, title))
+    expect ann.patch("{course}/modules/{modules[0]}", `{"position":1}`).status() == 204
+    rubrics = ["Lab", "Essay", "Talk"].map(title => add_rubric(ann, course, title))
+    assignments = [("C", "2026-09-16"), ("B", "2026-09-15"), ("A", "2026-09-14")].map(
+      ((title, due_on)) => add_assignment(ann, course, Draft { title, due_on })
+    )
+    expect set_holiday(fall, "2026-09-14").status() == 204
+    expect schedule(ann, course) == ["A 2026-09-16", "B 2026-09-16", "C 2026-09-16"]
+
+    body = json.object()
+      .put("term_id", add_spring())
+      .put("modules", modules)
+      .put("rubrics", rubrics.reversed())
+      .put("assignments", assignments)
+    copied = "/courses/{ann.post("{course}/copies", body.finish()).text_at("id")}"
+    outline = ann.get("{copied}/outline")
+    expect column(outline, "modules", "title") == ["First", "Second", "Last"]
+    expect column(outline, "rubrics", "title") == ["Lab", "Essay", "Talk"]
+    expect schedule(ann, copied) == ["A 2027-01-20", "B 2027-01-20", "C 2027-01-20"]
+  })
+}
+
 test "a refused copy leaves nothing behind" {
   with_server(() => {
     ann = add_teacher("ann")
