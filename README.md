@@ -95,19 +95,22 @@ done once. A list with `items` and `next` takes `?after=` and `?limit=`. Below, 
   linked to and left behind, with just the pieces that link to it.
 
 **Proved,** of the copy route:
-- Its check of the choice refuses just one that's empty, or has a piece that isn't the course's.
+- It checks the choice before it makes a course. That check refuses just a choice that's empty, or
+  has a piece that isn't the course's.
 - It asks for one new course, for this teacher, in the term and on the days that were requested.
 - It moves deadlines from the old course's calendar to the new one's. Each is made from that course's
   weekdays, and the dates and holidays that were read for its term.
 - If it succeeds, it has sent the database the whole copy of what it loaded, and the report on that.
+  It writes nothing but those and the new course.
 
 **Proved,** of a late holiday: the day to which it postpones a deadline is a meeting, isn't that
 holiday, and swaps no deadlines. Finding the deadlines to postpone is only tested.
 
 **Where the proofs stop.** They're about calls that return, so they don't rule out a panic, which
 would fail the request and save nothing. They can't see what a SQL statement does. So it's only
-tested that the right rows are read, that they're saved as sent and under the new course, and that
-the reply shows the saved report. A copy's ids are hashes, and nothing proves that those differ.
+tested that the right rows are read, in the right order, that the course and its rows are saved as
+sent and belong together, and that the reply shows the saved report. That a valid copy is accepted
+is only tested too. A copy's ids are hashes, and nothing proves that those differ.
 
 **Checked by the compiler.** Only the routes for handing in and grading can reach students' work, so
 a copy can't.
@@ -121,7 +124,8 @@ refers to another course's module or rubric.
   holidays.
 - Who may see and change what, on every route but the one for tokens, which has a scene of its own.
 - That no reply to a student depends on a classmate's work or grade, or on a copy of their course.
-  That covers the reads, and the writes that involve work or the course as a whole.
+  That covers the reads, and the writes that involve work or the course as a whole. The tests of
+  work try a student who has handed in their own, and one who hasn't.
 - That a copy is made whole and once, despite crashes, retries and a holiday that's declared
   meanwhile.
 - That the largest course, of 40 MB, can be copied. It takes 2 to 3 seconds.
