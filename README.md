@@ -128,4 +128,4 @@ refers to another course's module or rubric.
   work try a student who has handed in their own, and one who hasn't.
 - That a copy is made whole and once, despite crashes, retries and a holiday that's declared
   meanwhile.
-- That the largest course, of 40 MB, can be copied. It takes 2 to 3 seconds.
+- That the largest course, of 40 MB, can be copied. It takes 2 to 4 seconds.
