@@ -1,10 +1,13 @@
 #!/usr/bin/env python3
 """Fills a course to every quota through the built server, and copies it. Prints the times."""
+import concurrent.futures
+import contextlib
 import datetime
 import http.client
 import json
 import os
 import subprocess
+import threading
 import time
 
 REGISTRAR = "a token for the largest course"
@@ -13,10 +16,16 @@ PORT = int(os.environ["PORT"])
 REACH = int(os.environ.get("REACH", 10))
 TITLE = "\U0001f4da" * 200
 EVERY_DAY = ["monday", "tuesday", "wednesday", "thursday", "friday", "saturday", "sunday"]
-connection = http.client.HTTPConnection("127.0.0.1", PORT, timeout=60)
 
 
-def call(token, method, path, body=None, status=None):
+def connect():
+    return http.client.HTTPConnection("127.0.0.1", PORT, timeout=150)
+
+
+connection = connect()
+
+
+def call(token, method, path, body=None, status=None, connection=connection):
     headers = {"authorization": f"Bearer {token}", "content-type": "application/json"}
     connection.request(method, path, None if body is None else json.dumps(body), headers)
     response = connection.getresponse()
@@ -48,13 +57,40 @@ def add_term(start):
     return term["id"], days
 
 
+def add_teacher(name):
+    account = call(REGISTRAR, "POST", "/accounts", {"name": name, "role": "teacher"})["id"]
+    return call(REGISTRAR, "POST", f"/accounts/{account}/token")["token"]
+
+
+@contextlib.contextmanager
+def colleague_at_work(term, days):
+    """Meanwhile another teacher keeps moving a deadline of their own, and is never refused."""
+    bo = add_teacher("Bo")
+    course = call(bo, "POST", "/courses", {"title": "Art", "term_id": term, "meets_on": EVERY_DAY})["id"]
+    essay = call(bo, "POST", f"/courses/{course}/assignments", {"title": "Essay"})["id"]
+    done = threading.Event()
+
+    def work():
+        own, edits = connect(), 0
+        while not done.wait(0.1):
+            edits += 1
+            call(bo, "PATCH", f"/courses/{course}/assignments/{essay}", {"due_on": days[edits % len(days)]}, connection=own)
+
+    with concurrent.futures.ThreadPoolExecutor() as pool:
+        working = pool.submit(work)
+        try:
+            yield
+        finally:
+            done.set()
+        working.result()
+
+
 def fill(text, size):
     return (text * (size // len(text) + 1))[:size]
 
 
 def run():
-    account = call(REGISTRAR, "POST", "/accounts", {"name": "Ann", "role": "teacher"})["id"]
-    ann = call(REGISTRAR, "POST", f"/accounts/{account}/token")["token"]
+    ann = add_teacher("Ann")
     old_term, old_days = add_term(datetime.date(2025, 1, 1))
     new_term, new_days = add_term(datetime.date(2028, 1, 1))
     for day in new_days[1::2]:
@@ -90,7 +126,8 @@ def run():
         call(ann, "PUT", f"{course}/modules/{modules[later]}/prerequisites/{modules[earlier]}")
     timed("searching for a circle", ann, "PUT", f"{course}/modules/{modules[-1]}/prerequisites/{modules[-2]}")
 
-    whole = timed("copying it all", ann, "POST", f"{course}/copies", {"term_id": new_term, "modules": modules})
+    with colleague_at_work(new_term, meetings[-2:]):
+        whole = timed("copying it all", ann, "POST", f"{course}/copies", {"term_id": new_term, "modules": modules})
     outline = timed("its outline", ann, "GET", f"/courses/{whole['id']}/outline")
     assert [len(outline[kind]) for kind in ["modules", "prerequisites", "rubrics", "assignments"]] == [200, len(pairs), 200, 1_000]
     placed = sorted(meetings[n % 731] for n in range(1_000) if n % 731 < len(meetings))
