@@ -1,5 +1,6 @@
 #!/usr/bin/env python3
-"""Fills a course to every quota through the built server, and copies it. Prints the times."""
+"""Fills a course to every quota through the built server and copies it, and then has a holiday
+postpone a large school's deadlines. Another teacher works all through these. Prints the times."""
 import concurrent.futures
 import contextlib
 import datetime
@@ -89,7 +90,7 @@ def fill(text, size):
     return (text * (size // len(text) + 1))[:size]
 
 
-def run():
+def largest_course():
     ann = add_teacher("Ann")
     old_term, old_days = add_term(datetime.date(2025, 1, 1))
     new_term, new_days = add_term(datetime.date(2028, 1, 1))
@@ -124,33 +125,47 @@ def run():
     pairs = [(later, earlier) for later in reversed(range(200)) for earlier in range(max(later - REACH, 0), later)]
     for later, earlier in pairs:
         call(ann, "PUT", f"{course}/modules/{modules[later]}/prerequisites/{modules[earlier]}")
-    timed("searching for a circle", ann, "PUT", f"{course}/modules/{modules[-1]}/prerequisites/{modules[-2]}")
 
     with colleague_at_work(new_term, meetings[-2:]):
+        timed("searching for a circle", ann, "PUT", f"{course}/modules/{modules[-1]}/prerequisites/{modules[-2]}")
+
         whole = timed("copying it all", ann, "POST", f"{course}/copies", {"term_id": new_term, "modules": modules})
-    outline = timed("its outline", ann, "GET", f"/courses/{whole['id']}/outline")
-    assert [len(outline[kind]) for kind in ["modules", "prerequisites", "rubrics", "assignments"]] == [200, len(pairs), 200, 1_000]
-    placed = sorted(meetings[n % 731] for n in range(1_000) if n % 731 < len(meetings))
-    assert [each["due_on"] for each in outline["assignments"]] == placed + [None] * (1_000 - len(placed))
-    assert len(whole["report"]["unplaced_deadlines"]) == 1_000 - len(placed)
-    last = call(ann, "GET", f"/courses/{whole['id']}/assignments/{outline['assignments'][-1]['id']}")
-    assert whole["id"] in last["body"] and not any(old in last["body"] for old in ids)
+        outline = timed("its outline", ann, "GET", f"/courses/{whole['id']}/outline")
+        assert [len(outline[kind]) for kind in ["modules", "prerequisites", "rubrics", "assignments"]] == [200, len(pairs), 200, 1_000]
+        placed = sorted(meetings[n % 731] for n in range(1_000) if n % 731 < len(meetings))
+        assert [each["due_on"] for each in outline["assignments"]] == placed + [None] * (1_000 - len(placed))
+        assert len(whole["report"]["unplaced_deadlines"]) == 1_000 - len(placed)
+        last = call(ann, "GET", f"/courses/{whole['id']}/assignments/{outline['assignments'][-1]['id']}")
+        assert whole["id"] in last["body"] and not any(old in last["body"] for old in ids)
 
-    # Leaving the first half behind makes the longest report.
-    half = timed("copying half", ann, "POST", f"{course}/copies", {"term_id": new_term, "modules": modules[100:]})
-    assert len(half["report"]["dropped_prerequisites"]) == sum(earlier < 100 <= later for later, earlier in pairs)
-    assert timed("its report", ann, "GET", f"/courses/{half['id']}/copy-report") == half["report"]
+        # Leaving the first half behind makes the longest report.
+        half = timed("copying half", ann, "POST", f"{course}/copies", {"term_id": new_term, "modules": modules[100:]})
+        assert len(half["report"]["dropped_prerequisites"]) == sum(earlier < 100 <= later for later, earlier in pairs)
+        assert timed("its report", ann, "GET", f"/courses/{half['id']}/copy-report") == half["report"]
 
-    timed("a late holiday", REGISTRAR, "PUT", f"/terms/{new_term}/holidays/{meetings[0]}", {"name": "Snow"})
-    assert call(ann, "GET", f"/courses/{whole['id']}/outline")["assignments"][0]["due_on"] == meetings[1]
-    timed("deleting it", ann, "DELETE", course)
+        timed("a late holiday", REGISTRAR, "PUT", f"/terms/{new_term}/holidays/{meetings[0]}", {"name": "Snow"})
+        assert call(ann, "GET", f"/courses/{whole['id']}/outline")["assignments"][0]["due_on"] == meetings[1]
+        timed("deleting it", ann, "DELETE", course)
+
+
+def snow_day():
+    cy = add_teacher("Cy")
+    term, days = add_term(datetime.date(2031, 1, 1))
+    course = "/courses/" + call(cy, "POST", "/courses", {"title": "Drill", "term_id": term, "meets_on": EVERY_DAY})["id"]
+    drills = [call(cy, "POST", f"{course}/assignments", {"title": "Drill", "due_on": days[0]})["id"] for _ in range(1_000)]
+    copies = [call(cy, "POST", f"{course}/copies", {"term_id": term, "assignments": drills})["id"] for _ in range(49)]
+
+    with colleague_at_work(term, days[-2:]):
+        timed("postponing 50,000 deadlines", REGISTRAR, "PUT", f"/terms/{term}/holidays/{days[0]}", {"name": "Snow"})
+    assert {each["due_on"] for each in call(cy, "GET", f"/courses/{copies[-1]}/outline")["assignments"]} == {days[1]}
 
 
 with open("server.log", "w") as log:
     server = subprocess.Popen([os.environ["PROGRAM"]], env={**os.environ, "REGISTRAR_TOKEN": REGISTRAR}, stderr=log)
     try:
         wait_until_up()
-        run()
+        largest_course()
+        snow_day()
     finally:
         server.terminate()
         server.wait()
