@@ -11,6 +11,7 @@ import ./access { Instructor, Member }
 import ./content { Assignment, Content, Module, Prerequisite, Rubric }
 import ./copier { Copier }
 import ./courses { NewCourse }
+import ./database
 import ./deadlines
 import ./fields { MeetingDays, Title }
 import ./links
@@ -19,7 +20,8 @@ import ./selection { Choice }
 
 pub fn add_routes(edit router: http.Router<Text>) {
   // The largest course has about 40 MB of text.
-  router.with(http.Options { cpu: 10s, memory: 512 << 20 }, group => {
+  options = http.Options { cpu: 10s, memory: 512 << 20, time_limit: database.long_write_limit }
+  router.with(options, group => {
     group.change_then("POST /courses/:course/copies", copy_course, show_copy)
     group.query("GET /courses/:course/copy-report", show_report)
   })

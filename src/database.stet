@@ -3,6 +3,15 @@ import server/db
 import server/db_rules
 import server/idempotency_sql
 
+// A transaction that keeps conflicting gets a turn alone, while other writes wait, but only if it
+// takes less than this. A longer one can lose to them every time, so this has to cover the largest
+// copy, and a holiday in a large school.
+pub const max_write_pause = 10s
+
+// The time limit of those two requests. Writes are paused for a fifth of the time at most, so one
+// may have to wait four pauses for its turn.
+pub const long_write_limit = 2m
+
 pub type Migrations {}
 
 // At startup the server runs any of these that it hasn't run before. To change a table, add a step

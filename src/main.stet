@@ -52,6 +52,7 @@ fn main() {
   // Transactions behave as if they ran one at a time, across all copies of the server. So what a
   // handler has checked is still true when it commits.
   var opened = db.open_from_settings(db.all_serializable())
+  opened.max_write_pause = database.max_write_pause
   opened.migrate<database.Migrations>()
 
   cores.each(config.core_count(port), _ => {

@@ -8,6 +8,7 @@ import server/http { Created, SignedIn }
 import server/row
 import server/verbs { Verbs }
 import ./access { Registrar, Term }
+import ./database
 import ./deadlines
 import ./fields { Paging, Title }
 
@@ -16,8 +17,12 @@ pub fn add_routes(edit router: http.Router<Text>) {
   router.change("POST /terms", add_term)
   router.change("DELETE /terms/:id", delete_term)
   router.query("GET /terms/:id/holidays", list_holidays)
-  router.change("PUT /terms/:id/holidays/:day", set_holiday)
   router.change("DELETE /terms/:id/holidays/:day", delete_holiday)
+
+  // It may postpone deadlines in every course of the school.
+  router.with(http.Options { time_limit: database.long_write_limit }, group => {
+    group.change("PUT /terms/:id/holidays/:day", set_holiday)
+  })
 }
 
 const max_term_days = 731
