@@ -1,89 +1,13 @@
 #!/usr/bin/env python3
-"""Fills a course to every quota through the built server and copies it, and then has a holiday
-postpone a large school's deadlines. Another teacher works all through these. Prints the times."""
-import concurrent.futures
-import contextlib
+"""Fills a course to every quota through the built server, and copies it while another teacher
+works. Prints the times."""
 import datetime
-import http.client
-import json
 import os
-import subprocess
-import threading
-import time
 
-REGISTRAR = "a token for the largest course"
-PORT = int(os.environ["PORT"])
+from school import EVERY_DAY, REGISTRAR, TITLE, add_teacher, add_term, call, colleague_at_work, running_server, timed
+
 # How many of the modules before it each one requires. slow/every_prerequisite.sh asks for all.
 REACH = int(os.environ.get("REACH", 10))
-TITLE = "\U0001f4da" * 200
-EVERY_DAY = ["monday", "tuesday", "wednesday", "thursday", "friday", "saturday", "sunday"]
-
-
-def connect():
-    return http.client.HTTPConnection("127.0.0.1", PORT, timeout=150)
-
-
-connection = connect()
-
-
-def call(token, method, path, body=None, status=None, connection=connection):
-    headers = {"authorization": f"Bearer {token}", "content-type": "application/json"}
-    connection.request(method, path, None if body is None else json.dumps(body), headers)
-    response = connection.getresponse()
-    text = response.read()
-    assert response.status == status if status else response.status < 300, (path, response.status, text[:300])
-    return json.loads(text) if text else None
-
-
-def timed(what, *request):
-    start = time.monotonic()
-    reply = call(*request)
-    print(f"{what}: {time.monotonic() - start:.2f} s", flush=True)
-    return reply
-
-
-def wait_until_up():
-    for _ in range(600):
-        try:
-            return call(REGISTRAR, "GET", "/terms")
-        except ConnectionError:
-            connection.close()
-            time.sleep(0.1)
-    raise TimeoutError("the server didn't start")
-
-
-def add_term(start):
-    days = [str(start + datetime.timedelta(n)) for n in range(731)]
-    term = call(REGISTRAR, "POST", "/terms", {"name": TITLE, "starts_on": days[0], "ends_on": days[-1]})
-    return term["id"], days
-
-
-def add_teacher(name):
-    account = call(REGISTRAR, "POST", "/accounts", {"name": name, "role": "teacher"})["id"]
-    return call(REGISTRAR, "POST", f"/accounts/{account}/token")["token"]
-
-
-@contextlib.contextmanager
-def colleague_at_work(term, days):
-    """Meanwhile another teacher keeps moving a deadline of their own, and is never refused."""
-    bo = add_teacher("Bo")
-    course = call(bo, "POST", "/courses", {"title": "Art", "term_id": term, "meets_on": EVERY_DAY})["id"]
-    essay = call(bo, "POST", f"/courses/{course}/assignments", {"title": "Essay"})["id"]
-    done = threading.Event()
-
-    def work():
-        own, edits = connect(), 0
-        while not done.wait(0.1):
-            edits += 1
-            call(bo, "PATCH", f"/courses/{course}/assignments/{essay}", {"due_on": days[edits % len(days)]}, connection=own)
-
-    with concurrent.futures.ThreadPoolExecutor() as pool:
-        working = pool.submit(work)
-        try:
-            yield
-        finally:
-            done.set()
-        working.result()
 
 
 def fill(text, size):
@@ -148,24 +72,5 @@ def largest_course():
         timed("deleting it", ann, "DELETE", course)
 
 
-def snow_day():
-    cy = add_teacher("Cy")
-    term, days = add_term(datetime.date(2031, 1, 1))
-    course = "/courses/" + call(cy, "POST", "/courses", {"title": "Drill", "term_id": term, "meets_on": EVERY_DAY})["id"]
-    drills = [call(cy, "POST", f"{course}/assignments", {"title": "Drill", "due_on": days[0]})["id"] for _ in range(1_000)]
-    copies = [call(cy, "POST", f"{course}/copies", {"term_id": term, "assignments": drills})["id"] for _ in range(49)]
-
-    with colleague_at_work(term, days[-2:]):
-        timed("postponing 50,000 deadlines", REGISTRAR, "PUT", f"/terms/{term}/holidays/{days[0]}", {"name": "Snow"})
-    assert {each["due_on"] for each in call(cy, "GET", f"/courses/{copies[-1]}/outline")["assignments"]} == {days[1]}
-
-
-with open("server.log", "w") as log:
-    server = subprocess.Popen([os.environ["PROGRAM"]], env={**os.environ, "REGISTRAR_TOKEN": REGISTRAR}, stderr=log)
-    try:
-        wait_until_up()
-        largest_course()
-        snow_day()
-    finally:
-        server.terminate()
-        server.wait()
+with running_server():
+    largest_course()
