@@ -683,6 +683,20 @@ test "a copy has no students, work or grades, and nothing of it points back" {
   })
 }
 
+test "a link with percent-escapes in its id leads to the copy too" {
+  with_server(() => {
+    (ann, fall) = (add_teacher("ann"), add_fall())
+    course = add_course(ann, fall)
+    link = course.replace("-", "%2D")
+    expect ann.get(link).body == ann.get(course).body
+
+    body = json.object().put("term_id", fall).put("modules", [add_module(ann, course, "A", link)])
+    copied = "/courses/{ann.post("{course}/copies", body.finish()).text_at("id")}"
+    module_id = ann.get("{copied}/outline").text_at("modules.0.id")
+    expect ann.get("{copied}/modules/{module_id}").text_at("body") == copied
+  })
+}
+
 test "a copy outlives its original, and can be copied in turn" {
   with_server(() => {
     ann = add_teacher("ann")
