@@ -14,10 +14,39 @@ const id_size = 36
 // within its limit. Neither of its ends is a hex digit, so it can't become part of another id.
 const missing: Str = "missing"
 
-// The id that's written at `at`, in capitals or not.
-spec fn id_at(text: [u8], at: Int) -> Uuid? {
-  if 0 <= at <= text.size - 36 { uuid.parse(text[at..at + 36]) } else { none }
+// The server decodes a path before it reads an id, so any of an id's characters may be written as a
+// percent-escape, such as %2D for a hyphen.
+spec fn is_escape_at(text: [u8], at: Int) -> Bool {
+  0 <= at <= text.size - 3
+    and text[at] == '%'
+    and digit_of(text[at + 1]) < 16
+    and digit_of(text[at + 2]) < 16
 }
+
+// The `count` characters that are written from `at` on, or fewer if the text ends.
+spec fn decoded(text: [u8], at: Int, count: Int) -> [u8] {
+  decreases count
+  claim result.size <= max(count, 0)
+
+  if count <= 0 or not (0 <= at < text.size) { return [] }
+  if is_escape_at(text, at) {
+    [u8(digit_of(text[at + 1]) * 16 + digit_of(text[at + 2]))] + decoded(text, at + 3, count - 1)
+  } else {
+    [text[at]] + decoded(text, at + 1, count - 1)
+  }
+}
+
+// Where those characters end.
+spec fn end_of(text: [u8], at: Int, count: Int) -> Int {
+  decreases count
+  claim result >= at + count
+
+  if count <= 0 { return at }
+  end_of(text, at + if is_escape_at(text, at) { 3 } else { 1 }, count - 1)
+}
+
+// The id that's written at `at`, in capitals or not.
+spec fn id_at(text: [u8], at: Int) -> Uuid? { uuid.parse(decoded(text, at, 36)) }
 
 pub spec fn mentions(text: [u8], id: Uuid) -> Bool {
   any at in 0..text.size { id_at(text, at) == some(id) }
@@ -38,7 +67,7 @@ pub spec fn relinked(text: [u8], targets: Targets, at: Int) -> [u8] {
   if not (0 <= at < text.size) { return [] }
   if id_at(text, at) is some(old_id) and targets.get(old_id) is some(target) {
     replacement = if target is some(new_id) { uuid.text_of(new_id) } else { "missing".bytes }
-    replacement + relinked(text, targets, at + 36)
+    replacement + relinked(text, targets, end_of(text, at, 36))
   } else {
     [text[at]] + relinked(text, targets, at + 1)
   }

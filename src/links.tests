@@ -69,3 +69,33 @@ test "a link is reported as broken even if it shares digits with the one before"
   with_both: Targets = Map.of_pairs([(id(2), some(id(101))), (overlapping, none)])
   expect broken("{id(2)}{"{overlapping}"[1..]}", with_both) == [overlapping]
 }
+
+type Spelling = plain | capital | escaped | escaped_capital | capital_escape
+
+fn spelled(piece: Uuid, spellings: [Spelling; 36]) -> Text {
+  var text = ""
+  for at, byte in "{piece}".bytes {
+    capital = "{Char(byte)}".upper_ascii()
+    text.add(match spellings[at] {
+      :plain => "{Char(byte)}"
+      :capital => capital
+      :escaped => "%{Int(byte).hex(2)}"
+      :escaped_capital => "%{Int(capital.bytes[0]).hex(2)}"
+      :capital_escape => "%{Int(byte).hex(2)}".upper_ascii()
+    })
+  }
+
+  text
+}
+
+test "an id is a link however a path may spell it, and other escapes are kept" (
+  spellings: [Spelling; 36],
+) {
+  (copied, left_behind) = (spelled(id(2), spellings), spelled(id(3), spellings))
+  expect uuid.parse(copied.bytes.percent_decode() else panic("the test's escape is wrong")) == id(2)
+
+  rest = "%2F{spelled(id(4), spellings)} é%41 100%"
+  text = "%2F{copied}{left_behind}{rest}"
+  expect rewire(text, targets()) == "%2F{id(102)}missing{rest}"
+  expect Set.of(broken(text, targets())) == Set.of([id(3)])
+}
