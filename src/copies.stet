@@ -18,9 +18,11 @@ import ./links
 import ./report { Report }
 import ./selection { Choice }
 
+// The largest course has about 40 MB of text.
+pub const max_cpu = 10s
+
 pub fn add_routes(edit router: http.Router<Text>) {
-  // The largest course has about 40 MB of text.
-  options = http.Options { cpu: 10s, memory: 512 << 20, time_limit: database.long_write_limit }
+  options = http.Options { cpu: max_cpu, memory: 512 << 20, time_limit: database.long_write_limit }
   router.with(options, group => {
     group.change_then("POST /courses/:course/copies", copy_course, show_copy)
     group.query("GET /courses/:course/copy-report", show_report)

@@ -1,6 +1,6 @@
 // Finds and rewrites the links in a teacher's text. Ids are UUIDs, so one can't turn up by chance.
 // Each mention of one therefore counts as a link, whether it's in a path, a full URL, Markdown or
-// HTML, and no syntax has to be understood.
+// HTML, and no syntax has to be understood but percent-escapes.
 part proofs/links
 
 import uuid { Uuid }
@@ -73,7 +73,70 @@ pub spec fn relinked(text: [u8], targets: Targets, at: Int) -> [u8] {
   }
 }
 
-data Link { at: Size, old_id: Uuid, new_id: Uuid? }
+// Whether the ninth character from `at` could be a hyphen. It saves reading an id at nearly every
+// byte of a text.
+fn may_start_id(text: [u8], at: Size) -> Bool {
+  require at <= text.size - id_size
+  claim if id_at(text, at) is not none { result }
+
+  if text[at..=at + 8].count(byte => byte == '%') == 0 {
+    proof plain_text_reads_as_it_is(text, at, 36, 8)
+    return text[at + 8] == '-'
+  }
+
+  var ninth = at
+  for i in 0..8 {
+    invariant at + i <= ninth <= at + 3 * i
+    invariant if id_at(text, at) is not none {
+      decoded(text, ninth, 36 - i) == decoded(text, at, 36)[i..]
+    }
+
+    ninth += if text[ninth] == '%' { 3 } else { 1 }
+  }
+
+  text[ninth] == '-' or text[ninth] == '%' and text[ninth + 1] == '2'
+}
+
+// The id that's written at `at`, and where it ends.
+fn read_id(text: [u8], at: Size) -> (Uuid, Size)? {
+  claim if result is some((id, end)) {
+    id_at(text, at) == some(id) and end == end_of(text, at, 36) and end <= text.size
+  } else {
+    id_at(text, at) is none
+  }
+
+  var plain = [u8(0); id_size], end = at
+  for i in 0..id_size {
+    invariant plain[..i] + decoded(text, end, 36 - i) == decoded(text, at, 36)
+    invariant end_of(text, end, 36 - i) == end_of(text, at, 36)
+    invariant i == 0 or end <= text.size
+
+    (char, size) = try read_char(text, end)
+
+    // Stopping here keeps a text of hyphens quick.
+    if (i is 8 | 13 | 18 | 23) != (char == '-') { return none }
+    if char != '-' and char.to_digit(16) is none { return none }
+    plain[i] = char
+    end += size
+  }
+
+  (try uuid.parse(plain), end)
+}
+
+// The character that's written at `at`, and how many bytes it takes.
+fn read_char(text: [u8], at: Size) -> (u8, Size)? {
+  byte = try text.get(at)
+  if byte == '%'
+      and at <= text.size - 3
+      and text[at + 1].to_digit(16) is some(high)
+      and text[at + 2].to_digit(16) is some(low) {
+    return (u8(high * 16 + low), 3)
+  }
+
+  (byte, 1)
+}
+
+data Link { at: Size, end: Size, old_id: Uuid, new_id: Uuid? }
 
 // The first link that starts at `from` or later.
 fn next_link(text: Str, from: Size, targets: Targets) -> Link? {
@@ -82,22 +145,25 @@ fn next_link(text: Str, from: Size, targets: Targets) -> Link? {
   }
 
   claim if result is some(link) {
-    from <= link.at <= text.size - id_size
+    from <= link.at < link.end <= text.size
+      and link.end == end_of(text, link.at, 36)
       and id_at(text, link.at) == some(link.old_id)
       and targets.get(link.old_id) == some(link.new_id)
   }
 
   var at = from
   while at <= text.size - id_size {
-    // The tests for the outer hyphens save parsing at nearly every byte.
-    if text.bytes[at + 8] == '-'
-        and text.bytes[at + 23] == '-'
-        and uuid.parse(text.bytes[at..at + id_size]) is some(old_id)
+    if may_start_id(text, at)
+        and read_id(text, at) is some((old_id, end))
         and targets.get(old_id) is some(new_id) {
-      return Link { at, old_id, new_id }
+      return Link { at, end, old_id, new_id }
     }
 
     at += 1
+  }
+
+  prove every late in at..text.size { id_at(text, late) is none } by {
+    if id_at(text, late) is not none { has_only_id_bytes(text, late, 36) }
   }
 
   none
@@ -122,7 +188,7 @@ pub fn rewire(text: Str, targets: Targets) -> Text {
     proof plain_text_is_kept(text, targets, done, link.at)
     rewired.add(text[done..link.at])
     if link.new_id is some(id) { rewired.add("{id}") } else { rewired.add(missing) }
-    done = link.at + id_size
+    done = link.end
   }
 
   proof plain_text_is_kept(text, targets, done, text.size)
@@ -147,7 +213,7 @@ fn without_links(text: Str, targets: Targets) -> Text {
     proof joining_makes_no_link(cleared + text[done..link.at], missing, targets)
     cleared.add(text[done..link.at])
     cleared.add(missing)
-    done = link.at + id_size
+    done = link.end
   }
 
   proof part_has_no_links(text, targets, done, text.size)
@@ -168,8 +234,7 @@ pub fn broken(text: Str, targets: Targets) -> List<Uuid> {
     }
 
     if link.new_id is none { ids.push(link.old_id) }
-    proof ids_overlap_by_one_group(text, link.at)
-    done = link.at + id_size - 8  // The next one's first 8 digits may be this one's last.
+    done = link.at + 1  // The next one's first digits may be this one's last.
   }
 
   ids

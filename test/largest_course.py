@@ -8,6 +8,8 @@ from school import EVERY_DAY, REGISTRAR, TITLE, add_teacher, add_term, call, col
 
 # How many of the modules before it each one requires. slow/every_prerequisite.sh asks for all.
 REACH = int(os.environ.get("REACH", 10))
+# What the texts are full of, if not links. slow/slowest_text.sh sets it.
+FILLER = os.environ.get("FILLER")
 
 
 def fill(text, size):
@@ -29,7 +31,7 @@ def largest_course():
     # Each text is nothing but links to the pieces before it.
     def add_all(kind, quota, details):
         for n in range(quota):
-            ids.append(call(ann, "POST", f"{course}/{kind}", details(n, " ".join(ids)))["id"])
+            ids.append(call(ann, "POST", f"{course}/{kind}", details(n, f"{course_id} {FILLER * 100}" if FILLER else " ".join(ids)))["id"])
         call(ann, "POST", f"{course}/{kind}", details(0, course_id), status=409)
         return ids[-quota:]
 
