@@ -5,8 +5,8 @@ import server/idempotency_sql
 
 // A transaction that keeps conflicting gets a turn alone, while other writes wait, but only if it
 // takes less than this. A longer one can lose to them every time, so this has to cover the largest
-// copy, and a holiday in a large school.
-pub const max_write_pause = 10s
+// copy, and a holiday in a large school. It's the most that an ordinary write will wait.
+pub const max_write_pause = 15s
 
 // The time limit of those two requests. Writes are paused for a fifth of the time at most, so one
 // may have to wait four pauses for its turn.

@@ -55,6 +55,11 @@ def largest_course():
     with colleague_at_work(new_term, meetings[-2:]):
         timed("searching for a circle", ann, "PUT", f"{course}/modules/{modules[-1]}/prerequisites/{modules[-2]}")
 
+        # Leaving the first half behind makes the longest report.
+        half = timed("copying half", ann, "POST", f"{course}/copies", {"term_id": new_term, "modules": modules[100:]})
+        assert len(half["report"]["dropped_prerequisites"]) == sum(earlier < 100 <= later for later, earlier in pairs)
+        assert timed("its report", ann, "GET", f"/courses/{half['id']}/copy-report") == half["report"]
+
         whole = timed("copying it all", ann, "POST", f"{course}/copies", {"term_id": new_term, "modules": modules})
         outline = timed("its outline", ann, "GET", f"/courses/{whole['id']}/outline")
         assert [len(outline[kind]) for kind in ["modules", "prerequisites", "rubrics", "assignments"]] == [200, len(pairs), 200, 1_000]
@@ -64,14 +69,11 @@ def largest_course():
         last = call(ann, "GET", f"/courses/{whole['id']}/assignments/{outline['assignments'][-1]['id']}")
         assert whole["id"] in last["body"] and not any(old in last["body"] for old in ids)
 
-        # Leaving the first half behind makes the longest report.
-        half = timed("copying half", ann, "POST", f"{course}/copies", {"term_id": new_term, "modules": modules[100:]})
-        assert len(half["report"]["dropped_prerequisites"]) == sum(earlier < 100 <= later for later, earlier in pairs)
-        assert timed("its report", ann, "GET", f"/courses/{half['id']}/copy-report") == half["report"]
-
         timed("a late holiday", REGISTRAR, "PUT", f"/terms/{new_term}/holidays/{meetings[0]}", {"name": "Snow"})
         assert call(ann, "GET", f"/courses/{whole['id']}/outline")["assignments"][0]["due_on"] == meetings[1]
-        timed("deleting it", ann, "DELETE", course)
+
+    # Beside the colleague, this would spend most of its time waiting out the copy's turn.
+    timed("deleting it", ann, "DELETE", course)
 
 
 with running_server():
