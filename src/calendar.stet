@@ -78,6 +78,9 @@ pub fn postponed(due: Date, holiday: Date, calendar: Calendar) -> Date? {
   claim if not calendar.meetings.has(holiday) { result != some(holiday) }
   claim (result is none) == (due == holiday and calendar.meetings.all(day => day < holiday))
 
+  // A deadline is left alone if the class meets between the holiday and it.
+  claim if calendar.meetings.any(meeting => holiday < meeting <= due) { result == some(due) }
+
   // No deadline is put off past a meeting.
   claim if result is some(day) { not calendar.meetings.any(meeting => due <= meeting < day) }
 
