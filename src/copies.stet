@@ -74,6 +74,9 @@ fn copy_course(
   edit tx: Tx,
   request: CopyRequest,
 ) -> http.Noted<db.NoNote, Uuid> {
+  // It never asks for students' work, even through another function.
+  claim access.own_submissions never called and access.all_submissions never called
+
   // It writes nothing but the new course and what's saved in it.
   claim never uses Db.write except [courses.create, save]
 
