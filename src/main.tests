@@ -494,6 +494,25 @@ test "work and grades are seen only by their student and the teacher" {
   })
 }
 
+// The test of access lets staff see anything, so this covers the registrar.
+test "a registrar sees no course, work or grade with their own token" {
+  with_server(() => {
+    ann = add_teacher("ann")
+    course = add_course(ann, add_fall())
+    (sam, essay) =
+      (enroll(ann, course, "sam"), "{course}/assignments/{add_assignment(ann, course)}")
+    expect submit(sam, essay, "By Sam") == 204
+    for staff in [registrar(), add_person("reg", "registrar").client] {
+      expect staff.get("/courses").json_at("items") == "[]"
+      for path in [course, "{course}/outline", "{course}/students", essay, "{essay}/submissions"] {
+        expect ann.get(path).status() == 200 and staff.get(path).status() == 404
+      }
+
+      expect grade(staff, essay, sam, "Poor") == 404
+    }
+  })
+}
+
 test "graded work can't be replaced, and no work is deleted" {
   with_server(() => {
     ann = add_teacher("ann")
