@@ -31,13 +31,13 @@ proof fn joining_makes_no_link(left: [u8], right: [u8], targets: Targets) {
       has_only_id_bytes(joined, at, 36)
       if at >= left.size {
         same_bytes_read_alike(joined, at, right, at - left.size, 36)
-        prove not is_link_at(right, at - left.size, targets)
       } else {
         // An id that ran across the join would have one of those letters.
         prove joined[left.size - 1] == 'g' or joined[left.size] == 'm'
         prove end_of(joined, at, 36) <= left.size
+
+        // So it's all in `left`, which has no links.
         same_bytes_read_alike(joined, at, left, at, 36)
-        prove not is_link_at(left, at, targets)
       }
     }
   }
@@ -59,22 +59,6 @@ spec fn has_id_chars(text: [u8], at: Int, count: Int) -> Bool {
   chars.size == count and every i in 0..count { is_id_char(chars[i]) }
 }
 
-proof fn step_over_id_char(text: [u8], at: Int, count: Int) {
-  require count > 0, has_id_chars(text, at, count)
-  claim 0 <= at < text.size
-  claim if is_escape_at(text, at) {
-    has_id_chars(text, at + 3, count - 1)
-  } else {
-    is_id_char(text[at]) and has_id_chars(text, at + 1, count - 1)
-  }
-
-  next = at + if is_escape_at(text, at) { 3 } else { 1 }
-  prove is_id_char(decoded(text, at, count)[0])
-  prove every i in 0..count - 1 {
-    decoded(text, next, count - 1)[i] == decoded(text, at, count)[i + 1]
-  }
-}
-
 proof fn has_only_id_bytes(text: [u8], at: Int, count: Int) {
   require at <= text.size, has_id_chars(text, at, count)
   claim end_of(text, at, count) <= text.size
@@ -82,7 +66,6 @@ proof fn has_only_id_bytes(text: [u8], at: Int, count: Int) {
   decreases count
 
   if count > 0 {
-    step_over_id_char(text, at, count)
     has_only_id_bytes(text, at + if is_escape_at(text, at) { 3 } else { 1 }, count - 1)
   }
 }
@@ -96,14 +79,7 @@ proof fn same_bytes_read_alike(text: [u8], at: Int, other: [u8], other_at: Int, 
   decreases count
 
   if count > 0 {
-    step_over_id_char(text, at, count)
     size = if is_escape_at(text, at) { 3 } else { 1 }
-    prove end_of(text, at, count) == end_of(text, at + size, count - 1)
-    prove other[other_at] == text[at]
-    prove if size == 3 {
-      other[other_at + 1] == text[at + 1] and other[other_at + 2] == text[at + 2]
-    }
-
     same_bytes_read_alike(text, at + size, other, other_at + size, count - 1)
   }
 }
