@@ -13,6 +13,20 @@ SPEC.md is a short brief, so these were decided here. The owner may want them ot
   The deadlines are postponed to each course's next meeting.
 - **What happens to a link whose target isn't copied?** It's broken on purpose and reported. The
   target isn't pulled in, even if it's a rubric, since only an assignment's own rubric is needed.
+- **Should a broken link in the course's own title be reported?** It isn't, since the report names
+  the pieces that a link is in. It could name the course too.
+- **Which spellings of an id are links?** Those that this server would follow. An id without its
+  hyphens, escaped twice, or with HTML's or Markdown's escapes is copied as it is. If a client turns
+  such a text into a working link, it leads to the old course, so those would have to be added.
+- **Should a copy go by the deadlines as planned, or as a late holiday left them?** As they were
+  left. So a snow day makes the later deadlines of every copy a meeting earlier. And if it left an
+  assignment with no deadline, the copy has none, and the report doesn't say so.
+- **Should copies be rationed?** They aren't. One small request can store 40 MB, so a teacher can
+  store 40 GB, and hold up the school's writes for a fifth of the time. With a few hundred thousand
+  deadlines on one day, they could keep it from being declared a holiday. A quota of bytes or a rate
+  limit would stop that, but needs the owner's numbers.
+- **What if work is replaced while it's being graded?** The grade goes on the new work, which the
+  teacher may not have read. A grade could instead name the `submitted_at` that it's for.
 
 ## Rules that must always hold
 1. My copy never points back into the old course.
@@ -41,9 +55,12 @@ SPEC.md is a short brief, so these were decided here. The owner may want them ot
 - A prerequisite is reported as dropped if its module is copied and the one that it requires isn't.
   It isn't passed on to that module's own prerequisites.
 - Links to other courses are copied as they are. So is the id of a piece that was already deleted,
-  and that isn't reported. Nor is a broken link in the course's own title.
-- An id is recognized in its 36-character form, in capitals or not. If a new id and the digits beside
-  it happen to spell an old id, that becomes `missing` too, and isn't reported.
+  and that isn't reported.
+- An id is recognized in its 36-character form, in capitals or not, with or without percent-escapes.
+  Its copy's id is written plainly. If a new id and the digits beside it happen to spell an old id,
+  that becomes `missing` too, and isn't reported.
+- A large copy or a late holiday may hold up everyone else's writes, for up to 15 seconds, and may
+  wait about a minute for its own turn. Reads aren't paused. If it still can't be done, it gets a 503.
 - A report is as it was when the copy was made, and only the teacher sees it.
 - A course has one teacher. To anyone but them and its students, the registrar included, it's a 404.
   But a registrar hands out every token, so has to be trusted with every account.

@@ -86,13 +86,14 @@ done once. A list with `items` and `next` takes `?after=` and `?limit=`. Below, 
   that it was in the old course, which the database checks.
 - No title, body or criterion of the copy has the id of the old course or of one of its pieces. Nor
   does the new course's title, or a title in the report. This is about an id's usual 36 characters,
-  in capitals or not, and not about one that's encoded or has lost its hyphens.
+  in capitals or not, any of which may be a percent-escape. The server reads no other spelling, and
+  the proof doesn't cover one, such as an id with HTML entities or without its hyphens.
 - Each piece keeps its position, its points and its texts. In a text, a link gets the id of its
   target's copy, or `missing`, and every other byte stays. The exception is a text in which that
   would happen to spell an old id. The old id is proved to be gone, but the rest is only tested.
 - The report has one entry for each deadline that's lost, each prerequisite that's dropped and each
   rubric that's added, with the right ids and titles, and no others. It has one for each piece that's
-  linked to and left behind, with just the pieces that link to it.
+  left behind and that a copied piece links to, with just the pieces that link to it.
 
 **Proved,** of the copy route:
 - It checks the choice before it makes a course. That check refuses just a choice that's empty, or
@@ -102,9 +103,11 @@ done once. A list with `items` and `next` takes `?after=` and `?limit=`. Below, 
   weekdays, and the dates and holidays that were read for its term.
 - If it succeeds, it has sent the database the whole copy of what it loaded, and the report on that.
   It writes nothing but those and the new course.
+- It never calls the two functions that give out students' work, even through another.
 
 **Proved,** of a late holiday: the day to which it postpones a deadline is a meeting, isn't that
-holiday, and swaps no deadlines. Finding the deadlines to postpone is only tested.
+holiday, and swaps no deadlines. One that's before the holiday, or at or after the next meeting, isn't
+moved. Finding the deadlines to postpone is only tested.
 
 **Where the proofs stop.** They're about calls that return, so they don't rule out a panic, which
 would fail the request and save nothing. They can't see what a SQL statement does. So it's only
@@ -112,8 +115,9 @@ tested that the right rows are read, in the right order, that the course and its
 sent and belong together, and that the reply shows the saved report. That a valid copy is accepted
 is only tested too. A copy's ids are hashes, and nothing proves that those differ.
 
-**Checked by the compiler.** Only the routes for handing in and grading can reach students' work, so
-a copy can't.
+**Checked by the compiler.** No statement can name the table of students' work, and only the routes
+for handing in and grading can call the two functions that give it out. Nothing would stop a third
+from being added to src/access.stet.
 
 **Checked by the database, on every write.** No deadline is on a holiday or outside its term. No
 prerequisites form a circle. No two pieces of a kind share an id, and no assignment or prerequisite
@@ -128,4 +132,5 @@ refers to another course's module or rubric.
   work try a student who has handed in their own, and one who hasn't.
 - That a copy is made whole and once, despite crashes, retries and a holiday that's declared
   meanwhile.
-- That the largest course, of 40 MB, can be copied. It takes 2 to 4 seconds.
+- That the largest course, of 40 MB, can be copied, and a holiday can postpone 50,000 deadlines,
+  while another teacher is working. Each takes 3 to 7 seconds, and longer if it has to wait its turn.
