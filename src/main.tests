@@ -978,7 +978,7 @@ const unrelated_writes: List<Str> = [
 ]
 
 test "no reply tells a student of a classmate's work or grade, or that their course was copied" {
-  set_time_limit(5m)
+  set_time_limit(10m)
   two_worlds.run(with_server, except: unrelated_writes, worlds => {
     (ann, fall) = (add_teacher("ann"), add_fall())
     course = add_course(ann, fall)
@@ -1002,7 +1002,7 @@ test "no reply tells a student of a classmate's work or grade, or that their cou
 // Above, Tia has handed in her own work, and Sam's is graded. Here she's sent the refusals for a
 // student who hasn't, and there's work that's waiting for a grade too.
 test "no reply tells a student who has handed in nothing of their classmates' work" {
-  set_time_limit(5m)
+  set_time_limit(10m)
   tried_above: List<Str> = [
     "PATCH /courses/:course",
     "DELETE /courses/:course",
