@@ -25,6 +25,9 @@ SPEC.md is a short brief, so these were decided here. The owner may want them ot
   store 40 GB, and hold up the school's writes for a fifth of the time. With a few hundred thousand
   deadlines on one day, they could keep it from being declared a holiday. A quota of bytes or a rate
   limit would stop that, but needs the owner's numbers.
+- **Should large copies be queued?** They aren't, so that the reply can have the report. If twenty
+  copies of 30 MB are asked for at once while deadlines are being edited, about half get a 503 and
+  have to be sent again. A queue would finish them all, but teachers would come back for the report.
 - **What if work is replaced while it's being graded?** The grade goes on the new work, which the
   teacher may not have read. A grade could instead name the `submitted_at` that it's for.
 
@@ -60,7 +63,9 @@ SPEC.md is a short brief, so these were decided here. The owner may want them ot
   Its copy's id is written plainly. If a new id and the digits beside it happen to spell an old id,
   that becomes `missing` too, and isn't reported.
 - A large copy or a late holiday may hold up everyone else's writes, for up to 15 seconds, and may
-  wait about a minute for its own turn. Reads aren't paused. If it still can't be done, it gets a 503.
+  wait about a minute for its own turn. If it still can't be done, it gets a 503, and saves nothing.
+- Reads don't wait for such a turn. But while a large copy computes, any request on the same core
+  may wait a few seconds.
 - A report is as it was when the copy was made, and only the teacher sees it.
 - A course has one teacher. To anyone but them and its students, the registrar included, it's a 404.
   But a registrar hands out every token, so has to be trusted with every account.
