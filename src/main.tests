@@ -771,6 +771,84 @@ test "a holiday that's declared during a copy gets no deadline" {
   })
 }
 
+// ## Copies after a late holiday
+
+fn add_whole_fall() -> Int { add_term("2026-08-31", "2026-12-11") }
+fn add_whole_spring() -> Int { add_term("2027-01-11", "2027-04-30") }
+
+fn set_deadline(teacher: TestClient, course: Str, id: Str, due_on: Str?) {
+  patch = "\{\"due_on\":{due_on.map(day => json.quote(day)) else "null"}}"
+  expect teacher.patch("{course}/assignments/{id}", patch).status() == 204
+}
+
+// Copies these assignments. Returns the copy's schedule, and then its unplaced deadlines.
+fn copy_deadlines(teacher: TestClient, course: Str, term: Int, ids: [Text]) -> List<Text> {
+  body = json.object().put("term_id", term).put("assignments", ids).finish()
+  reply = teacher.post("{course}/copies", body)
+  copied = "/courses/{reply.text_at("id")}"
+  outline = teacher.get("{copied}/outline")
+  for i in 0..ids.size {
+    expect outline.json_at("assignments.{i}.postponed_from") == "null"
+  }
+
+  // Each entry has the id of the copy with its title.
+  pieces = entries(outline, "assignments", "", ["id", "title"])
+  expect entries(reply, "report.unplaced_deadlines", "", ["assignment_id", "title"])
+    .all(entry => pieces.has(entry))
+
+  schedule(teacher, copied)
+    + entries(reply, "report.unplaced_deadlines", "unplaced", ["title", "was_due_on"])
+}
+
+test "a deadline that a late holiday took is reported, until the teacher sets another" {
+  with_server(() => {
+    (ann, fall, spring) = (add_teacher("ann"), add_whole_fall(), add_whole_spring())
+    course = add_course(ann, fall)
+    lab = add_assignment(ann, course, Draft { title: "Lab", due_on: "2026-11-16" })
+    final = add_assignment(ann, course, Draft { title: "Final", due_on: "2026-12-09" })
+    expect set_holiday(fall, "2026-12-09").status() == 204
+    reported: List<Text> = ["Lab 2027-03-29", "Final null", "unplaced: Final, 2026-12-09"]
+    expect copy_deadlines(ann, course, spring, [lab, final]) == reported
+    expect copy_deadlines(ann, course, spring, [lab]) == ["Lab 2027-03-29"]
+
+    expect registrar().delete("/terms/{fall}/holidays/2026-12-09").status() == 204
+    expect copy_deadlines(ann, course, spring, [lab, final]) == reported
+
+    // A null is no other day, and there's no deadline for it to remove.
+    set_deadline(ann, course, final, none)
+    expect copy_deadlines(ann, course, spring, [lab, final]) == reported
+
+    set_deadline(ann, course, final, "2026-12-07")
+    expect copy_deadlines(ann, course, spring, [final]) == ["Final 2027-04-19"]
+    set_deadline(ann, course, final, none)
+    expect copy_deadlines(ann, course, spring, [final]) == ["Final null"]
+  })
+}
+
+test "a deadline that was postponed and then taken is reported by the day that was chosen" {
+  with_server(() => {
+    (ann, fall) = (add_teacher("ann"), add_whole_fall())
+    course = add_course(ann, fall)
+    final = add_assignment(ann, course, Draft { title: "Final", due_on: "2026-12-07" })
+    paper = add_assignment(ann, course, Draft { title: "Paper", due_on: "2026-12-11" })
+    for day in ["2026-12-07", "2026-12-09"] { expect set_holiday(fall, day).status() == 204 }
+    expect copy_deadlines(ann, course, add_whole_spring(), [final, paper])
+      == ["Paper null", "Final null", "unplaced: Paper, 2026-12-11", "unplaced: Final, 2026-12-07"]
+  })
+}
+
+test "a deadline that was only postponed is copied from where the holiday left it" {
+  with_server(() => {
+    (ann, fall) = (add_teacher("ann"), add_whole_fall())
+    course = add_course(ann, fall)
+    draft = add_assignment(ann, course, Draft { title: "Draft", due_on: "2026-11-04" })
+    essay = add_assignment(ann, course, Draft { title: "Essay", due_on: "2026-11-09" })
+    expect set_holiday(fall, "2026-11-04").status() == 204
+    expect copy_deadlines(ann, course, add_whole_spring(), [draft, essay])
+      == ["Draft 2027-03-17", "Essay 2027-03-17"]
+  })
+}
+
 // ## Any course, against a model
 
 fn days_after(start: Str, days: Int) -> Text {
