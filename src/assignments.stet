@@ -55,7 +55,7 @@ fn change_assignment(
   before = error.found(tx.find<Assignment>(assignments, id))
   details = patch.applied_to(before.details)
   check_details(instructor.member, edit tx, details)
-  tx.save(assignments, before, Assignment { id, details })
+  tx.save(assignments, before, Assignment { ..before, details })
   if details.due_on != before.details.due_on {
     tx.execute("update {assignments} set postponed_from = null where id = {id}")
   }

@@ -28,7 +28,13 @@ pub data AssignmentDetails is Row {
 }
 
 pub AssignmentDetails is Json { writes_null = true }
-pub data Assignment is Row { id: Uuid, details: AssignmentDetails }
+
+pub data Assignment is Row {
+  id: Uuid,
+  details: AssignmentDetails,
+  // The day that the teacher chose, if a late holiday has moved the deadline or taken it away.
+  postponed_from: Date?,
+}
 
 pub data Content {
   modules: List<Module>,

@@ -133,6 +133,9 @@ pub fn Copier.copy_of(self, picked: Content) -> Content {
     if copied.details.due_on is some(day) { @to.meetings.has(day) }
   }
 
+  // The old term's days are left behind.
+  claim every copied in result.assignments { copied.postponed_from is none }
+
   Content {
     modules: picked.modules.map(each => @module(each)),
     prerequisites: picked.prerequisites.map(each => {
@@ -179,5 +182,6 @@ fn Copier.assignment(self, original: Assignment) -> Assignment {
       rubric_id: rubric_id.map(id => @id(id)),
       due_on: if due_on is some(due) { calendar.matching_meeting(due, @from, @to) } else { none },
     },
+    postponed_from: none,
   }
 }

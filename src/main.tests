@@ -776,9 +776,9 @@ test "a holiday that's declared during a copy gets no deadline" {
 fn add_whole_fall() -> Int { add_term("2026-08-31", "2026-12-11") }
 fn add_whole_spring() -> Int { add_term("2027-01-11", "2027-04-30") }
 
-fn set_deadline(teacher: TestClient, course: Str, id: Str, due_on: Str?) {
+fn set_deadline(teacher: TestClient, course: Str, id: Str, due_on: Text?) -> Reply {
   patch = "\{\"due_on\":{due_on.map(day => json.quote(day)) else "null"}}"
-  expect teacher.patch("{course}/assignments/{id}", patch).status() == 204
+  teacher.patch("{course}/assignments/{id}", patch)
 }
 
 // Copies these assignments. Returns the copy's schedule, and then its unplaced deadlines.
@@ -815,12 +815,12 @@ test "a deadline that a late holiday took is reported, until the teacher sets an
     expect copy_deadlines(ann, course, spring, [lab, final]) == reported
 
     // A null is no other day, and there's no deadline for it to remove.
-    set_deadline(ann, course, final, none)
+    expect set_deadline(ann, course, final, none).status() == 204
     expect copy_deadlines(ann, course, spring, [lab, final]) == reported
 
-    set_deadline(ann, course, final, "2026-12-07")
+    expect set_deadline(ann, course, final, "2026-12-07").status() == 204
     expect copy_deadlines(ann, course, spring, [final]) == ["Final 2027-04-19"]
-    set_deadline(ann, course, final, none)
+    expect set_deadline(ann, course, final, none).status() == 204
     expect copy_deadlines(ann, course, spring, [final]) == ["Final null"]
   })
 }
@@ -1014,8 +1014,7 @@ test "late holidays move each course's deadlines as the model says" (
     (ann, term) = (add_teacher("ann"), add_term(old_day(0), old_day(20)))
     paths = timetables.map(timetable => {
       course = add_course(ann, term)
-      meets_on = timetable.weekdays.map(day => copy weekday_names[day])
-      expect ann.patch(course, json.object().put("meets_on", meets_on).finish()).status() == 204
+      expect set_weekdays(ann, course, timetable.weekdays).status() == 204
       timetable.deadlines.map(day => {
         "{course}/assignments/{add_assignment(ann, course, Draft { due_on: old_day(day) })}"
       })
@@ -1025,6 +1024,50 @@ test "late holidays move each course's deadlines as the model says" (
     for i, timetable in timetables {
       expect paths[i].map(path => fields_of(ann.get(path), "", ["due_on"]))
         == timetable.after(holidays).map(due => due.map(day => old_day(day)) else "null")
+    }
+  })
+}
+
+fn set_weekdays(teacher: TestClient, course: Str, weekdays: model.Weekdays) -> Reply {
+  meets_on = weekdays.map(day => copy weekday_names[day])
+  teacher.patch(course, json.object().put("meets_on", meets_on).finish())
+}
+
+test "whatever has happened to a course, each deadline that's set is in its copy or its report" (
+  weekdays: model.Weekdays,
+  days: [model.Weekday; 4],
+  events: model.Events,
+  snowed_out: model.Assignment,
+) {
+  set_time_limit(2m)
+  with_server(() => {
+    (ann, term) = (add_teacher("ann"), add_term(old_day(0), old_day(6)))
+    (course, next_term) = (add_course(ann, term), add_term(new_day(0), new_day(6)))
+    expect set_weekdays(ann, course, weekdays).status() == 204
+    ids = model.Assignment.all.map(each => {
+      add_assignment(ann, course, Draft { title: each.name, due_on: old_day(days[Int(each)]) })
+    })
+
+    var week = model.Week(weekdays, days)
+
+    // Few holidays that are drawn would fall on a deadline, so one always does.
+    for event in [model.Event.declare_holiday(days[Int(snowed_out)])] + events {
+      reply = match event {
+        :set_deadline(each, day) => {
+          set_deadline(ann, course, ids[Int(each)], day.map(it => old_day(it)))
+        }
+        :edit_body(each) => ann.patch("{course}/assignments/{ids[Int(each)]}", `{"body":"New"}`)
+        :declare_holiday(day) => set_holiday(term, old_day(day))
+        :remove_holiday(day) => registrar().delete("/terms/{term}/holidays/{old_day(day)}")
+        :meet_on(others) => set_weekdays(ann, course, others)
+      }
+
+      expect (reply.status() == 204) == week.apply(event)
+      expected = week.copied()
+      expect copy_deadlines(ann, course, next_term, ids)
+        == expected.placed.map(((each, day)) => "{each.name} {new_day(day)}")
+          + expected.undated.map(each => "{each.name} null")
+          + expected.reported.map(((each, day)) => "unplaced: {each.name}, {old_day(day)}")
     }
   })
 }

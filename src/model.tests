@@ -167,15 +167,96 @@ pub data Timetable { weekdays: Weekdays, deadlines: Days }
 pub fn Timetable.after(self, holidays: [Day]) -> List<Int?> {
   var deadlines: List<Int?> = @deadlines.map(day => some(Int(day)))
   for at, holiday in holidays {
-    if not deadlines.has(some(holiday)) { continue }
-    next = meetings(20, @weekdays, holidays[..=at])
-      .first_where(day => day > holiday)
-      .map(day => copy day)
-    for edit due in deadlines {
-      day = due else continue
-      if day == holiday or (next is some(meeting) and holiday < day < meeting) { due = next }
-    }
+    deadlines = postponed(deadlines, holiday, meetings(20, @weekdays, holidays[..=at]))
   }
 
   deadlines
+}
+
+fn postponed(take deadlines: List<Int?>, holiday: Int, meeting_days: [Int]) -> List<Int?> {
+  if not deadlines.has(some(holiday)) { return deadlines }
+  next = meeting_days.first_where(day => day > holiday).map(day => copy day)
+  for edit due in deadlines {
+    day = due else continue
+    if day == holiday or (next is some(meeting) and holiday < day < meeting) { due = next }
+  }
+
+  deadlines
+}
+
+// What can happen to a course before it's copied. Its term is one week, so that deadlines and
+// holidays often meet.
+pub type Event =
+  | set_deadline(Assignment, Weekday?)
+  | edit_body(Assignment)
+  | declare_holiday(Weekday)
+  | remove_holiday(Weekday)
+  | meet_on(Weekdays)
+
+pub type Events = List<Event> where it.size <= 10
+
+// The day that the teacher chose, and where holidays have left it.
+data Deadline { chosen: Int?, due: Int? }
+
+pub type Week { weekdays: Weekdays, holidays: List<Day>, deadlines: List<Deadline> }
+
+pub fn Week.new(weekdays: Weekdays, days: [Weekday]) -> Week {
+  Week { weekdays, holidays: [], deadlines: days.map(day => Deadline { chosen: day, due: day }) }
+}
+
+// Returns false if the server should refuse it.
+pub fn Week.apply(edit self, event: Event) -> Bool {
+  match event {
+    :set_deadline(assignment, wanted) => {
+      if wanted is some(day) and @holidays.has(day) { return false }
+      due = wanted.map(day => Int(day))
+      if due != @deadlines[Int(assignment)].due {
+        @deadlines[Int(assignment)] = Deadline { chosen: due, due }
+      }
+    }
+    :edit_body(_) => {}
+    :declare_holiday(holiday) => {
+      @holidays.push(holiday)
+      moved =
+        postponed(@deadlines.map(each => each.due), holiday, meetings(6, @weekdays, @holidays))
+      for i, due in moved { @deadlines[i].due = due }
+    }
+    :remove_holiday(holiday) => {
+      if not @holidays.has(holiday) { return false }
+      @holidays.retain(day => day != holiday)
+    }
+    :meet_on(weekdays) => @weekdays = weekdays
+  }
+
+  true
+}
+
+// Each list is in the old outline's order.
+pub data CopiedDeadlines {
+  placed: List<(Assignment, Int)> = [],
+  undated: List<Assignment> = [],
+  reported: List<(Assignment, Int)> = [],
+}
+
+// A copy of every assignment, into a week with no holidays.
+pub fn Week.copied(self) -> CopiedDeadlines {
+  (before, after) = (meetings(6, @weekdays, @holidays), meetings(6, @weekdays, []))
+  outline = Assignment.all.sorted_by(each => {
+    Deadline { chosen, due } = @deadlines[Int(each)]
+    (due else 7, if chosen == due { 7 } else { chosen else 7 })
+  })
+
+  var copied = CopiedDeadlines {}
+  for assignment in outline {
+    Deadline { chosen, due } = @deadlines[Int(assignment)]
+    if due is some(day) and before.find_where(meeting => day <= meeting) is some(number) {
+      copied.placed.push((assignment, after[number]))
+      continue
+    }
+
+    copied.undated.push(assignment)
+    if chosen is some(day) { copied.reported.push((assignment, due else day)) }
+  }
+
+  copied
 }

@@ -103,6 +103,23 @@ pub fn Report.new(whole: Content, choice: Choice, picked: Content, copier: Copie
   }
 }
 
+// A deadline that the teacher has set, and hasn't removed, is either in the copy or in its report.
+pub proof fn no_deadline_is_lost(whole: Content, choice: Choice, picked: Content, copier: Copier) {
+  claim every i, original in picked.assignments {
+    copied = copier.copy_of(picked).assignments[i]
+    if has_chosen_day(original) {
+      copied.details.due_on is not none
+        or any entry in Report(whole, choice, picked, copier).unplaced_deadlines {
+          entry.assignment_id == copied.id
+        }
+    }
+  }
+}
+
+spec fn has_chosen_day(assignment: Assignment) -> Bool {
+  assignment.details.due_on is not none or assignment.postponed_from is not none
+}
+
 spec fn loses_deadline(assignment: Assignment, copier: Copier) -> Bool {
   assignment.details.due_on is some(due)
     and calendar.matching_meeting(due, copier.from, copier.to) is none

@@ -40,7 +40,7 @@ fn assignment(number: u8, title: Str, in_module: u8, with_rubric: u8, due: Str) 
     due_on: Date.parse(due),
   }
 
-  Assignment { id: id(number), details }
+  Assignment { id: id(number), details, postponed_from: none }
 }
 
 pub fn biology() -> Content {

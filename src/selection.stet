@@ -24,8 +24,7 @@ spec fn is_taken_from(taken: Assignment, original: Assignment, choice: Choice) -
     none
   }
 
-  taken
-    == Assignment { id: original.id, details: AssignmentDetails { ..original.details, module_id } }
+  taken == Assignment { ..original, details: AssignmentDetails { ..original.details, module_id } }
 }
 
 // Returns the chosen pieces, with the assignments in their modules and the rubrics that they need.
