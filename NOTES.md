@@ -19,8 +19,7 @@ SPEC.md is a short brief, so these were decided here. The owner may want them ot
   hyphens, escaped twice, or with HTML's or Markdown's escapes is copied as it is. If a client turns
   such a text into a working link, it leads to the old course, so those would have to be added.
 - **Should a copy go by the deadlines as planned, or as a late holiday left them?** As they were
-  left. So a snow day makes the later deadlines of every copy a meeting earlier. And if it left an
-  assignment with no deadline, the copy has none, and the report doesn't say so.
+  left. So a snow day makes the later deadlines of every copy a meeting earlier.
 - **Should copies be rationed?** They aren't. One small request can store 40 MB, so a teacher can
   store 40 GB, and hold up the school's writes for a fifth of the time. With a few hundred thousand
   deadlines on one day, they could keep it from being declared a holiday. A quota of bytes or a rate
@@ -38,7 +37,8 @@ SPEC.md is a short brief, so these were decided here. The owner may want them ot
 4. My deadlines keep their order, and each is at the matching class meeting.
 5. No deadline is ever on a holiday.
 6. Nothing is dropped without my being told: the report lists each prerequisite that was dropped,
-   and each deadline that no longer fits.
+   and each deadline that no longer fits. Every deadline that I set and haven't removed is either in
+   my copy or in its report, if I copied its assignment.
 7. As a student I see only my own courses, and no other student sees my work or grades.
 8. My copy keeps the titles, bodies, positions and points of what I chose. Only its links change.
 9. No deadline is outside its term, and no prerequisites form a circle.
@@ -49,6 +49,9 @@ SPEC.md is a short brief, so these were decided here. The owner may want them ot
 - A late holiday postpones its deadlines to the course's next meeting, along with any that they
   would overtake. If the class doesn't meet again, they're left with no deadline. The outline shows
   the old day as `postponed_from`, until the teacher sets another.
+- A deadline that a holiday took is in the report of each copy until the teacher sets another day,
+  even if the holiday is removed or the meeting days change. Sending a null `due_on` for it changes
+  nothing, so to be rid of it, set a day and then remove that.
 - Removing a holiday, or changing a course's meeting days, moves no deadline. A copy counts meetings
   by the calendar as it is at that moment.
 - A copy always makes a new course, for the same teacher and with no students. It may be in any

@@ -50,6 +50,10 @@ The reply has the new course's `id` and its `report`:
 | `broken_links` | `missing_title`, and the ids of the pieces that it's `linked_from` |
 | `added_rubrics` | `rubric_id` and `title` of one that was needed but not chosen |
 
+A deadline is unplaced if it has no matching meeting, or if a late holiday left the old assignment
+with no deadline. Then `was_due_on` is the old outline's `postponed_from`. The entries are in the old
+outline's order.
+
 ## Routes
 Send a bearer token, and JSON. A write that's repeated with the same `Idempotency-Key` header is
 done once. A list with `items` and `next` takes `?after=` and `?limit=`. Below, `C` stands for
@@ -80,6 +84,9 @@ done once. A list with `items` and `next` takes `?after=` and `?limit=`. Below, 
 - A class meets on just its weekdays within the term, and never on a holiday.
 - Each copied deadline is at the meeting with the same number. If there's none, it has no deadline.
 - Two deadlines never swap in a copy, and only come to share a day if no meeting had separated them.
+- If a copied assignment has a deadline, or had one until a late holiday took it, then its copy has
+  a deadline or is in the report. That a holiday records the day that it took, and that only the
+  teacher clears it, is only tested.
 - The copy has just the chosen pieces, their modules' assignments and the rubrics that those need.
   A rubric is copied once, and every assignment that shared it refers to that copy.
 - Every module or rubric that a copied assignment or prerequisite refers to is in the copy, given
@@ -124,8 +131,8 @@ prerequisites form a circle. No two pieces of a kind share an id, and no assignm
 refers to another course's module or rubric.
 
 **Only tested.**
-- That the server agrees with a plain model, on copies of small generated courses and on late
-  holidays.
+- That the server agrees with a plain model, on copies of small generated courses, on late
+  holidays, and on the deadlines of a copy after holidays, edits and changes of meeting days.
 - Who may see and change what, on every route but the one for tokens, which has a scene of its own.
 - That no reply to a student depends on a classmate's work or grade, or on a copy of their course.
   That covers the reads, and the writes that involve work or the course as a whole. The tests of

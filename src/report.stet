@@ -24,7 +24,7 @@ pub data Report {
 pub Report is Json { is_saved = true }
 
 pub fn Report.new(whole: Content, choice: Choice, picked: Content, copier: Copier) -> Report {
-  // A deadline is listed just when the copy loses it.
+  // A deadline is listed just when the copy loses it, or a late holiday has already taken it.
   claim every each in picked.assignments {
     if each.details.due_on is some(due)
         and calendar.matching_meeting(due, copier.from, copier.to) is none {
@@ -36,15 +36,18 @@ pub fn Report.new(whole: Content, choice: Choice, picked: Content, copier: Copie
 
   claim every entry in result.unplaced_deadlines {
     calendar.matching_meeting(entry.was_due_on, copier.from, copier.to) is none
+      or any each in picked.assignments {
+        each.details.due_on is none and each.postponed_from == some(entry.was_due_on)
+      }
   }
 
-  // It's listed once, under its own title, and nothing else is.
+  // It's listed once, in order and under its own title, and nothing else is.
   spec unplaced = picked.assignments.filter(each => loses_deadline(each, copier))
   claim result.unplaced_deadlines.size == unplaced.size
   claim every i, original in unplaced {
     entry = result.unplaced_deadlines[i]
     entry.assignment_id == copier.id(original.id)
-      and some(entry.was_due_on) == original.details.due_on
+      and some(entry.was_due_on) == (original.details.due_on else original.postponed_from)
       and is_title_of(entry.title, original.id, whole, copier)
   }
 
@@ -89,12 +92,11 @@ pub fn Report.new(whole: Content, choice: Choice, picked: Content, copier: Copie
       }
     }),
     unplaced_deadlines: picked.assignments.filter_map(each => {
-      due = try each.details.due_on
-      if calendar.matching_meeting(due, copier.from, copier.to) is not none { return none }
+      was_due_on = try unplaced_day(each, copier)
       UnplacedDeadline {
         assignment_id: copier.id(each.id),
         title: title_of(titles, each.id),
-        was_due_on: due,
+        was_due_on,
       }
     }),
     broken_links: link_sources(picked, copier).map((target, pieces) => {
@@ -104,14 +106,20 @@ pub fn Report.new(whole: Content, choice: Choice, picked: Content, copier: Copie
 }
 
 // A deadline that the teacher has set, and hasn't removed, is either in the copy or in its report.
-pub proof fn no_deadline_is_lost(whole: Content, choice: Choice, picked: Content, copier: Copier) {
+pub proof fn no_deadline_is_lost(
+  whole: Content,
+  choice: Choice,
+  picked: Content,
+  copier: Copier,
+  copied: Content,
+  report: Report,
+) {
+  require copied == copier.copy_of(picked), report == Report(whole, choice, picked, copier)
   claim every i, original in picked.assignments {
-    copied = copier.copy_of(picked).assignments[i]
     if has_chosen_day(original) {
-      copied.details.due_on is not none
-        or any entry in Report(whole, choice, picked, copier).unplaced_deadlines {
-          entry.assignment_id == copied.id
-        }
+      copied.assignments[i].details.due_on is not none or any entry in report.unplaced_deadlines {
+        entry.assignment_id == copied.assignments[i].id
+      }
     }
   }
 }
@@ -121,8 +129,17 @@ spec fn has_chosen_day(assignment: Assignment) -> Bool {
 }
 
 spec fn loses_deadline(assignment: Assignment, copier: Copier) -> Bool {
-  assignment.details.due_on is some(due)
-    and calendar.matching_meeting(due, copier.from, copier.to) is none
+  has_chosen_day(assignment)
+    and not (assignment.details.due_on is some(due)
+      and calendar.matching_meeting(due, copier.from, copier.to) is not none)
+}
+
+// The day to report, if the assignment's deadline doesn't reach the copy.
+fn unplaced_day(assignment: Assignment, copier: Copier) -> Date? {
+  claim (result is not none) == loses_deadline(assignment, copier)
+
+  due = assignment.details.due_on else return assignment.postponed_from
+  if calendar.matching_meeting(due, copier.from, copier.to) is none { due } else { none }
 }
 
 // Whether `title` is that of the piece with this old id, once its links are rewired.
