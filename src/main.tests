@@ -5,7 +5,7 @@ import keys { FakeKeys }
 import tasks
 import server/access_test { Customer }
 import server/db { Schema }
-import server/scenarios { Reply, TestClient, anonymous, as_user }
+import server/scenarios { Reply, TestClient, anonymous, as_user, wait }
 import server/test_db
 import server/two_worlds
 import ./content
@@ -525,6 +525,80 @@ test "graded work can't be replaced, and no work is deleted" {
     expect ann.delete(essay).status() == 409 and ann.delete(course).status() == 409
     expect ann.delete("{course}/students/{sam.id}").status() == 204
     expect column(ann.get("{essay}/submissions"), "items", "body") == ["By Sam"]
+  })
+}
+
+// Reads the first student's work as their teacher does, and returns its `submitted_at`.
+fn read_work(teacher: TestClient, assignment: Str) -> Text {
+  teacher.get("{assignment}/submissions").text_at("items.0.submitted_at")
+}
+
+fn grade_work(
+  teacher: TestClient,
+  assignment: Str,
+  student: Person,
+  points: Int,
+  submitted_at: Str?,
+) -> Reply {
+  var body = json.object().put("points", points).put("feedback", "Worth {points}")
+  if submitted_at is some(time) { body = body.put("submitted_at", time) }
+  teacher.put("{assignment}/grades/{student.id}", body.finish())
+}
+
+// A student's work, points and feedback.
+fn marked_work(student: Person, assignment: Str) -> Text {
+  fields_of(student.client.get("{assignment}/submission"), "", ["body", "points", "feedback"])
+}
+
+test "a grade for work that has since been replaced is refused" {
+  with_server(() => {
+    ann = add_teacher("ann")
+    course = add_course(ann, add_fall())
+    (sam, essay) =
+      (enroll(ann, course, "sam"), "{course}/assignments/{add_assignment(ann, course)}")
+    expect submit(sam, essay, "first") == 204
+    first = read_work(ann, essay)
+    expect submit(sam, essay, "second") == 204
+    refused = grade_work(ann, essay, sam, 2, first)
+    expect refused.status() == 409 and refused.text_at("code") == "work_replaced"
+    expect marked_work(sam, essay) == "second, null, "
+    expect submit(sam, essay, "third") == 204
+
+    third = read_work(ann, essay)
+    for points in [4, 5] {
+      expect grade_work(ann, essay, sam, points, third).status() == 204
+    }
+
+    expect grade_work(ann, essay, sam, 1, first).text_at("code") == "work_replaced"
+    expect marked_work(sam, essay) == "third, 5, Worth 5"
+    expect grade_work(ann, essay, sam, 3, none).status() == 204
+    expect marked_work(sam, essay) == "third, 3, Worth 3"
+    expect ann.put("{essay}/grades/{sam.id}", `{"points":6,"submitted_at":null}`).status() == 204
+    expect marked_work(sam, essay) == "third, 6, "
+  })
+}
+
+test "a grade's submitted_at has to be a time, and that of this student's work for this assignment" {
+  with_server(() => {
+    ann = add_teacher("ann")
+    course = add_course(ann, add_fall())
+    (sam, tia) = (enroll(ann, course, "sam"), enroll(ann, course, "tia"))
+    essay = "{course}/assignments/{add_assignment(ann, course)}"
+    quiz = "{course}/assignments/{add_assignment(ann, course)}"
+    expect submit(sam, essay, "By Sam") == 204
+    sams = read_work(ann, essay)
+    expect grade_work(ann, essay, sam, 1, "yesterday").status() == 400
+    expect grade_work(ann, essay, tia, 1, sams).status() == 404
+    expect grade_work(ann, quiz, sam, 1, sams).status() == 404
+
+    wait(1s)
+    expect submit(tia, essay, "By Tia") == 204
+    for time in [sams[..], "0000-01-01T00:00:00Z", "9999-12-31T23:59:59Z"] {
+      expect grade_work(ann, essay, tia, 1, time).text_at("code") == "work_replaced"
+    }
+
+    expect marked_work(sam, essay) == "By Sam, null, "
+    expect marked_work(tia, essay) == "By Tia, null, "
   })
 }
 
