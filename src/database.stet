@@ -200,5 +200,15 @@ pub Migrations is db.Schema {
         """,
       message: "Prerequisites can't form a circle.",
     ),
+
+    // A grade names the work that it's for by this time, so no two of its versions may share one.
+    db_rules.on_update(
+      "new_work_has_a_later_time",
+      "submission",
+      """
+        new.submitted_at > old.submitted_at
+          or (new.submitted_at = old.submitted_at and new.body = old.body)
+        """,
+    ),
   ]
 }

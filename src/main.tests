@@ -3,9 +3,10 @@ import error
 import json
 import keys { FakeKeys }
 import tasks
+import time
 import server/access_test { Customer }
 import server/db { Schema }
-import server/scenarios { Reply, TestClient, anonymous, as_user, wait }
+import server/scenarios { Reply, TestClient, anonymous, as_user, move_clock, wait }
 import server/test_db
 import server/two_worlds
 import ./content
@@ -599,6 +600,89 @@ test "a grade's submitted_at has to be a time, and that of this student's work f
 
     expect marked_work(sam, essay) == "By Sam, null, "
     expect marked_work(tia, essay) == "By Tia, null, "
+  })
+}
+
+// A grade names one of the works that were handed in, counting back from the latest.
+type WorkStep = hand_in | grade(OneOfFive) | grade_unnamed | set_clock_back
+type WorkSteps = List<WorkStep> where it.size <= 12
+
+test "whatever the clock does, a grade that names some work is saved just on that work" (
+  steps: WorkSteps,
+) {
+  with_server(() => {
+    ann = add_teacher("ann")
+    course = add_course(ann, add_fall())
+    (sam, essay) =
+      (enroll(ann, course, "sam"), "{course}/assignments/{add_assignment(ann, course)}")
+    var times = List<Text>(), given: Int? = none
+    for points, step in [WorkStep.hand_in] + steps {
+      match step {
+        :hand_in => if given is none {
+          expect submit(sam, essay, "Work {times.size + 1}") == 204
+          times.push(read_work(ann, essay))
+        } else {
+          expect submit(sam, essay, "Too late") == 409
+        }
+        :grade(back) => {
+          named = max(times.size - 1 - back, 0)
+          is_present = named == times.size - 1
+          expect grade_work(ann, essay, sam, points, times[named]).status()
+            == if is_present { 204 } else { 409 }
+          if is_present { given = points }
+        }
+        :grade_unnamed => {
+          expect grade_work(ann, essay, sam, points, none).status() == 204
+          given = points
+        }
+        :set_clock_back => move_clock(0s - 1h)
+      }
+
+      expect marked_work(sam, essay)
+        == "Work {times.size}, {given.map(it => "{it}, Worth {it}") else "null, "}"
+    }
+
+    // A time that could come round again could name two works.
+    moments = times.map(text => time.parse(text) else panic("the server gave no time"))
+    for i in 1..moments.size { expect moments[i - 1] < moments[i] }
+  })
+}
+
+test "of a grade and a replacement that arrive together, just one is saved" {
+  with_server(() => {
+    ann = add_teacher("ann")
+    course = add_course(ann, add_fall())
+    (sam, essay) =
+      (enroll(ann, course, "sam"), "{course}/assignments/{add_assignment(ann, course)}")
+    expect submit(sam, essay, "first") == 204
+    first = read_work(ann, essay)
+    (graded, replaced) = simulate(
+      only: [],
+      () => tasks.all(
+        () => grade_work(ann, essay, sam, 2, first).status(),
+        () => submit(sam, essay, "second"),
+      ),
+    )
+
+    expect (graded, replaced, marked_work(sam, essay)) is (204, 409, "first, 2, Worth 2")
+      | (409, 204, "second, null, ")
+  })
+}
+
+test "the database itself refuses to change work without giving it a later time" {
+  with_server(() => {
+    ann = add_teacher("ann")
+    course = add_course(ann, add_fall())
+    essay = "{course}/assignments/{add_assignment(ann, course)}"
+    expect submit(enroll(ann, course, "sam"), essay, "first") == 204
+    with db.Pool = db.new_pool(), db.Db = test_db.of_scene() {
+      expect db.execute("update submission set body = 'second'") fails e and e.status == 500
+      expect db.execute("update submission set submitted_at = submitted_at - {1s}") fails e
+        and e.status == 500
+      expect db.execute(
+        "update submission set body = 'second', submitted_at = submitted_at + {1us}"
+      ) == 1
+    }
   })
 }
 
