@@ -27,8 +27,6 @@ SPEC.md is a short brief, so these were decided here. The owner may want them ot
 - **Should large copies be queued?** They aren't, so that the reply can have the report. If twenty
   copies of 30 MB are asked for at once while deadlines are being edited, about half get a 503 and
   have to be sent again. A queue would finish them all, but teachers would come back for the report.
-- **What if work is replaced while it's being graded?** The grade goes on the new work, which the
-  teacher may not have read. A grade could instead name the `submitted_at` that it's for.
 
 ## Rules that must always hold
 1. My copy never points back into the old course.
@@ -42,6 +40,7 @@ SPEC.md is a short brief, so these were decided here. The owner may want them ot
 7. As a student I see only my own courses, and no other student sees my work or grades.
 8. My copy keeps the titles, bodies, positions and points of what I chose. Only its links change.
 9. No deadline is outside its term, and no prerequisites form a circle.
+10. A grade that names the work that I read is never saved on other work.
 
 ## Other rules
 - A deadline is a day, with no time. A teacher may put it on any day of the term but a holiday.
@@ -74,6 +73,8 @@ SPEC.md is a short brief, so these were decided here. The owner may want them ot
   But a registrar hands out every token, so has to be trusted with every account.
 - Any teacher can list the school's students, and enroll any of them.
 - Work may be handed in late, and replaced until it's graded. It stays if the student is unenrolled.
+- Replacing work always gives it a later `submitted_at`, even if its text is the same or the clock
+  has been set back. Times are compared to the microsecond.
 - These can't be deleted (409): a term with courses, a module or a rubric that an assignment uses,
   and an assignment or a course that has students' work.
 - A term lasts up to 731 days. A teacher has up to 1,000 courses, and a course 200 modules, 200

@@ -54,6 +54,12 @@ A deadline is unplaced if it has no matching meeting, or if a late holiday left 
 with no deadline. Then `was_due_on` is the old outline's `postponed_from`. The entries are in the old
 outline's order.
 
+## Grading
+**Send `submitted_at` with each grade,** exactly as the list of submissions gave it, with all of its
+digits. If the student has replaced that work, the grade gets 409 `work_replaced`, and nothing
+changes. Read the new work, and grade that. The same goes for correcting a grade. Without
+`submitted_at`, a grade goes on whatever work is there, even if you haven't read it.
+
 ## Routes
 Send a bearer token, and JSON. A write that's repeated with the same `Idempotency-Key` header is
 done once. A list with `items` and `next` takes `?after=` and `?limit=`. Below, `C` stands for
@@ -75,7 +81,7 @@ done once. A list with `items` and `next` takes `?after=` and `?limit=`. Below, 
 | `POST C/rubrics`; `PATCH`, `DELETE C/rubrics/:id` | Its teacher | `title`, `criteria` (`description`, `points`) |
 | `POST C/assignments`; `PATCH`, `DELETE C/assignments/:id` | Its teacher | `title`, `body?`, `module_id?`, `rubric_id?`, `due_on?` |
 | `PUT`, `GET C/assignments/:id/submission` | Its students | `body` |
-| `GET C/assignments/:id/submissions`; `PUT C/assignments/:id/grades/:student` | Its teacher | `points`, `feedback?` |
+| `GET C/assignments/:id/submissions`; `PUT C/assignments/:id/grades/:student` | Its teacher | `points`, `feedback?`, `submitted_at?` |
 | `POST C/copies`, `GET C/copy-report` | Its teacher | See above |
 | `GET /healthz` | Anyone | |
 
@@ -116,6 +122,10 @@ done once. A list with `items` and `next` takes `?after=` and `?limit=`. Below, 
 holiday, and swaps no deadlines. One that's before the holiday, or at or after the next meeting, isn't
 moved. Finding the deadlines to postpone is only tested.
 
+**Proved,** of the grade route: a grade with a `submitted_at` is written only if that's the time that
+was just read for this student and assignment. That the right row is read, that it can't be replaced
+in between, and that a matching grade is accepted, are only tested.
+
 **Where the proofs stop.** They're about calls that return, so they don't rule out a panic, which
 would fail the request and save nothing. They can't see what a SQL statement does. So it's only
 tested that the right rows are read, in the right order, that the course and its rows are saved as
@@ -128,11 +138,14 @@ from being added to src/access.stet.
 
 **Checked by the database, on every write.** No deadline is on a holiday or outside its term. No
 prerequisites form a circle. No two pieces of a kind share an id, and no assignment or prerequisite
-refers to another course's module or rubric.
+refers to another course's module or rubric. No update changes a student's work without giving it a
+later `submitted_at`.
 
 **Only tested.**
 - That the server agrees with a plain model, on copies of small generated courses, on late
   holidays, and on the deadlines of a copy after holidays, edits and changes of meeting days.
+- That a grade is saved on just the work that it names, over generated hand-ins, with a clock that
+  jumps, and when it races a replacement.
 - Who may see and change what, on every route but the one for tokens, which has a scene of its own.
 - That no reply to a student depends on a classmate's work or grade, or on a copy of their course.
   That covers the reads, and the writes that involve work or the course as a whole. The tests of

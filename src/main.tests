@@ -603,11 +603,28 @@ test "a grade's submitted_at has to be a time, and that of this student's work f
   })
 }
 
-// A grade names one of the works that were handed in, counting back from the latest.
-type WorkStep = hand_in | grade(OneOfFive) | grade_unnamed | set_clock_back
+test "a grade can't name work whose replacement came while the clock was set back" {
+  with_server(() => {
+    ann = add_teacher("ann")
+    course = add_course(ann, add_fall())
+    (sam, essay) =
+      (enroll(ann, course, "sam"), "{course}/assignments/{add_assignment(ann, course)}")
+    expect submit(sam, essay, "first") == 204
+    first = read_work(ann, essay)
+    move_clock(0s - 1m)
+    expect submit(sam, essay, "second") == 204
+    expect grade_work(ann, essay, sam, 2, first).text_at("code") == "work_replaced"
+    expect grade_work(ann, essay, sam, 2, read_work(ann, essay)).status() == 204
+  })
+}
+
+// Before work is handed in, the clock jumps by some minutes, either way. A grade names one of the
+// works so far, counting back from the latest.
+type WorkStep = hand_in(minutes: i8) | grade(OneOfFive) | grade_unnamed
 type WorkSteps = List<WorkStep> where it.size <= 12
 
 test "whatever the clock does, a grade that names some work is saved just on that work" (
+  minutes: i8,
   steps: WorkSteps,
 ) {
   with_server(() => {
@@ -616,9 +633,10 @@ test "whatever the clock does, a grade that names some work is saved just on tha
     (sam, essay) =
       (enroll(ann, course, "sam"), "{course}/assignments/{add_assignment(ann, course)}")
     var times = List<Text>(), given: Int? = none
-    for points, step in [WorkStep.hand_in] + steps {
+    for points, step in [WorkStep.hand_in(0), :hand_in(minutes)] + steps {
       match step {
-        :hand_in => if given is none {
+        :hand_in(jump) => if given is none {
+          move_clock(1m * Int(jump))
           expect submit(sam, essay, "Work {times.size + 1}") == 204
           times.push(read_work(ann, essay))
         } else {
@@ -635,7 +653,6 @@ test "whatever the clock does, a grade that names some work is saved just on tha
           expect grade_work(ann, essay, sam, points, none).status() == 204
           given = points
         }
-        :set_clock_back => move_clock(0s - 1h)
       }
 
       expect marked_work(sam, essay)

@@ -47,7 +47,11 @@ fn submit(student: Student, edit tx: Tx, id: Uuid, work: Work) {
     fail error.conflict("That work has been graded.", code: "already_graded")
   }
 
-  tx.execute("update {own} set body = {work.body}, submitted_at = now() where assignment_id = {id}")
+  // A grade names work by its time, so that has to move on even if the clock doesn't.
+  tx.execute("""
+    update {own} set body = {work.body}, submitted_at = greatest(now(), submitted_at + {1us})
+    where assignment_id = {id}
+    """)
 }
 
 fn show_own(student: Student, edit tx: Tx, id: Uuid) -> Submission {
@@ -65,9 +69,34 @@ fn list_submissions(
   tx.page<Submission>(handed_in, "student_id", paging.page())
 }
 
-data Grade is Json { points: Points, feedback: Body = "" }
+// `submitted_at` names the work that the teacher read.
+data Grade is Json { points: Points, feedback: Body = "", submitted_at: Moment? = none }
 
+fn present_work_time(instructor: Instructor, edit tx: Tx, id: Uuid, student: Int) -> Moment {
+  error.found(tx.one<Moment>("""
+    select submitted_at from {access.all_submissions(instructor)}
+    where assignment_id = {id} and student_id = {student}
+    """))
+}
+
+// Transactions are serializable, so the work can't be replaced between the check and the update.
 fn set_grade(instructor: Instructor, edit tx: Tx, id: Uuid, student: Int, grade: Grade) {
+  // A grade that names some work is only written once that's been found to be the present work.
+  claim before Tx.must_change(_, _) {
+    if grade.submitted_at is some(named) {
+      any present_work_time(_, _, assignment, whose) returned present {
+        assignment == id and whose == student and present == named
+      }
+    }
+  }
+
+  claim never uses db.Db.write except [Tx.must_change]
+
+  if grade.submitted_at is some(named)
+      and named != present_work_time(instructor, edit tx, id, student) {
+    fail error.conflict("That work has been replaced.", code: "work_replaced")
+  }
+
   tx.must_change("""
     update {access.all_submissions(instructor)}
     set points = {grade.points}, feedback = {grade.feedback}
