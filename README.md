@@ -54,6 +54,14 @@ A deadline is unplaced if it has no matching meeting, or if a late holiday left 
 with no deadline. Then `was_due_on` is the old outline's `postponed_from`. The entries are in the old
 outline's order.
 
+A copy goes by the deadlines and the calendar as a late holiday left them. So a cancelled meeting
+makes the later deadlines of a copy a meeting earlier.
+
+Copies are neither rationed nor queued, so a busy server may answer 503, with a `Retry-After` header.
+That 503 saves nothing, and the copy can be sent again. The exception is a 503 without that header,
+which says that it may have been done, as when the database is lost while it commits. Send each copy
+with an `Idempotency-Key`, and it's safe to repeat after either.
+
 ## Grading
 **Send `submitted_at` with each grade,** exactly as the list of submissions gave it, with all of its
 digits. If the student has replaced that work, the grade gets 409 `work_replaced`, and nothing
@@ -151,6 +159,6 @@ later `submitted_at`.
   That covers the reads, and the writes that involve work or the course as a whole. The tests of
   work try a student who has handed in their own, and one who hasn't.
 - That a copy is made whole and once, despite crashes, retries and a holiday that's declared
-  meanwhile.
+  meanwhile, and that a 503 with `Retry-After` has saved nothing.
 - That the largest course, of 40 MB, can be copied, and a holiday can postpone 50,000 deadlines,
   while another teacher is working. Each takes 3 to 7 seconds, and longer if it has to wait its turn.

@@ -916,7 +916,16 @@ test "a copy that's retried after any fault is made once, and whole" {
     ann = add_teacher("ann")
     (biology, spring) = (add_biology(ann), add_spring())
     retrying = ann.with_header("idempotency-key", "k")
-    _ = simulate(() => copy_biology(retrying, biology, spring))
+    first = simulate(() => copy_biology(retrying, biology, spring))
+
+    // A 503 has saved nothing, unless it says otherwise, as when the reply to the commit is lost.
+    if first.end is :status(503) {
+      if first.header_text.lower_ascii().contains("retry-after") {
+        expect ann.get("/courses").int_at("items.size") == 1
+      } else {
+        expect first.text_at("error").contains("may have been done")
+      }
+    }
 
     reply = copy_biology(retrying, biology, spring)
     expect reply.status() == 201 and reply.int_at("report.dropped_prerequisites.size") == 1
