@@ -1,32 +1,7 @@
 # Notes
 
 ## Open questions
-SPEC.md is a short brief, so these were decided here. The owner may want them otherwise.
-
-- **Which meeting "matches"?** The one with the same number. A deadline at the old course's 7th
-  meeting goes to the new course's 7th, and holidays aren't counted in either term.
-- **What about a deadline between two meetings?** It goes with the meeting that follows it. So a
-  Saturday and a Sunday deadline can end up on the same Monday. They never swap.
-- **What happens to a deadline that doesn't fit?** The assignment is copied with no deadline, and is
-  in the report. That includes a deadline after the old course's last meeting.
-- **What if a holiday is declared after deadlines were set on it?** The registrar isn't refused.
-  The deadlines are postponed to each course's next meeting.
-- **What happens to a link whose target isn't copied?** It's broken on purpose and reported. The
-  target isn't pulled in, even if it's a rubric, since only an assignment's own rubric is needed.
-- **Should a broken link in the course's own title be reported?** It isn't, since the report names
-  the pieces that a link is in. It could name the course too.
-- **Which spellings of an id are links?** Those that this server would follow. An id without its
-  hyphens, escaped twice, or with HTML's or Markdown's escapes is copied as it is. If a client turns
-  such a text into a working link, it leads to the old course, so those would have to be added.
-- **Should a copy go by the deadlines as planned, or as a late holiday left them?** As they were
-  left. So a snow day makes the later deadlines of every copy a meeting earlier.
-- **Should copies be rationed?** They aren't. One small request can store 40 MB, so a teacher can
-  store 40 GB, and hold up the school's writes for a fifth of the time. With a few hundred thousand
-  deadlines on one day, they could keep it from being declared a holiday. A quota of bytes or a rate
-  limit would stop that, but needs the owner's numbers.
-- **Should large copies be queued?** They aren't, so that the reply can have the report. If twenty
-  copies of 30 MB are asked for at once while deadlines are being edited, about half get a 503 and
-  have to be sent again. A queue would finish them all, but teachers would come back for the report.
+None.
 
 ## Rules that must always hold
 1. My copy never points back into the old course.
@@ -45,24 +20,33 @@ SPEC.md is a short brief, so these were decided here. The owner may want them ot
 ## Other rules
 - A deadline is a day, with no time. A teacher may put it on any day of the term but a holiday.
 - A holiday belongs to one term, and is inside it. A term's dates can't be changed.
-- A late holiday postpones its deadlines to the course's next meeting, along with any that they
-  would overtake. If the class doesn't meet again, they're left with no deadline. The outline shows
-  the old day as `postponed_from`, until the teacher sets another.
+- A late holiday isn't refused. It postpones its deadlines to the course's next meeting, along with
+  any that they would overtake. If the class doesn't meet again, they're left with no deadline. The
+  outline shows the old day as `postponed_from`, until the teacher sets another.
 - A deadline that a holiday took is in the report of each copy until the teacher sets another day,
   even if the holiday is removed or the meeting days change. Sending a null `due_on` for it changes
   nothing, so to be rid of it, set a day and then remove that.
 - Removing a holiday, or changing a course's meeting days, moves no deadline. A copy counts meetings
   by the calendar as it is at that moment.
+- The matching meeting is the one with the same number. A deadline at the old course's 7th meeting
+  goes to the new course's 7th, and holidays aren't counted in either term.
+- A deadline between two meetings goes with the one that follows it. So a Saturday and a Sunday
+  deadline can end up on the same Monday.
+- If a deadline doesn't fit, the assignment is copied with none, and is in the report. That includes
+  a deadline after the old course's last meeting.
 - A copy always makes a new course, for the same teacher and with no students. It may be in any
   term, even the same one. At least one piece has to be chosen.
 - A copy lists its pieces in the old outline's order, even if their deadlines now share a day.
 - A prerequisite is between two modules of one course. It's shown to students, and locks nothing.
 - A prerequisite is reported as dropped if its module is copied and the one that it requires isn't.
   It isn't passed on to that module's own prerequisites.
+- A link whose target isn't copied is broken on purpose, and reported unless it's in the course's own
+  title. The target isn't pulled in, even if it's a rubric.
 - Links to other courses are copied as they are. So is the id of a piece that was already deleted,
   and that isn't reported.
-- An id is recognized in its 36-character form, in capitals or not, with or without percent-escapes.
-  Its copy's id is written plainly. If a new id and the digits beside it happen to spell an old id,
+- Only the spellings of an id that this server follows are links: its 36-character form, in capitals
+  or not, with or without percent-escapes. Any other, such as one without hyphens, is copied as it is.
+- A link's new id is written plainly. If a new id and the digits beside it happen to spell an old id,
   that becomes `missing` too, and isn't reported.
 - A large copy or a late holiday may hold up everyone else's writes, for up to 15 seconds, and may
   wait about a minute for its own turn. If it still can't be done, it gets a 503, and saves nothing.

@@ -2,7 +2,7 @@
 
 An HTTP service on Postgres that copies chosen parts of a class into a new term. It adds the rubrics
 that they need, points links at the new copies, puts each deadline at the matching class meeting,
-and reports what didn't carry over. NOTES.md has its rules, limits and open questions.
+and reports what didn't carry over. NOTES.md has its rules and limits.
 
 ## Running it
 Build it with `stet build`, and start it on Postgres 14 or later. It makes its own tables, and
