@@ -1345,7 +1345,10 @@ fn set_up_class(name: Str) -> Customer {
   essay = "{course}/assignments/{add_assignment(teacher, course, draft)}"
   _ = submit(student, essay, "{name} work")
   _ = submit(classmate, essay, "{name} private work")
+  submitted_at = classmate.client.get("{essay}/submission").text_at("submitted_at")
+  _ = grade_work(teacher, essay, classmate, 1, submitted_at)
   _ = grade(teacher, essay, classmate, "{name} private feedback")
+  _ = student.client.get("{essay}/submission")
 
   body = json.object().put("term_id", fall).put("modules", [module_id]).finish()
   _ = teacher.get("/courses/{teacher.post("{course}/copies", body).text_at("id")}/copy-report")
@@ -1361,7 +1364,7 @@ fn set_up_class(name: Str) -> Customer {
       "DELETE /terms/:id/holidays/:day",
     ],
     never_sees: [
-      ([student.client], "select body, feedback from submission where body like '%private%'"),
+      ([student.client], "select body, feedback from submission where student_id <> {student.id}"),
     ],
     never_changes: [
       ([student.client], "select * from course"),
