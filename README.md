@@ -162,3 +162,4 @@ later `submitted_at`.
   meanwhile, and that a 503 with `Retry-After` has saved nothing.
 - That the largest course, of 40 MB, can be copied, and a holiday can postpone 50,000 deadlines,
   while another teacher is working. Each takes 3 to 7 seconds, and longer if it has to wait its turn.
+  About one such copy in a hundred gets a 503, so the test may send a copy once more.
