@@ -7,7 +7,8 @@ None.
 1. My copy never points back into the old course.
 2. My copy never contains a student's work or grades.
 3. Every rubric that my copied assignments need is there, exactly once, however many share it.
-4. My deadlines keep their order, and each is at the matching class meeting.
+4. My deadlines keep their order, and each is at the matching class meeting. In a copy by week, each
+   is instead in the teaching week and on the weekday that I asked for, or the report lists it.
 5. No deadline is ever on a holiday.
 6. Nothing is dropped without my being told: the report lists each prerequisite that was dropped,
    and each deadline that no longer fits. Every deadline that I set and haven't removed is either in
@@ -27,13 +28,22 @@ None.
   even if the holiday is removed or the meeting days change. Sending a null `due_on` for it changes
   nothing, so to be rid of it, set a day and then remove that.
 - Removing a holiday, or changing a course's meeting days, moves no deadline. A copy counts meetings
-  by the calendar as it is at that moment.
-- The matching meeting is the one with the same number. A deadline at the old course's 7th meeting
-  goes to the new course's 7th, and holidays aren't counted in either term.
-- A deadline between two meetings goes with the one that follows it. So a Saturday and a Sunday
-  deadline can end up on the same Monday.
-- If a deadline doesn't fit, the assignment is copied with none, and is in the report. That includes
-  a deadline after the old course's last meeting.
+  and teaching weeks by the calendar as it is at that moment.
+- Without `by_week`, a deadline goes to the matching meeting, which is the one with the same number.
+  One at the old course's 7th goes to the new course's 7th, and holidays aren't counted in either
+  term. One between two meetings goes with the one that follows it, so a Saturday and a Sunday
+  deadline can end up on the same Monday. One after the old course's last meeting doesn't fit.
+- With `by_week`, a deadline in teaching week N goes to teaching week N + `shift`, on its weekday or
+  that day's replacement. A teaching week is a Monday to Sunday in which the course meets. A
+  deadline in any other week counts as due on the Monday of the next teaching week, and is replaced
+  as a Monday is. It doesn't fit if either course lacks the week, or its day is after the term.
+- If that day is a holiday or before the term, the deadline waits for the next meeting, along with
+  any copied deadline that it would overtake. If the class doesn't meet again, it doesn't fit, and
+  overtakes nothing. A deadline that isn't copied never moves another.
+- `moved_deadlines` has each placed deadline that waited, or that was in a week with no meeting.
+  The second kind is listed even if it ends up on its own weekday.
+- `weekdays` may not make the days go backward (422). A null `shift`, `weekdays` or day gets 400.
+- If a deadline doesn't fit, the assignment is copied with none, and is in the report.
 - A copy always makes a new course, for the same teacher and with no students. It may be in any
   term, even the same one. At least one piece has to be chosen.
 - A copy lists its pieces in the old outline's order, even if their deadlines now share a day.
