@@ -8,9 +8,29 @@ pub type Weekday = monday | tuesday | wednesday | thursday | friday | saturday |
 pub Weekday is Json
 pub Weekday is Row
 
-pub type Calendar { pub readonly meetings: List<Date> }
+// A week runs from Monday to Sunday, and is known by the day number of its Monday.
+pub fn week_of(day: Date) -> Int { day.day_number() + 1 - day.weekday() }
+
+pub type Calendar {
+  pub readonly first: Date,
+  pub readonly last: Date,
+  pub readonly holidays: List<Date>,
+  pub readonly meetings: List<Date>,
+  pub readonly teaching_weeks: List<Int>,
+}
   claim every later in 0..@meetings.size {
     every earlier in 0..later { @meetings[earlier] < @meetings[later] }
+  }
+
+  claim every day in @meetings { @first <= day <= @last and not @holidays.has(day) }
+
+  // The teaching weeks are those with a meeting, in order.
+  claim every week in @teaching_weeks {
+    any day in @meetings { week_of(day) == week }
+  }
+  claim every day in @meetings { @teaching_weeks.has(week_of(day)) }
+  claim every later in 0..@teaching_weeks.size {
+    every earlier in 0..later { @teaching_weeks[earlier] < @teaching_weeks[later] }
   }
 
 pub fn Calendar.new(first: Date, last: Date, weekdays: [Weekday], holidays: [Date]) -> Calendar {
@@ -22,11 +42,15 @@ pub fn Calendar.new(first: Date, last: Date, weekdays: [Weekday], holidays: [Dat
         and not holidays.has(day))
   }
 
+  claim result.first == first and result.last == last and result.holidays == holidays
+
   meetings = first.through(last).filter(day => {
     weekdays.any(weekday => Int(weekday) + 1 == day.weekday()) and not holidays.has(day)
   })
 
-  Calendar { meetings }
+  var teaching_weeks = meetings.map(week_of).sorted()
+  teaching_weeks.dedup()
+  Calendar { first, last, holidays, meetings, teaching_weeks }
 }
 
 // Whether a deadline belongs to the meeting at `index`: it's on that day, or since the one before.

@@ -9,6 +9,17 @@ test "a class meets on its weekdays, apart from holidays" {
     == ["2027-01-12", "2027-01-19", "2027-01-21", "2027-01-26", "2027-01-28"]
 }
 
+test "a teaching week runs from Monday to Sunday, and has a meeting" {
+  // The term starts on a Tuesday, and January 4 is a holiday.
+  (first, last, off) = (date("2026-12-22"), date("2027-01-17"), [date("2027-01-04")])
+  expect Calendar(first, last, [:monday], off).teaching_weeks
+    == ["2026-12-28", "2027-01-11"].map(monday => Int(date(monday).day_number()))
+  expect Calendar(first, last, [:monday, :sunday], off).teaching_weeks
+    == ["2026-12-21", "2026-12-28", "2027-01-04", "2027-01-11"].map(
+      monday => Int(date(monday).day_number())
+    )
+}
+
 test "each weekday has its own name" {
   (monday, sunday) = (date("2027-01-04"), date("2027-01-10"))
   for name, day in Map.of_pairs([
