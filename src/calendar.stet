@@ -68,6 +68,14 @@ fn Calendar.meeting_index(self, day: Date) -> Size? {
   @meetings.find_where(meeting => day <= meeting)
 }
 
+// The first meeting that's on or after `day`.
+pub fn Calendar.next_meeting(self, day: Date) -> Date? { @meetings[try @meeting_index(day)] }
+
+// Whether a deadline may be on this day, which needn't be a meeting.
+pub fn Calendar.is_open(self, day: Date) -> Bool {
+  @first <= day <= @last and not @holidays.has(day)
+}
+
 // Returns the meeting of `to` that has the same number as the deadline's meeting in `from`, or none
 // if either calendar has no such meeting.
 pub fn matching_meeting(due: Date, from: Calendar, to: Calendar) -> Date? {

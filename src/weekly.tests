@@ -1,0 +1,81 @@
+import ./samples { date }
+
+// Both meet on Mondays and Wednesdays, and have a break of a week.
+fn fall() -> Calendar {
+  off = date("2026-11-23").through(date("2026-11-27"))
+  Calendar(date("2026-08-31"), date("2026-12-11"), [:monday, :wednesday], off)
+}
+
+fn spring(more_holidays: [Str] = []) -> Calendar {
+  off = [date("2027-02-15")] + date("2027-03-15").through(date("2027-03-19"))
+  Calendar(
+    date("2027-01-19"),
+    date("2027-05-05"),
+    [:monday, :wednesday],
+    off + more_holidays.map(date),
+  )
+}
+
+fn placed(deadlines: [Str], by_week: ByWeek = ByWeek {}, to: Calendar = spring()) -> Text {
+  plan = Plan(by_week, fall(), to, deadlines.map(date))
+  deadlines.map(due => plan.new_day(date(due)).map(day => "{day}") else "none").join(" ")
+}
+
+test "a deadline keeps its teaching week and its weekday, and breaks aren't counted" {
+  expect placed(["2026-09-05", "2026-09-06", "2026-10-28"]) == "2027-01-23 2027-01-24 2027-03-24"
+  expect placed(["2026-09-06", "2026-10-28"], ByWeek { shift: -8 }) == "none 2027-01-20"
+}
+
+test "a weekday is replaced once at most" {
+  weekdays = Replacements { monday: :tuesday, tuesday: :wednesday }
+  expect placed(["2026-09-07", "2026-09-08", "2026-09-09"], ByWeek { weekdays })
+    == "2027-01-26 2027-01-27 2027-01-27"
+}
+
+test "replacements may join days, but not swap them" {
+  expect Replacements {}.is_in_order()
+  expect Replacements { monday: :wednesday, tuesday: :wednesday }.is_in_order()
+  expect not Replacements { monday: :wednesday }.is_in_order()
+  expect not Replacements { sunday: :friday }.is_in_order()
+}
+
+test "a deadline in a break counts as due on the next teaching week's Monday" {
+  expect placed(["2026-11-22", "2026-11-29"]) == "2027-04-18 2027-04-19"
+  expect placed(["2026-11-29"], ByWeek { weekdays: Replacements { monday: :tuesday } })
+    == "2027-04-20"
+}
+
+test "a deadline on a holiday waits for the next meeting, with those that it would overtake" {
+  expect placed(["2026-09-27", "2026-09-28", "2026-09-29", "2026-10-01"])
+    == "2027-02-14 2027-02-17 2027-02-17 2027-02-18"
+  expect placed(["2026-09-29"]) == "2027-02-16"
+  expect placed(["2026-08-31", "2026-09-01"]) == "2027-01-20 2027-01-20"
+
+  // This wait lasts through the break.
+  expect placed(["2026-10-22", "2026-10-25"], to: spring(["2027-03-11"])) == "2027-03-22 2027-03-22"
+}
+
+test "a deadline doesn't fit after the term, or on a holiday that no meeting follows" {
+  one_later = ByWeek { shift: 1 }
+  expect placed(["2026-12-09", "2026-12-11"], one_later) == "2027-05-05 none"
+  expect placed(["2026-12-08", "2026-12-09"], one_later, spring(["2027-05-04", "2027-05-05"]))
+    == "none none"
+
+  // It overtakes nothing.
+  expect placed(["2026-12-10", "2026-12-11"], to: spring([
+    "2027-04-29", "2027-05-03", "2027-05-05",
+  ])) == "none 2027-04-30"
+}
+
+test "a deadline doesn't fit if either course lacks the teaching week" {
+  expect placed(["2026-08-31", "2026-12-11"], ByWeek { shift: each(-200, 200) }) == "none none"
+  expect placed(["2026-12-14"], ByWeek { shift: -5 }) == "none"
+
+  never_meets = Calendar(date("2027-01-12"), date("2027-01-15"), [:monday], [])
+  expect placed(["2026-09-02"], to: never_meets) == "none"
+}
+
+test "the last week of the last year has no weekend" {
+  last = Calendar(date("9999-12-27"), date("9999-12-31"), [:monday], [])
+  expect placed(["2026-09-04", "2026-09-05"], to: last) == "9999-12-31 none"
+}
