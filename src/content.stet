@@ -49,6 +49,10 @@ pub fn Content.ids(self) -> List<Uuid> {
   @modules.map(each => each.id) + @rubrics.map(each => each.id) + @assignments.map(each => each.id)
 }
 
+pub fn Content.deadlines(self) -> List<Date> {
+  @assignments.filter_map(each => each.details.due_on)
+}
+
 // A text that can hold a link, with the id of the piece that it's in.
 pub data Passage { piece: Uuid, text: Str }
 

@@ -1,6 +1,7 @@
 // Turns selected pieces into a new course's: new ids, rewired links and moved deadlines.
 import json
 import sha256
+import time { Date }
 import uuid { Uuid }
 import ./calendar { Calendar }
 import ./content {
@@ -8,6 +9,7 @@ import ./content {
   Rubric, RubricDetails,
 }
 import ./links
+import ./weekly { ByWeek }
 
 // A copy's id follows from the original's, so everything that shared a piece shares its one copy.
 pub fn new_id(new_course: Uuid, old_id: Uuid) -> Uuid {
@@ -63,7 +65,23 @@ pub fn link_targets(
   targets
 }
 
-pub data Copier { new_course: Uuid, targets: links.Targets, from: Calendar, to: Calendar }
+// How a copy takes deadlines from the old course's calendar to the new one's.
+pub type Placing = by_meeting(from: Calendar, to: Calendar) | by_week(weekly.Plan)
+
+pub fn Placing.new(by_week: ByWeek?, from: Calendar, to: Calendar, picked: Content) -> Placing {
+  options = by_week else return :by_meeting(from, to)
+  :by_week(weekly.Plan(options, from, to, picked.deadlines()))
+}
+
+// It's none if the deadline doesn't fit.
+pub fn Placing.new_day(self, due: Date) -> Date? {
+  match self {
+    :by_meeting(from, to) => calendar.matching_meeting(due, from, to)
+    :by_week(plan) => plan.new_day(due)
+  }
+}
+
+pub data Copier { new_course: Uuid, targets: links.Targets, placing: Placing }
 
 pub fn Copier.copy_of(self, picked: Content) -> Content {
   // Every module or rubric that a copied piece refers to is in the copy.
@@ -119,18 +137,27 @@ pub fn Copier.copy_of(self, picked: Content) -> Content {
     if result.has_text(piece, text) { links.has_no_links(text, @targets) }
   }
 
-  // Each deadline is at the matching meeting, and so on a day when the new class meets.
+  // Each deadline is at the matching meeting, or on the day that the plan by week gives it.
   claim every i, original in picked.assignments {
     result.assignments[i].details.due_on
       == if original.details.due_on is some(due) {
-        calendar.matching_meeting(due, @from, @to)
+        match @placing {
+          :by_meeting(from, to) => calendar.matching_meeting(due, from, to)
+          :by_week(plan) => plan.new_day(due)
+        }
       } else {
         none
       }
   }
 
+  // So it's on a day when the new class meets, or by week on any day of the term but a holiday.
   claim every copied in result.assignments {
-    if copied.details.due_on is some(day) { @to.meetings.has(day) }
+    if copied.details.due_on is some(day) {
+      match @placing {
+        :by_meeting(_, to) => to.meetings.has(day)
+        :by_week(plan) => plan.to.first <= day <= plan.to.last and not plan.to.holidays.has(day)
+      }
+    }
   }
 
   // The old term's days are left behind.
@@ -180,7 +207,7 @@ fn Copier.assignment(self, original: Assignment) -> Assignment {
       body: @text(body),
       module_id: module_id.map(id => @id(id)),
       rubric_id: rubric_id.map(id => @id(id)),
-      due_on: if due_on is some(due) { calendar.matching_meeting(due, @from, @to) } else { none },
+      due_on: if due_on is some(due) { @placing.new_day(due) } else { none },
     },
     postponed_from: none,
   }

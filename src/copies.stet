@@ -9,7 +9,7 @@ import server/row
 import server/verbs { Verbs }
 import ./access { Instructor, Member }
 import ./content { Assignment, Content, Module, Prerequisite, Rubric }
-import ./copier { Copier }
+import ./copier { Copier, Placing }
 import ./courses { NewCourse }
 import ./database
 import ./deadlines
@@ -17,6 +17,7 @@ import ./fields { MeetingDays, Title }
 import ./links
 import ./report { Report }
 import ./selection { Choice }
+import ./weekly { ByWeek }
 
 // The largest course has about 40 MB of text.
 pub const max_cpu = 10s
@@ -34,6 +35,7 @@ data CopyRequest is Json {
   term_id: Int,
   title: Title? = none,
   meets_on: MeetingDays? = none,
+  by_week: ByWeek? = none,
   modules: List<Uuid> = [],
   assignments: List<Uuid> = [],
   rubrics: List<Uuid> = [],
@@ -44,9 +46,10 @@ spec fn CopyRequest.choice(self) -> Choice {
 }
 
 // Whether `used` takes the chosen pieces of `source` to the course that was made for them, and
-// takes deadlines from the old course's calendar to that one's.
+// takes their deadlines from the old course's calendar to that one's, in the way that was asked.
 spec fn is_set_up(
   used: Copier,
+  by_week: ByWeek?,
   source: Instructor,
   destination: Instructor,
   whole: Content,
@@ -62,10 +65,10 @@ spec fn is_set_up(
       copier.link_targets(source.member.course.id, used.new_course, whole, picked),
     )
     and (any deadlines.calendar_of(_, course) returned from {
-      course == source.member.course and from == used.from
-    })
-    and (any deadlines.calendar_of(_, course) returned to {
-      course == destination.member.course and to == used.to
+      course == source.member.course and any deadlines.calendar_of(_, new_course) returned to {
+        new_course == destination.member.course
+          and identical(used.placing, Placing(by_week, from, to, picked))
+      }
     })
 }
 
@@ -83,6 +86,11 @@ fn copy_course(
   // No course is made until the choice has been checked against the old course's pieces.
   claim before courses.create(_, _, _, _) {
     any load(_, _) returned whole { checked_choice(request, whole) returned _ }
+  }
+
+  // Nor is one made if the weekdays' replacements could swap two deadlines.
+  claim before courses.create(_, _, _, _) {
+    if request.by_week is some(by_week) { by_week.weekdays.is_in_order() }
   }
 
   // The new course is this teacher's, in the term and on the days that they asked for.
@@ -103,7 +111,7 @@ fn copy_course(
     any Copier.copy_of(used, picked) returned made {
       made == copied and any load(_, _) returned whole {
         picked == selection.select(whole, request.choice())
-          and is_set_up(used, source, destination, whole, picked)
+          and is_set_up(used, request.by_week, source, destination, whole, picked)
           and report == Report(whole, request.choice(), picked, used)
       }
     }
@@ -126,6 +134,10 @@ fn copy_course(
       and any courses.create(_, _, id, _) returned _ { id == result.reply }
   }
 
+  if request.by_week is some(by_week) and not by_week.weekdays.is_in_order() {
+    fail error.new(422, "The days as replaced can't go backward.", code: "days_out_of_order")
+  }
+
   old_course = source.member.course
   whole = load(source.member, edit tx)
   choice = checked_choice(request, whole)
@@ -143,13 +155,10 @@ fn copy_course(
   })
 
   destination = row.required(source.teacher.as_instructor_of(edit tx, new_course))
-  to_new_course = Copier {
-    new_course,
-    targets,
-    from: deadlines.calendar_of(edit tx, old_course),
-    to: deadlines.calendar_of(edit tx, destination.member.course),
-  }
-
+  from = deadlines.calendar_of(edit tx, old_course)
+  to = deadlines.calendar_of(edit tx, destination.member.course)
+  placing = Placing(request.by_week, from, to, picked)
+  to_new_course = Copier { new_course, targets, placing }
   copied = to_new_course.copy_of(picked)
 
   // The copy's texts have no links, and every old id would count as one.

@@ -965,13 +965,16 @@ fn set_deadline(teacher: TestClient, course: Str, id: Str, due_on: Text?) -> Rep
   teacher.patch("{course}/assignments/{id}", patch)
 }
 
-// Copies these assignments. Returns the copy's schedule, and then its unplaced deadlines.
 fn copy_deadlines(teacher: TestClient, course: Str, term: Int, ids: [Text]) -> List<Text> {
   body = json.object().put("term_id", term).put("assignments", ids).finish()
-  reply = teacher.post("{course}/copies", body)
+  deadlines_in(teacher, teacher.post("{course}/copies", body))
+}
+
+// Returns a copy's schedule, and then its unplaced deadlines.
+fn deadlines_in(teacher: TestClient, reply: Reply) -> List<Text> {
   copied = "/courses/{reply.text_at("id")}"
   outline = teacher.get("{copied}/outline")
-  for i in 0..ids.size {
+  for i in 0..outline.int_at("assignments.size") {
     expect outline.json_at("assignments.{i}.postponed_from") == "null"
   }
 
@@ -1030,6 +1033,147 @@ test "a deadline that was only postponed is copied from where the holiday left i
     expect set_holiday(fall, "2026-11-04").status() == 204
     expect copy_deadlines(ann, course, add_whole_spring(), [draft, essay])
       == ["Draft 2027-03-17", "Essay 2027-03-17"]
+  })
+}
+
+// ## Copies by week
+
+// A course in a fall of 14 teaching weeks, and a spring of 15 that starts on a Tuesday.
+data Year { teacher: TestClient, fall: Int, spring: Int, course: Text, ids: List<Text> }
+
+fn add_break(term: Int, monday: Str) {
+  for day in 0..5 {
+    expect set_holiday(term, days_after(monday, day)).status() == 204
+  }
+}
+
+fn add_year(deadlines: [(Str, Str)]) -> Year {
+  (teacher, fall) = (add_teacher("ann"), add_whole_fall())
+  spring = add_term("2027-01-19", "2027-05-05", ["2027-02-15"])
+  add_break(fall, "2026-11-23")
+  add_break(spring, "2027-03-15")
+  course = add_course(teacher, fall)
+  ids = deadlines.map(((title, due_on)) => add_assignment(teacher, course, Draft { title, due_on }))
+  Year { teacher, fall, spring, course, ids }
+}
+
+// `by_week` is JSON.
+fn Year.post_copy(self, by_week: Str, meets_on: [Str] = ["monday", "wednesday"]) -> Reply {
+  body = json.object().put("term_id", @spring).put("assignments", @ids).put("meets_on", meets_on)
+  @teacher.post("{@course}/copies", body.raw("by_week", by_week).finish())
+}
+
+fn Year.copied(self, by_week: Str = `{}`) -> List<Text> {
+  deadlines_in(@teacher, @post_copy(by_week))
+}
+
+fn add_weekly_rhythm() -> Year {
+  add_year([
+    ("Quiz", "2026-09-02"),
+    ("Draft", "2026-09-05"),
+    ("Review", "2026-09-06"),
+    ("Lab", "2026-10-28"),
+  ])
+}
+
+test "a copy by week keeps each deadline's week and weekday, and any other counts meetings" {
+  with_server(() => {
+    year = add_weekly_rhythm()
+    expect year.copied()
+      == ["Quiz 2027-01-20", "Draft 2027-01-23", "Review 2027-01-24", "Lab 2027-03-24"]
+
+    by_meeting: List<Text> = [
+      "Quiz 2027-01-25", "Draft 2027-01-27", "Review 2027-01-27", "Lab 2027-03-31",
+    ]
+    expect year.copied("null") == by_meeting
+    expect copy_deadlines(year.teacher, year.course, year.spring, year.ids) == by_meeting
+  })
+}
+
+test "a shift can start a copy at a later week, and the earlier deadlines are reported" {
+  with_server(() => {
+    expect add_weekly_rhythm().copied(`{"shift":-8}`) == [
+      "Lab 2027-01-20",
+      "Quiz null",
+      "Draft null",
+      "Review null",
+      "unplaced: Quiz, 2026-09-02",
+      "unplaced: Draft, 2026-09-05",
+      "unplaced: Review, 2026-09-06",
+    ]
+  })
+}
+
+test "a deadline that's shifted past the term, or onto its last holiday, is reported" {
+  with_server(() => {
+    year = add_year([("Final", "2026-12-09"), ("Paper", "2026-12-11")])
+    expect year.copied() == ["Final 2027-04-28", "Paper 2027-04-30"]
+    expect year.copied(`{"shift":1}`)
+      == ["Final 2027-05-05", "Paper null", "unplaced: Paper, 2026-12-11"]
+
+    neither: List<Text> = [
+      "Final null",
+      "Paper null",
+      "unplaced: Final, 2026-12-09",
+      "unplaced: Paper, 2026-12-11",
+    ]
+    for shift in [2, 200, -200] { expect year.copied("\{\"shift\":{shift}}") == neither }
+    expect set_holiday(year.spring, "2027-05-05").status() == 204
+    expect year.copied(`{"shift":1}`) == neither
+  })
+}
+
+test "a copy by week replaces the weekdays that are named, and no others" {
+  with_server(() => {
+    year = add_year([
+      ("Intro", "2026-08-31"),
+      ("Quiz", "2026-09-02"),
+      ("Draft", "2026-09-05"),
+      ("Test", "2026-09-28"),
+    ])
+
+    by_week = `{"weekdays":{"monday":"tuesday","wednesday":"thursday"}}`
+    expect deadlines_in(year.teacher, year.post_copy(by_week, ["tuesday", "thursday"]))
+      == ["Intro 2027-01-19", "Quiz 2027-01-21", "Draft 2027-01-23", "Test 2027-02-16"]
+  })
+}
+
+test "a copy by week goes by the deadlines and the calendar as late holidays left them" {
+  with_server(() => {
+    year = add_year([("Quiz", "2026-09-02"), ("Lab", "2026-10-28"), ("Final", "2026-12-09")])
+    for day in ["2026-09-02", "2026-12-09"] { expect set_holiday(year.fall, day).status() == 204 }
+    expect year.copied()
+      == ["Quiz 2027-01-25", "Lab 2027-03-24", "Final null", "unplaced: Final, 2026-12-09"]
+  })
+}
+
+test "a copy by week is refused if its days go backward, or it has a bad shift, day or field" {
+  with_server(() => {
+    year = add_year([("Quiz", "2026-09-02")])
+    backward = year.post_copy(`{"weekdays":{"monday":"wednesday"}}`)
+    expect backward.status() == 422 and backward.text_at("code") == "days_out_of_order"
+    for by_week in [
+      `{"weekdays":{"monday":"someday"}}`,
+      `{"weekdays":{"someday":"monday"}}`,
+      `{"weekdays":{"monday":null}}`,
+      `{"weekdays":null}`,
+      `{"weekdays":[]}`,
+      `{"shift":201}`,
+      `{"shift":-201}`,
+      `{"shift":1.5}`,
+      `{"shift":"1"}`,
+      `{"shift":null}`,
+      `{"weeks":1}`,
+      "[]",
+      "true",
+    ] {
+      expect year.post_copy(by_week).status() == 400
+    }
+
+    expect year.teacher.get("/courses").int_at("items.size") == 1
+    expect year.copied(
+      `{"weekdays":{"monday":"wednesday","tuesday":"wednesday","wednesday":"thursday"}}`
+    ) == ["Quiz 2027-01-21"]
   })
 }
 

@@ -3,7 +3,6 @@
 import json { Json }
 import time { Date }
 import uuid { Uuid }
-import ./calendar
 import ./content { Assignment, Content }
 import ./copier { Copier }
 import ./links
@@ -26,8 +25,7 @@ pub Report is Json { is_saved = true }
 pub fn Report.new(whole: Content, choice: Choice, picked: Content, copier: Copier) -> Report {
   // A deadline is listed just when the copy loses it, or a late holiday has already taken it.
   claim every each in picked.assignments {
-    if each.details.due_on is some(due)
-        and calendar.matching_meeting(due, copier.from, copier.to) is none {
+    if each.details.due_on is some(due) and copier.placing.new_day(due) is none {
       any entry in result.unplaced_deadlines {
         entry.assignment_id == copier.id(each.id) and entry.was_due_on == due
       }
@@ -35,10 +33,9 @@ pub fn Report.new(whole: Content, choice: Choice, picked: Content, copier: Copie
   }
 
   claim every entry in result.unplaced_deadlines {
-    calendar.matching_meeting(entry.was_due_on, copier.from, copier.to) is none
-      or any each in picked.assignments {
-        each.details.due_on is none and each.postponed_from == some(entry.was_due_on)
-      }
+    copier.placing.new_day(entry.was_due_on) is none or any each in picked.assignments {
+      each.details.due_on is none and each.postponed_from == some(entry.was_due_on)
+    }
   }
 
   // It's listed once, in order and under its own title, and nothing else is.
@@ -130,8 +127,7 @@ spec fn has_chosen_day(assignment: Assignment) -> Bool {
 
 spec fn loses_deadline(assignment: Assignment, copier: Copier) -> Bool {
   has_chosen_day(assignment)
-    and not (assignment.details.due_on is some(due)
-      and calendar.matching_meeting(due, copier.from, copier.to) is not none)
+    and not (assignment.details.due_on is some(due) and copier.placing.new_day(due) is not none)
 }
 
 // The day to report, if the assignment's deadline doesn't reach the copy.
@@ -139,7 +135,7 @@ fn unplaced_day(assignment: Assignment, copier: Copier) -> Date? {
   claim (result is not none) == loses_deadline(assignment, copier)
 
   due = assignment.details.due_on else return assignment.postponed_from
-  if calendar.matching_meeting(due, copier.from, copier.to) is none { due } else { none }
+  if copier.placing.new_day(due) is none { due } else { none }
 }
 
 // Whether `title` is that of the piece with this old id, once its links are rewired.

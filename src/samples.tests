@@ -89,5 +89,5 @@ pub fn with_links_to(take course: Content, ids: [Uuid]) -> Content {
 
 pub fn copier_for(whole: Content, picked: Content) -> Copier {
   targets = copier.link_targets(old_course, new_course, whole, picked)
-  Copier { new_course, targets, from: fall(), to: spring() }
+  Copier { new_course, targets, placing: :by_meeting(fall(), spring()) }
 }

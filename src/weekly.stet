@@ -51,7 +51,7 @@ data Wait { since: Date, until: Date }
 
 // Where the deadlines of one copy go. They're placed together, since one that has to wait takes
 // along any that it would overtake.
-pub type Plan { by_week: ByWeek, from: Calendar, to: Calendar, waits: List<Wait> }
+pub type Plan { by_week: ByWeek, from: Calendar, pub readonly to: Calendar, waits: List<Wait> }
 
 pub fn Plan.new(by_week: ByWeek, from: Calendar, to: Calendar, deadlines: [Date]) -> Plan {
   waits = deadlines.filter_map(due => {
