@@ -970,7 +970,7 @@ fn copy_deadlines(teacher: TestClient, course: Str, term: Int, ids: [Text]) -> L
   deadlines_in(teacher, teacher.post("{course}/copies", body))
 }
 
-// Returns a copy's schedule, and then its unplaced deadlines.
+// Returns a copy's schedule, and then its unplaced deadlines and its moved ones.
 fn deadlines_in(teacher: TestClient, reply: Reply) -> List<Text> {
   copied = "/courses/{reply.text_at("id")}"
   outline = teacher.get("{copied}/outline")
@@ -980,11 +980,13 @@ fn deadlines_in(teacher: TestClient, reply: Reply) -> List<Text> {
 
   // Each entry has the id of the copy with its title.
   pieces = entries(outline, "assignments", "", ["id", "title"])
-  expect entries(reply, "report.unplaced_deadlines", "", ["assignment_id", "title"])
-    .all(entry => pieces.has(entry))
+  for list in ["report.unplaced_deadlines", "report.moved_deadlines"] {
+    expect entries(reply, list, "", ["assignment_id", "title"]).all(entry => pieces.has(entry))
+  }
 
   schedule(teacher, copied)
     + entries(reply, "report.unplaced_deadlines", "unplaced", ["title", "was_due_on"])
+    + entries(reply, "report.moved_deadlines", "moved", ["title", "was_due_on", "due_on"])
 }
 
 test "a deadline that a late holiday took is reported, until the teacher sets another" {
@@ -1087,6 +1089,57 @@ test "a copy by week keeps each deadline's week and weekday, and any other count
     ]
     expect year.copied("null") == by_meeting
     expect copy_deadlines(year.teacher, year.course, year.spring, year.ids) == by_meeting
+  })
+}
+
+test "deadlines that wait for a meeting are reported, and only copied ones make others wait" {
+  with_server(() => {
+    year = add_year([
+      ("Intro", "2026-08-31"),
+      ("Test", "2026-09-28"),
+      ("Notes", "2026-09-29"),
+      ("Essay", "2026-10-01"),
+    ])
+
+    reply = year.post_copy(`{}`)
+    expect deadlines_in(year.teacher, reply) == [
+      "Intro 2027-01-20",
+      "Test 2027-02-17",
+      "Notes 2027-02-17",
+      "Essay 2027-02-18",
+      "moved: Intro, 2026-08-31, 2027-01-20",
+      "moved: Test, 2026-09-28, 2027-02-17",
+      "moved: Notes, 2026-09-29, 2027-02-17",
+    ]
+
+    expect year.teacher.get("/courses/{reply.text_at("id")}/copy-report").body
+      == reply.json_at("report")
+    expect Year { ..year, ids: [year.ids[2]] }.copied() == ["Notes 2027-02-16"]
+  })
+}
+
+test "a deadline in a break goes with the next Monday, and is reported" {
+  with_server(() => {
+    year = add_year([("Poster", "2026-11-22"), ("Reading", "2026-11-29"), ("Talk", "2026-11-30")])
+    expect year.copied() == [
+      "Poster 2027-04-18",
+      "Reading 2027-04-19",
+      "Talk 2027-04-19",
+      "moved: Reading, 2026-11-29, 2027-04-19",
+    ]
+  })
+}
+
+test "a report that was saved before copies by week still opens, with no moved deadlines" {
+  with_server(() => {
+    year = add_weekly_rhythm()
+    reply = year.post_copy("null")
+    with db.Pool = db.new_pool(), db.Db = test_db.of_scene() {
+      expect db.execute("update copy_report set report = report - 'moved_deadlines'") == 1
+    }
+
+    report = year.teacher.get("/courses/{reply.text_at("id")}/copy-report")
+    expect report.json_at("moved_deadlines") == "[]" and report.body == reply.json_at("report")
   })
 }
 

@@ -11,12 +11,14 @@ import ./selection { Choice }
 pub data AddedRubric { rubric_id: Uuid, title: Text }
 pub data DroppedPrerequisite { module_id: Uuid, title: Text, required_title: Text }
 pub data UnplacedDeadline { assignment_id: Uuid, title: Text, was_due_on: Date }
+pub data MovedDeadline { assignment_id: Uuid, title: Text, was_due_on: Date, due_on: Date }
 pub data BrokenLink { missing_title: Text, linked_from: List<Uuid> }
 
 pub data Report {
   added_rubrics: List<AddedRubric>,
   dropped_prerequisites: List<DroppedPrerequisite>,
   unplaced_deadlines: List<UnplacedDeadline>,
+  moved_deadlines: List<MovedDeadline> = [],  // Older reports were saved without it.
   broken_links: List<BrokenLink>,
 }
 
@@ -47,6 +49,19 @@ pub fn Report.new(whole: Content, choice: Choice, picked: Content, copier: Copie
       and some(entry.was_due_on) == (original.details.due_on else original.postponed_from)
       and is_title_of(entry.title, original.id, whole, copier)
   }
+
+  // So is each that a copy by week has moved, with its old day and its new one.
+  spec moved = picked.assignments.filter(each => moved_day(each, copier) is not none)
+  claim result.moved_deadlines.size == moved.size
+  claim every i, original in moved {
+    entry = result.moved_deadlines[i]
+    entry.assignment_id == copier.id(original.id)
+      and some(entry.was_due_on) == original.details.due_on
+      and some(entry.due_on) == copier.placing.new_day(entry.was_due_on)
+      and is_title_of(entry.title, original.id, whole, copier)
+  }
+
+  claim if copier.placing is :by_meeting(_, _) { result.moved_deadlines.is_empty() }
 
   // There's an entry for each dropped prerequisite, under the module that lost it, and it names the
   // module that was required.
@@ -96,6 +111,15 @@ pub fn Report.new(whole: Content, choice: Choice, picked: Content, copier: Copie
         was_due_on,
       }
     }),
+    moved_deadlines: picked.assignments.filter_map(each => {
+      due_on = try moved_day(each, copier)
+      MovedDeadline {
+        assignment_id: copier.id(each.id),
+        title: title_of(titles, each.id),
+        was_due_on: try each.details.due_on,
+        due_on,
+      }
+    }),
     broken_links: link_sources(picked, copier).map((target, pieces) => {
       BrokenLink { missing_title: title_of(titles, target), linked_from: pieces.keys() }
     }),
@@ -136,6 +160,12 @@ fn unplaced_day(assignment: Assignment, copier: Copier) -> Date? {
 
   due = assignment.details.due_on else return assignment.postponed_from
   if copier.placing.new_day(due) is none { due } else { none }
+}
+
+// The new day to report, if a copy by week has moved the assignment's deadline.
+fn moved_day(assignment: Assignment, copier: Copier) -> Date? {
+  :by_week(plan) = copier.placing else return none
+  plan.moved_day(try assignment.details.due_on)
 }
 
 // Whether `title` is that of the piece with this old id, once its links are rewired.

@@ -1,4 +1,6 @@
+import ./copier { Placing }
 import ./samples { biology, date, id }
+import ./weekly
 
 fn report_on(course: Content, modules: [u8]) -> Report {
   choice = Choice { modules: modules.map(id), assignments: [], rubrics: [id(12)] }
@@ -23,6 +25,26 @@ test "a report lists added rubrics, dropped prerequisites and deadlines that don
     ],
     broken_links: [],
   }
+}
+
+test "a moved deadline is reported by the copy's id and title" {
+  var course = samples.with_links_to(biology(), [id(22)])
+  course.assignments[0].details.due_on = date("2026-09-03")
+  by_week = Placing(weekly.ByWeek {}, samples.fall(), samples.spring(), course)
+  choice = Choice { modules: [id(1), id(2), id(3)], assignments: [], rubrics: [] }
+  report = Report(course, choice, course, Copier {
+    ..samples.copier_for(course, course),
+    placing: by_week,
+  })
+
+  expect report.moved_deadlines == [
+    MovedDeadline {
+      assignment_id: copy_id(21),
+      title: "Onion {copy_id(22)}",
+      was_due_on: date("2026-09-03"),
+      due_on: date("2027-01-19"),
+    },
+  ]
 }
 
 test "a report names each piece that has a broken link once, and has no old id" {

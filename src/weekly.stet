@@ -68,3 +68,11 @@ pub fn Plan.new_day(self, due: Date) -> Date? {
   if @waits.first_where(each => each.since <= day < each.until) is some(wait) { return wait.until }
   if @to.is_open(day) { day } else { none }
 }
+
+// Its new day, if the teacher should check that: it had to wait, or its week had no meeting.
+pub fn Plan.moved_day(self, due: Date) -> Date? {
+  day = try @new_day(due)
+  is_as_asked =
+    @from.teaching_weeks.has(week_of(due)) and @by_week.asked_day(due, @from, @to) == some(day)
+  if is_as_asked { none } else { day }
+}
