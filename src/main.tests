@@ -1453,6 +1453,50 @@ test "whatever has happened to a course, each deadline that's set is in its copy
   })
 }
 
+fn add_planned_term(term: model.Term, day_name: fn(Int) -> Text) -> Int {
+  id = add_term(day_name(term.first), day_name(term.last()))
+  for day in term.holidays() { expect set_holiday(id, day_name(day)).status() == 204 }
+  id
+}
+
+test "a copy by week, between any terms, is what the model says" (wanted: model.WeeklyCopy) {
+  set_time_limit(2m)
+  with_server(() => {
+    ann = add_teacher("ann")
+    course = add_course(ann, add_planned_term(wanted.from, old_day))
+    expect set_weekdays(ann, course, wanted.from.weekdays).status() == 204
+    var ids: List<Text> = [add_assignment(ann, course, Draft { title: "Undated" })]
+    for due in wanted.deadlines().reversed() {
+      id = add_assignment(ann, course, Draft { title: "Day {due}", due_on: old_day(due) })
+      if wanted.is_chosen(due) { ids.push(id) }
+    }
+
+    var weekdays = json.object()
+    for day, replacement in wanted.replacements() {
+      if replacement != day {
+        weekdays = weekdays.put(weekday_names[day], weekday_names[replacement])
+      }
+    }
+
+    body = json.object()
+      .put("term_id", add_planned_term(wanted.to, new_day))
+      .put("meets_on", wanted.to.weekdays.map(day => copy weekday_names[day]))
+      .put("assignments", ids)
+      .object("by_week", json.object().put("shift", Int(wanted.shift)).object("weekdays", weekdays))
+
+    outcomes = wanted.outcomes()
+    unplaced = outcomes.filter(each => each.now is none)
+    expect deadlines_in(ann, ann.post("{course}/copies", body.finish()))
+      == outcomes.filter_map(each => "Day {each.was} {new_day(try each.now)}")
+        + unplaced.map(each => "Day {each.was} null")
+        + ["Undated null"]
+        + unplaced.map(each => "unplaced: Day {each.was}, {old_day(each.was)}")
+        + outcomes.filter(each => each.is_moved).filter_map(each => {
+          "moved: Day {each.was}, {old_day(each.was)}, {new_day(try each.now)}"
+        })
+  })
+}
+
 // ## Every route
 
 // A write takes seconds to try in two worlds. These never look at students' work, and a student's
@@ -1549,6 +1593,15 @@ fn set_up_class(name: Str) -> Customer {
 
   body = json.object().put("term_id", fall).put("modules", [module_id]).finish()
   _ = teacher.get("/courses/{teacher.post("{course}/copies", body).text_at("id")}/copy-report")
+
+  // The essay is moved, since the second Monday is a holiday.
+  by_week = json.object()
+    .put("term_id", fall)
+    .put("modules", [module_id])
+    .raw("by_week", `{"shift":1,"weekdays":{"tuesday":"monday","wednesday":"monday"}}`)
+  moved = teacher.post("{course}/copies", by_week.finish())
+  expect moved.int_at("report.moved_deadlines.size") == 1
+  _ = teacher.get("/courses/{moved.text_at("id")}/copy-report")
 
   Customer {
     people: [teacher, student.client],

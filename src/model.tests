@@ -260,3 +260,81 @@ pub fn Week.copied(self) -> CopiedDeadlines {
 
   copied
 }
+
+// ## Copies by week
+
+// A term of two to four weeks, which may start and end on any weekday.
+pub type TermDay = Int where 0 <= it < 28
+pub type TermDays = List<TermDay> where it.size <= 8
+pub data Term { first: Weekday, days_cut: Weekday, weekdays: Weekdays, days_off: TermDays }
+
+pub fn Term.last(self) -> Int { 27 - @days_cut }
+fn Term.has(self, day: Int) -> Bool { @first <= day <= @last() }
+pub fn Term.holidays(self) -> List<Int> { @days_off.map(day => Int(day)).filter(day => @has(day)) }
+
+fn Term.meetings(self) -> List<Int> {
+  List
+    .filled_by(28, day => day)
+    .filter(day => @has(day) and @weekdays.has(day % 7) and not @holidays().has(day))
+}
+
+fn Term.teaching_weeks(self) -> List<Int> {
+  [0, 1, 2, 3].filter(week => @meetings().any(day => day / 7 == week))
+}
+
+pub type Shift = Int where -2 <= it <= 2
+
+pub data WeeklyCopy {
+  from: Term,
+  to: Term,
+  days_due: [TermDay; 8],
+  left_behind: TermDays,
+  shift: Shift,
+  new_weekdays: [Weekday; 7]?,
+}
+
+// The old course's deadlines, in order. The server refuses any on a holiday or outside the term.
+pub fn WeeklyCopy.deadlines(self) -> List<Int> {
+  @days_due[..]
+    .map(day => Int(day))
+    .filter(day => @from.has(day) and not @from.holidays().has(day))
+    .sorted()
+}
+
+pub fn WeeklyCopy.is_chosen(self, due: Int) -> Bool { not @left_behind.any(day => day == due) }
+
+// What replaces each weekday. They're sorted, since the server refuses any that go backward.
+pub fn WeeklyCopy.replacements(self) -> List<Weekday> {
+  (@new_weekdays else [0, 1, 2, 3, 4, 5, 6]).sorted()
+}
+
+pub data Outcome { was: Int, now: Int? = none, is_moved: Bool = false }
+
+// What becomes of each chosen deadline, in order.
+pub fn WeeklyCopy.outcomes(self) -> List<Outcome> {
+  var outcomes = List<Outcome>(), latest_wait = 0
+  for was in @deadlines().filter(due => @is_chosen(due)) {
+    var counts_as = was
+    while counts_as < 28 and not @from.teaching_weeks().has(counts_as / 7) {
+      counts_as = (counts_as / 7 + 1) * 7
+    }
+
+    var outcome = Outcome { was }
+    if @from.teaching_weeks().find(counts_as / 7) is some(number)
+        and @to.teaching_weeks().get(number + @shift) is some(week) {
+      asked = week * 7 + @replacements()[counts_as % 7]
+      if asked < @to.first or @to.holidays().has(asked) {
+        outcome.now = @to.meetings().filter(day => day > asked).min()
+        latest_wait = outcome.now else latest_wait
+      } else if asked <= @to.last() {
+        outcome.now = max(asked, latest_wait)
+      }
+
+      outcome.is_moved = outcome.now is some(day) and (day != asked or counts_as != was)
+    }
+
+    outcomes.push(outcome)
+  }
+
+  outcomes
+}

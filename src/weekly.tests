@@ -1,3 +1,4 @@
+import ./model
 import ./samples { date }
 
 // Both meet on Mondays and Wednesdays, and have a break of a week.
@@ -78,4 +79,51 @@ test "a deadline doesn't fit if either course lacks the teaching week" {
 test "the last week of the last year has no weekend" {
   last = Calendar(date("9999-12-27"), date("9999-12-31"), [:monday], [])
   expect placed(["2026-09-04", "2026-09-05"], to: last) == "9999-12-31 none"
+}
+
+fn day_after(monday: Str, days: Int) -> Date {
+  date(monday).plus_days(days) else panic("that's past the last date")
+}
+
+fn calendar_from(monday: Str, term: model.Term) -> Calendar {
+  Calendar(
+    day_after(monday, term.first),
+    day_after(monday, term.last()),
+    term.weekdays.map(day => Weekday.all[day]),
+    term.holidays().map(day => day_after(monday, day)),
+  )
+}
+
+// The old term has days on both sides of day number 0, and the new one is in two years.
+test "any deadlines are placed and moved as the model says" (copies: [model.WeeklyCopy; 8]) {
+  (old_monday, new_monday) = ("1969-12-22", "2027-12-20")
+  for wanted in copies {
+    days = wanted.replacements().map(day => Weekday.all[day])
+    weekdays = Replacements {
+      monday: days[0],
+      tuesday: days[1],
+      wednesday: days[2],
+      thursday: days[3],
+      friday: days[4],
+      saturday: days[5],
+      sunday: days[6],
+    }
+
+    outcomes = wanted.outcomes()
+
+    // A plan doesn't rely on the deadlines' order.
+    plan = Plan(
+      ByWeek { shift: wanted.shift, weekdays },
+      calendar_from(old_monday, wanted.from),
+      calendar_from(new_monday, wanted.to),
+      outcomes.reversed().map(each => day_after(old_monday, each.was)),
+    )
+
+    for outcome in outcomes {
+      (due, now) =
+        (day_after(old_monday, outcome.was), outcome.now.map(it => day_after(new_monday, it)))
+      expect plan.new_day(due) == now
+      expect plan.moved_day(due) == if outcome.is_moved { now } else { none }
+    }
+  }
 }
