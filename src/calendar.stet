@@ -9,7 +9,12 @@ pub Weekday is Json
 pub Weekday is Row
 
 // A week runs from Monday to Sunday, and is known by the day number of its Monday.
-pub fn week_of(day: Date) -> Int { day.day_number() + 1 - day.weekday() }
+pub fn week_of(day: Date) -> Int {
+  claim result <= day.day_number() < result + 7
+  claim result.floor_mod(7) == 4  // Day 0 was a Thursday.
+
+  day.day_number() + 1 - day.weekday()
+}
 
 pub type Calendar {
   pub readonly first: Date,
@@ -69,7 +74,16 @@ fn Calendar.meeting_index(self, day: Date) -> Size? {
 }
 
 // The first meeting that's on or after `day`.
-pub fn Calendar.next_meeting(self, day: Date) -> Date? { @meetings[try @meeting_index(day)] }
+pub fn Calendar.next_meeting(self, day: Date) -> Date? {
+  claim (result is none) == every meeting in @meetings { meeting < day }
+  claim if result is some(next) { @is_next_meeting(day, next) }
+
+  @meetings[try @meeting_index(day)]
+}
+
+pub spec fn Calendar.is_next_meeting(self, day: Date, next: Date) -> Bool {
+  day <= next and @meetings.has(next) and every meeting in @meetings { not (day <= meeting < next) }
+}
 
 // Whether a deadline may be on this day, which needn't be a meeting.
 pub fn Calendar.is_open(self, day: Date) -> Bool {

@@ -50,6 +50,10 @@ pub fn Content.ids(self) -> List<Uuid> {
 }
 
 pub fn Content.deadlines(self) -> List<Date> {
+  claim every day: Date {
+    result.has(day) == any each in @assignments { each.details.due_on == some(day) }
+  }
+
   @assignments.filter_map(each => each.details.due_on)
 }
 

@@ -69,6 +69,13 @@ pub fn link_targets(
 pub type Placing = by_meeting(from: Calendar, to: Calendar) | by_week(weekly.Plan)
 
 pub fn Placing.new(by_week: ByWeek?, from: Calendar, to: Calendar, picked: Content) -> Placing {
+  claim match result {
+    :by_meeting(old_calendar, new_calendar) =>
+      by_week is none and old_calendar == from and new_calendar == to
+    :by_week(plan) =>
+      by_week is some(options) and plan == weekly.Plan(options, from, to, picked.deadlines())
+  }
+
   options = by_week else return :by_meeting(from, to)
   :by_week(weekly.Plan(options, from, to, picked.deadlines()))
 }

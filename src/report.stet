@@ -51,7 +51,7 @@ pub fn Report.new(whole: Content, choice: Choice, picked: Content, copier: Copie
   }
 
   // So is each that a copy by week has moved, with its old day and its new one.
-  spec moved = picked.assignments.filter(each => moved_day(each, copier) is not none)
+  spec moved = picked.assignments.filter(each => is_moved(each, copier))
   claim result.moved_deadlines.size == moved.size
   claim every i, original in moved {
     entry = result.moved_deadlines[i]
@@ -112,11 +112,11 @@ pub fn Report.new(whole: Content, choice: Choice, picked: Content, copier: Copie
       }
     }),
     moved_deadlines: picked.assignments.filter_map(each => {
-      due_on = try moved_day(each, copier)
+      (was_due_on, due_on) = try moved_days(each, copier)
       MovedDeadline {
         assignment_id: copier.id(each.id),
         title: title_of(titles, each.id),
-        was_due_on: try each.details.due_on,
+        was_due_on,
         due_on,
       }
     }),
@@ -145,6 +145,32 @@ pub proof fn no_deadline_is_lost(
   }
 }
 
+// In a copy by week, each deadline is in the teaching week and on the weekday that the teacher
+// asked for, or else the report lists it.
+pub proof fn no_deadline_moves_unreported(
+  whole: Content,
+  choice: Choice,
+  picked: Content,
+  copier: Copier,
+  copied: Content,
+  report: Report,
+) {
+  require copied == copier.copy_of(picked), report == Report(whole, choice, picked, copier)
+  claim every i, original in picked.assignments {
+    if copier.placing is :by_week(plan) and original.details.due_on is some(due) {
+      id = copied.assignments[i].id
+      match copied.assignments[i].details.due_on {
+        some(day) => plan.is_as_asked(due, day) or any entry in report.moved_deadlines {
+          entry.assignment_id == id and entry.was_due_on == due and entry.due_on == day
+        }
+        none => any entry in report.unplaced_deadlines {
+          entry.assignment_id == id and entry.was_due_on == due
+        }
+      }
+    }
+  }
+}
+
 spec fn has_chosen_day(assignment: Assignment) -> Bool {
   assignment.details.due_on is not none or assignment.postponed_from is not none
 }
@@ -162,10 +188,19 @@ fn unplaced_day(assignment: Assignment, copier: Copier) -> Date? {
   if copier.placing.new_day(due) is none { due } else { none }
 }
 
-// The new day to report, if a copy by week has moved the assignment's deadline.
-fn moved_day(assignment: Assignment, copier: Copier) -> Date? {
+spec fn is_moved(assignment: Assignment, copier: Copier) -> Bool {
+  copier.placing is :by_week(plan)
+    and assignment.details.due_on is some(due)
+    and plan.moved_day(due) is not none
+}
+
+// The old day and the new one, if a copy by week has moved the assignment's deadline.
+fn moved_days(assignment: Assignment, copier: Copier) -> (Date, Date)? {
+  claim (result is not none) == is_moved(assignment, copier)
+
   :by_week(plan) = copier.placing else return none
-  plan.moved_day(try assignment.details.due_on)
+  due = try assignment.details.due_on
+  (due, try plan.moved_day(due))
 }
 
 // Whether `title` is that of the piece with this old id, once its links are rewired.

@@ -32,11 +32,48 @@ fn Replacements.offsets(self) -> [Int; 7] {
   ]
 }
 
-pub fn Replacements.is_in_order(self) -> Bool { @offsets().is_sorted() }
+// The same for claims, with both days numbered as by `Date.weekday`.
+spec fn Replacements.of(self, weekday: Int) -> Int {
+  1 + Int(match weekday {
+    1 => @monday
+    2 => @tuesday
+    3 => @wednesday
+    4 => @thursday
+    5 => @friday
+    6 => @saturday
+    else => @sunday
+  })
+}
+
+pub fn Replacements.is_in_order(self) -> Bool {
+  claim result == every weekday in 1..7 { @of(weekday) <= @of(weekday + 1) }
+
+  @offsets().is_sorted()
+}
+
+// Whether `day` is in the teaching week and on the weekday that were asked for a deadline on this
+// weekday of the old course's teaching week at `index`.
+spec fn ByWeek.leads_to(self, index: Int, weekday: Int, to: Calendar, day: Date) -> Bool {
+  0 <= index + @shift < to.teaching_weeks.size
+    and to.teaching_weeks[index + @shift] == week_of(day)
+    and day.weekday() == @weekdays.of(weekday)
+}
 
 // The day that the teacher asked for, which may be a holiday or outside the term. It's none if
 // either course lacks the teaching week.
 fn ByWeek.asked_day(self, due: Date, from: Calendar, to: Calendar) -> Date? {
+  claim every day: Date {
+    (result == some(day)) == any index, week in from.teaching_weeks {
+      if week == week_of(due) {
+        @leads_to(index, due.weekday(), to, day)
+      } else {
+        week_of(due) < week
+          and (index == 0 or from.teaching_weeks[index - 1] < week_of(due))
+          and @leads_to(index, 1, to, day)
+      }
+    }
+  }
+
   week = week_of(due)
   index = try from.teaching_weeks.find_where(each => week <= each)
 
@@ -51,9 +88,31 @@ data Wait { since: Date, until: Date }
 
 // Where the deadlines of one copy go. They're placed together, since one that has to wait takes
 // along any that it would overtake.
-pub type Plan { by_week: ByWeek, from: Calendar, pub readonly to: Calendar, waits: List<Wait> }
+pub type Plan {
+  pub readonly by_week: ByWeek,
+  pub readonly from: Calendar,
+  pub readonly to: Calendar,
+  waits: List<Wait>,
+}
+  claim every wait in @waits { @to.is_next_meeting(wait.since, wait.until) }
 
 pub fn Plan.new(by_week: ByWeek, from: Calendar, to: Calendar, deadlines: [Date]) -> Plan {
+  claim result.by_week == by_week and result.from == from and result.to == to
+
+  // There's a wait for each deadline whose day is closed, if the class meets again, and no other.
+  claim every wait in result.waits {
+    not to.is_open(wait.since)
+      and any due in deadlines { by_week.asked_day(due, from, to) == some(wait.since) }
+  }
+
+  claim every due in deadlines {
+    if by_week.asked_day(due, from, to) is some(day)
+        and not to.is_open(day)
+        and to.next_meeting(day) is some(next) {
+      any wait in result.waits { wait.since == day and wait.until == next }
+    }
+  }
+
   waits = deadlines.filter_map(due => {
     day = try by_week.asked_day(due, from, to)
     if to.is_open(day) { none } else { Wait { since: day, until: try to.next_meeting(day) } }
@@ -62,17 +121,81 @@ pub fn Plan.new(by_week: ByWeek, from: Calendar, to: Calendar, deadlines: [Date]
   Plan { by_week, from, to, waits }
 }
 
+fn Plan.asked_day(self, due: Date) -> Date? { @by_week.asked_day(due, @from, @to) }
+
 // The new day of one of the plan's deadlines, or none if it doesn't fit.
 pub fn Plan.new_day(self, due: Date) -> Date? {
-  day = try @by_week.asked_day(due, @from, @to)
+  claim if result is some(day) { @to.first <= day <= @to.last and not @to.holidays.has(day) }
+  claim every wait in @waits {
+    if @asked_day(due) is some(day) and wait.since <= day < wait.until {
+      result == some(wait.until) and result == @to.next_meeting(day)
+    }
+  }
+
+  day = try @asked_day(due)
   if @waits.first_where(each => each.since <= day < each.until) is some(wait) { return wait.until }
   if @to.is_open(day) { day } else { none }
 }
 
+// A deadline waits for a meeting just if a closed day was asked for it, or for another of the
+// copy's that would overtake it. Otherwise it stays on the day that was asked for, if that's open.
+pub proof fn waits_only_if_it_must(plan: Plan, deadlines: [Date], due: Date) {
+  require identical(plan, Plan(plan.by_week, plan.from, plan.to, deadlines))
+  claim if plan.asked_day(due) is none { plan.new_day(due) is none }
+  claim every other in deadlines {
+    if plan.asked_day(due) is some(day) and plan.holds_up(other, day) {
+      plan.new_day(due) == plan.to.next_meeting(day)
+    }
+  }
+
+  claim if plan.asked_day(due) is some(day)
+      and not (any other in deadlines { plan.holds_up(other, day) }) {
+    plan.new_day(due) == if plan.to.is_open(day) { some(day) } else { none }
+  }
+
+  prove every other in deadlines {
+    if plan.asked_day(due) is some(day) and plan.holds_up(other, day) {
+      any wait in plan.waits { wait.since <= day < wait.until }
+    }
+  }
+
+  prove every wait in plan.waits { plan.to.next_meeting(wait.since) == some(wait.until) }
+  prove every wait in plan.waits {
+    if plan.asked_day(due) is some(day) and wait.since <= day < wait.until {
+      any other in deadlines { plan.holds_up(other, day) }
+    }
+  }
+}
+
+// Whether `other` was asked for on a closed day, and `day` is from then until the next meeting.
+spec fn Plan.holds_up(self, other: Date, day: Date) -> Bool {
+  @asked_day(other) is some(closed)
+    and not @to.is_open(closed)
+    and @to.next_meeting(closed) is some(next)
+    and closed <= day < next
+}
+
+// Two deadlines never swap.
+pub proof fn placing_keeps_order(plan: Plan, earlier: Date, later: Date) {
+  require earlier <= later, plan.by_week.weekdays.is_in_order()
+  claim if plan.new_day(earlier) is some(first) and plan.new_day(later) is some(second) {
+    first <= second
+  }
+}
+
+// Whether a deadline is in the teaching week and on the weekday that the teacher asked for.
+pub spec fn Plan.is_as_asked(self, due: Date, day: Date) -> Bool {
+  any index, week in @from.teaching_weeks {
+    week == week_of(due) and @by_week.leads_to(index, due.weekday(), @to, day)
+  }
+}
+
 // Its new day, if the teacher should check that: it had to wait, or its week had no meeting.
 pub fn Plan.moved_day(self, due: Date) -> Date? {
+  claim result
+    == if @new_day(due) is some(day) and not @is_as_asked(due, day) { some(day) } else { none }
+
   day = try @new_day(due)
-  is_as_asked =
-    @from.teaching_weeks.has(week_of(due)) and @by_week.asked_day(due, @from, @to) == some(day)
+  is_as_asked = @from.teaching_weeks.has(week_of(due)) and @asked_day(due) == some(day)
   if is_as_asked { none } else { day }
 }
