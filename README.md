@@ -62,6 +62,12 @@ That 503 saves nothing, and the copy can be sent again. The exception is a 503 w
 which says that it may have been done, as when the database is lost while it commits. Send each copy
 with an `Idempotency-Key`, and it's safe to repeat after either.
 
+A large copy that keeps losing to other writes gets a turn alone. The database library doesn't count
+losses toward that turn while the tries last under a quarter of a second and over a second in
+alternation, which a large copy's sometimes do. So the server allows 32 tries instead of 10, and the
+pattern is all but sure to break in time. A copy can still get a 503 if another write takes over half
+a second to finish just as the copy's last try is due.
+
 ## Grading
 **Send `submitted_at` with each grade,** exactly as the list of submissions gave it, with all of its
 digits. If the student has replaced that work, the grade gets 409 `work_replaced`, and nothing
@@ -162,4 +168,5 @@ later `submitted_at`.
   meanwhile, and that a 503 with `Retry-After` has saved nothing.
 - That the largest course, of 40 MB, can be copied, and a holiday can postpone 50,000 deadlines,
   while another teacher is working. Each takes 3 to 7 seconds, and longer if it has to wait its turn.
-  About one such copy in a hundred gets a 503, so the test may send a copy once more.
+  The copy has to succeed the first time that it's sent. So does a small one whose tries are made to
+  lose early and late, in alternation, 19 times.

@@ -53,6 +53,7 @@ fn main() {
   // handler has checked is still true when it commits.
   var opened = db.open_from_settings(db.all_serializable())
   opened.max_write_pause = database.max_write_pause
+  opened.max_attempts = database.max_attempts
 
   // Its transaction is idle while a copy computes.
   opened.idle_transaction_timeout = copies.max_cpu

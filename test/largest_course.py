@@ -4,7 +4,7 @@ works. Prints the times."""
 import datetime
 import os
 
-from school import EVERY_DAY, REGISTRAR, TITLE, Busy, add_teacher, add_term, call, colleague_at_work, running_server, timed
+from school import EVERY_DAY, REGISTRAR, TITLE, add_teacher, add_term, call, colleague_at_work, running_server, timed
 
 # How many of the modules before it each one requires. slow/every_prerequisite.sh asks for all.
 REACH = int(os.environ.get("REACH", 10))
@@ -14,16 +14,6 @@ FILLER = os.environ.get("FILLER")
 
 def fill(text, size):
     return (text * (size // len(text) + 1))[:size]
-
-
-def copy(what, teacher, course, body):
-    """Now and then a copy loses every try to the colleague. Sending it once more has to be enough."""
-    before = call(teacher, "GET", "/courses")
-    try:
-        return timed(what, teacher, "POST", f"{course}/copies", body)
-    except Busy:
-        assert call(teacher, "GET", "/courses") == before
-        return timed(f"{what}, after a 503", teacher, "POST", f"{course}/copies", body)
 
 
 def largest_course():
@@ -66,11 +56,11 @@ def largest_course():
         timed("searching for a circle", ann, "PUT", f"{course}/modules/{modules[-1]}/prerequisites/{modules[-2]}")
 
         # Leaving the first half behind makes the longest report.
-        half = copy("copying half", ann, course, {"term_id": new_term, "modules": modules[100:]})
+        half = timed("copying half", ann, "POST", f"{course}/copies", {"term_id": new_term, "modules": modules[100:]})
         assert len(half["report"]["dropped_prerequisites"]) == sum(earlier < 100 <= later for later, earlier in pairs)
         assert timed("its report", ann, "GET", f"/courses/{half['id']}/copy-report") == half["report"]
 
-        whole = copy("copying it all", ann, course, {"term_id": new_term, "modules": modules})
+        whole = timed("copying it all", ann, "POST", f"{course}/copies", {"term_id": new_term, "modules": modules})
         outline = timed("its outline", ann, "GET", f"/courses/{whole['id']}/outline")
         assert [len(outline[kind]) for kind in ["modules", "prerequisites", "rubrics", "assignments"]] == [200, len(pairs), 200, 1_000]
         placed = sorted(meetings[n % 731] for n in range(1_000) if n % 731 < len(meetings))

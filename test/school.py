@@ -22,17 +22,11 @@ def connect():
 connection = connect()
 
 
-class Busy(Exception):
-    """A 503 with Retry-After, which has saved nothing."""
-
-
 def call(token, method, path, body=None, status=None, connection=connection):
     headers = {"authorization": f"Bearer {token}", "content-type": "application/json"}
     connection.request(method, path, None if body is None else json.dumps(body), headers)
     response = connection.getresponse()
     text = response.read()
-    if response.status == 503 and response.getheader("retry-after"):
-        raise Busy(path, text[:300])
     assert response.status == status if status else response.status < 300, (path, response.status, text[:300])
     return json.loads(text) if text else None
 

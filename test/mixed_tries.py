@@ -1,0 +1,45 @@
+#!/usr/bin/env python3
+"""A copy gets its turn alone even if its tries lose early and late, in alternation, for a long time.
+
+A large copy's do that by chance. Here a trigger makes a small copy's do it every time."""
+import datetime
+import os
+import shutil
+import subprocess
+
+from school import EVERY_DAY, add_teacher, add_term, call, colleague_at_work, running_server, timed
+
+# Seconds. Each is long enough to lose to an edit, and neither counts toward a turn (src/database.stet).
+EARLY, LATE = 0.15, 1.2
+TRIES = [EARLY] * 3 + [LATE, EARLY] * 8
+
+
+def slow_down_tries():
+    subprocess.run(["psql", "-Xq", os.environ["DATABASE_URL"], "-c", f"""
+        create sequence tries;
+        create function slow_down() returns trigger language plpgsql as $$ begin
+          perform pg_sleep(coalesce((array{TRIES})[nextval('tries')], {EARLY}));
+          return new;
+        end $$;
+        create trigger slow_down before insert on course for each row execute function slow_down()
+        """], check=True)
+
+
+def mixed_tries():
+    ann = add_teacher("Ann")
+    term, days = add_term(datetime.date(2031, 1, 1))
+    course = "/courses/" + call(ann, "POST", "/courses", {"title": "Drill", "term_id": term, "meets_on": EVERY_DAY})["id"]
+    drill = call(ann, "POST", f"{course}/assignments", {"title": "Drill", "due_on": days[0]})["id"]
+
+    with colleague_at_work(term, days[-2:]):
+        slow_down_tries()
+        timed("copying", ann, "POST", f"{course}/copies", {"term_id": term, "assignments": [drill]})
+    assert len(call(ann, "GET", "/courses")["items"]) == 2
+
+
+if shutil.which("psql"):
+    with running_server():
+        mixed_tries()
+else:
+    with open(os.environ["SKIP_FILE"], "w") as reason:
+        reason.write("it needs psql")
