@@ -72,7 +72,17 @@ def largest_course():
         timed("a late holiday", REGISTRAR, "PUT", f"/terms/{new_term}/holidays/{meetings[0]}", {"name": "Snow"})
         assert call(ann, "GET", f"/courses/{whole['id']}/outline")["assignments"][0]["due_on"] == meetings[1]
 
-    # Beside the colleague, this would spend most of its time waiting out the copy's turn.
+    # Beside the colleague, these would spend most of their time waiting out the copy's turn.
+    weekly = timed("copying it by week", ann, "POST", f"{course}/copies", {"term_id": new_term, "modules": modules, "by_week": {}})
+
+    # The old term starts on a Wednesday, and the new one's first teaching week has its Wednesday on day 4.
+    asked = [n % 731 + 4 for n in range(1_000)]
+    placed = sorted(new_days[day + day % 2] for day in asked if day < 731)
+    assignments = call(ann, "GET", f"/courses/{weekly['id']}/outline")["assignments"]
+    assert [each["due_on"] for each in assignments] == placed + [None] * (1_000 - len(placed))
+    assert len(weekly["report"]["unplaced_deadlines"]) == 1_000 - len(placed)
+    assert len(weekly["report"]["moved_deadlines"]) == sum(day % 2 for day in asked if day < 731)
+
     timed("deleting it", ann, "DELETE", course)
 
 
