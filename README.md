@@ -1,8 +1,8 @@
 # Next Term's Course Copy
 
 An HTTP service on Postgres that copies chosen parts of a class into a new term. It adds the rubrics
-that they need, points links at the new copies, puts each deadline at the matching class meeting,
-and reports what didn't carry over. NOTES.md has its rules and limits.
+that they need, points links at the new copies, puts each deadline at the matching class meeting or
+in the matching week, and reports what didn't carry over. NOTES.md has its rules and limits.
 
 ## Running it
 Build it with `stet build`, and start it on Postgres 14 or later. It makes its own tables, and
@@ -47,15 +47,17 @@ The reply has the new course's `id` and its `report`:
 |-|-|
 | `dropped_prerequisites` | `module_id`, `title`, and the `required_title` of the module left behind |
 | `unplaced_deadlines` | `assignment_id`, `title` and `was_due_on`. The copy has no deadline |
+| `moved_deadlines` | `assignment_id`, `title`, `was_due_on` and `due_on`. It's empty without `by_week` |
 | `broken_links` | `missing_title`, and the ids of the pieces that it's `linked_from` |
 | `added_rubrics` | `rubric_id` and `title` of one that was needed but not chosen |
 
-A deadline is unplaced if it has no matching meeting, or if a late holiday left the old assignment
-with no deadline. Then `was_due_on` is the old outline's `postponed_from`. The entries are in the old
-outline's order.
+A deadline is unplaced if it doesn't fit, as when it has no matching meeting, or if a late holiday
+left the old assignment with no deadline. Then `was_due_on` is the old outline's `postponed_from`.
+Both lists of deadlines are in the old outline's order.
 
 A copy goes by the deadlines and the calendar as a late holiday left them. So a cancelled meeting
-makes the later deadlines of a copy a meeting earlier.
+makes the later deadlines of a copy a meeting earlier. By week, only a week with no meeting left does
+anything like that, and makes them a week earlier.
 
 Copies are neither rationed nor queued, so a busy server may answer 503, with a `Retry-After` header.
 That 503 saves nothing, and the copy can be sent again. The exception is a 503 without that header,
@@ -67,6 +69,33 @@ losses toward that turn while the tries last under a quarter of a second and ove
 alternation, which a large copy's sometimes do. So the server allows 32 tries instead of 10, and the
 pattern is all but sure to break in time. A copy can still get a 503 if another write takes over half
 a second to finish just as the copy's last try is due.
+
+## Copying by week
+By default, a deadline goes to the meeting with the same number, which suits work that's tied to
+lessons. **Choose `by_week` if your course has a weekly rhythm,** such as a draft on Saturday and its
+review on Sunday. Choose it too if the class will meet more or less often, or to start at a later
+week. Each deadline then keeps its teaching week and its weekday, whether or not the class meets that
+day. Teaching weeks run from Monday to Sunday, and one with no meeting isn't counted.
+
+To go on with the course above:
+
+    new=$(api $T POST /courses/$old/copies '{"term_id": '$spring', "modules": ["'$cells'"], "by_week": {}}' | get id)
+    api $T GET /courses/$new/copy-report    # Week 2's Monday is a holiday, so Onion moved to 2027-01-20
+
+    new=$(api $T POST /courses/$old/copies '{"term_id": '$spring', "modules": ["'$cells'"],
+      "meets_on": ["tuesday", "thursday"],
+      "by_week": {"shift": -1, "weekdays": {"monday": "tuesday", "wednesday": "thursday"}}}' | get id)
+    api $T GET /courses/$new/outline        # Onion is due on week 1's Tuesday, 2027-01-12
+
+- `shift`, from -200 to 200, is added to each week's number. With -8, week 9 becomes week 1.
+- `weekdays` replaces the days that it names, once each, and `meets_on` replaces none. Several may
+  become the same day, but if they'd go backward the copy gets 422 `days_out_of_order`. So to move
+  Monday to Wednesday, move Tuesday too.
+
+**Check the days in `moved_deadlines`.** A deadline in a week with no meeting counts as due on the
+Monday of the next teaching week. One whose new day is a holiday, or before the term, waits for the
+next meeting, and so does any that it would overtake. A deadline is unplaced if there's no such
+meeting, if either course lacks its teaching week, or if its day is after the term.
 
 ## Grading
 **Send `submitted_at` with each grade,** exactly as the list of submissions gave it, with all of its
@@ -101,9 +130,16 @@ done once. A list with `items` and `next` takes `?after=` and `?limit=`. Below, 
 
 ## What's proved, and what isn't
 **Proved,** of the code that works out a copy:
-- A class meets on just its weekdays within the term, and never on a holiday.
-- Each copied deadline is at the meeting with the same number. If there's none, it has no deadline.
-- Two deadlines never swap in a copy, and only come to share a day if no meeting had separated them.
+- A class meets on just its weekdays within the term, and never on a holiday. Its teaching weeks are
+  just those with a meeting.
+- Without `by_week`, each copied deadline is at the meeting with the same number. If there's none, it
+  has no deadline. Two never swap, and only come to share a day if no meeting had separated them.
+- By week, each deadline is in the teaching week and on the weekday that were asked for, or the
+  report lists it. Two never swap, and none is on a holiday or outside the term.
+- By week, one in a break goes with the next teaching week's Monday. One waits for the next meeting
+  just if its day is a holiday or before the term, or another that waits would overtake it. Any other
+  stays on its day, and fits if both courses have the week and that day is in the term
+  and isn't a holiday.
 - If a copied assignment has a deadline, or had one until a late holiday took it, then its copy has
   a deadline or is in the report. That a holiday records the day that it took, and that only the
   teacher clears it, is only tested.
@@ -118,16 +154,19 @@ done once. A list with `items` and `next` takes `?after=` and `?limit=`. Below, 
 - Each piece keeps its position, its points and its texts. In a text, a link gets the id of its
   target's copy, or `missing`, and every other byte stays. The exception is a text in which that
   would happen to spell an old id. The old id is proved to be gone, but the rest is only tested.
-- The report has one entry for each deadline that's lost, each prerequisite that's dropped and each
-  rubric that's added, with the right ids and titles, and no others. It has one for each piece that's
-  left behind and that a copied piece links to, with just the pieces that link to it.
+- The report has one entry for each deadline that's lost or that a copy by week moved, each
+  prerequisite that's dropped and each rubric that's added, with the right ids, titles and days, and
+  no others. It has one for each piece that's left behind and that a copied piece links to, with just
+  the pieces that link to it.
 
 **Proved,** of the copy route:
 - It checks the choice before it makes a course. That check refuses just a choice that's empty, or
   has a piece that isn't the course's.
+- It makes no course if the days as replaced go backward.
 - It asks for one new course, for this teacher, in the term and on the days that were requested.
-- It moves deadlines from the old course's calendar to the new one's. Each is made from that course's
-  weekdays, and the dates and holidays that were read for its term.
+- It moves deadlines from the old course's calendar to the new one's, by week just if that was asked
+  for. Each calendar is made from that course's weekdays, and the dates and holidays that were read
+  for its term.
 - If it succeeds, it has sent the database the whole copy of what it loaded, and the report on that.
   It writes nothing but those and the new course.
 - It never calls the two functions that give out students' work, even through another.
@@ -156,8 +195,9 @@ refers to another course's module or rubric. No update changes a student's work 
 later `submitted_at`.
 
 **Only tested.**
-- That the server agrees with a plain model, on copies of small generated courses, on late
-  holidays, and on the deadlines of a copy after holidays, edits and changes of meeting days.
+- That the server agrees with a plain model, on copies of small generated courses, on copies by week,
+  on late holidays, and on the deadlines of a copy after holidays, edits and changes of meeting days.
+- How `by_week` is read from a request, and that a report from before `moved_deadlines` still opens.
 - That a grade is saved on just the work that it names, over generated hand-ins, with a clock that
   jumps, and when it races a replacement.
 - Who may see and change what, on every route but the one for tokens, which has a scene of its own.
