@@ -87,6 +87,8 @@ pub spec fn Calendar.is_next_meeting(self, day: Date, next: Date) -> Bool {
 
 // Whether a deadline may be on this day, which needn't be a meeting.
 pub fn Calendar.is_open(self, day: Date) -> Bool {
+  claim result == not (day < @first or @last < day or any holiday in @holidays { holiday == day })
+
   @first <= day <= @last and not @holidays.has(day)
 }
 

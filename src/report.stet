@@ -189,6 +189,7 @@ fn unplaced_day(assignment: Assignment, copier: Copier) -> Date? {
 }
 
 spec fn is_moved(assignment: Assignment, copier: Copier) -> Bool {
+  opaque
   copier.placing is :by_week(plan)
     and assignment.details.due_on is some(due)
     and plan.moved_day(due) is not none
@@ -197,6 +198,9 @@ spec fn is_moved(assignment: Assignment, copier: Copier) -> Bool {
 // The old day and the new one, if a copy by week has moved the assignment's deadline.
 fn moved_days(assignment: Assignment, copier: Copier) -> (Date, Date)? {
   claim (result is not none) == is_moved(assignment, copier)
+  claim if result is some((was, now)) {
+    assignment.details.due_on == some(was) and copier.placing.new_day(was) == some(now)
+  }
 
   :by_week(plan) = copier.placing else return none
   due = try assignment.details.due_on
