@@ -1,7 +1,11 @@
 # Notes
 
 ## Open questions
-None.
+- May going back to the chosen day swap two deadlines? Say that snow postpones Wednesday's quiz to
+  Monday, and you then set a study guide for the Friday between. The ticket "Leave last term's snow
+  day behind" would put the copy's quiz before its guide, which rule 4 forbids. The ticket doesn't
+  name that rule, so it's kept: the quiz goes back only as far as the guide's day, and is reported
+  as moved. If rule 4 should mean the order of the chosen days, the quiz can go back to Wednesday.
 
 ## Rules that must always hold
 1. My copy never points back into the old course.
@@ -24,29 +28,39 @@ None.
 - A late holiday isn't refused. It postpones its deadlines to the course's next meeting, along with
   any that they would overtake. If the class doesn't meet again, they're left with no deadline. The
   outline shows the old day as `postponed_from`, until the teacher sets another.
-- A deadline that a holiday took is in the report of each copy until the teacher sets another day,
-  even if the holiday is removed or the meeting days change. Sending a null `due_on` for it changes
-  nothing, so to be rid of it, set a day and then remove that.
+- Sending the `due_on` that an assignment already has doesn't set another day. So to make the day
+  to which it was postponed the chosen one, set a different day and then that one.
+- A deadline that a holiday took is in the report of each copy without `by_week` until the teacher
+  sets another day, even if the holiday is removed or the meeting days change. Sending a null
+  `due_on` for it changes nothing, so to be rid of it, set a day and then remove that.
 - Removing a holiday, or changing a course's meeting days, moves no deadline. A copy counts meetings
   and teaching weeks by the calendar as it is at that moment.
 - Without `by_week`, a deadline goes to the matching meeting, which is the one with the same number.
   One at the old course's 7th goes to the new course's 7th, and holidays aren't counted in either
   term. One between two meetings goes with the one that follows it, so a Saturday and a Sunday
   deadline can end up on the same Monday. One after the old course's last meeting doesn't fit.
-- With `by_week`, a deadline in teaching week N goes to teaching week N + `shift`, on its weekday or
+- With `by_week`, a deadline goes from the day that the teacher chose, which is its `postponed_from`
+  if it has one. That holds if it was postponed twice or taken, and if the holiday has been removed.
+  That day is its `was_due_on` in either of the report's lists.
+- By week, a deadline in teaching week N goes to teaching week N + `shift`, on its weekday or
   that day's replacement. A teaching week is a Monday to Sunday in which the course meets. A
   deadline in any other week counts as due on the Monday of the next teaching week, and is replaced
   as a Monday is. It doesn't fit if either course lacks the week, or its day is after the term.
 - If that day is a holiday or before the term, the deadline waits for the next meeting, along with
   any copied deadline that it would overtake. If the class doesn't meet again, it doesn't fit, and
   overtakes nothing. A deadline that isn't copied never moves another.
-- `moved_deadlines` has each placed deadline that waited, or that was in a week with no meeting.
-  The second kind is listed even if it ends up on its own weekday.
+- By week, a postponed deadline that would land before a copied one that's now due earlier is held
+  to that one's new day, or the latest of several. One that doesn't fit holds none. One that a
+  holiday took isn't due before or after any other, so it's never held, and holds none.
+- `moved_deadlines` has each placed deadline that waited, was held, or was chosen in a week with no
+  meeting. The last kind is listed even if it ends up on its own weekday. Going back to the chosen
+  day needs no entry.
 - `weekdays` may not make the days go backward (422). A null `shift`, `weekdays` or day gets 400.
 - If a deadline doesn't fit, the assignment is copied with none, and is in the report.
 - A copy always makes a new course, for the same teacher and with no students. It may be in any
   term, even the same one. At least one piece has to be chosen.
-- A copy lists its pieces in the old outline's order, even if their deadlines now share a day.
+- A copy lists its pieces in the old outline's order, even if their deadlines now share a day. But
+  its assignments are listed by deadline first, so a taken one that's placed is no longer last.
 - A prerequisite is between two modules of one course. It's shown to students, and locks nothing.
 - A prerequisite is reported as dropped if its module is copied and the one that it requires isn't.
   It isn't passed on to that module's own prerequisites.
