@@ -36,6 +36,9 @@ pub data Assignment is Row {
   postponed_from: Date?,
 }
 
+// The day that the teacher chose, and where late holidays have left it, if they haven't taken it.
+pub data Deadline { chosen: Date, due_on: Date? }
+
 pub data Content {
   modules: List<Module>,
   prerequisites: List<Prerequisite>,

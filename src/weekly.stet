@@ -2,6 +2,7 @@
 import json { Json }
 import time { Date, DayNumber }
 import ./calendar { Calendar, Weekday, week_of }
+import ./content { Deadline }
 
 pub type Shift = Int where -200 <= it <= 200
 
@@ -198,4 +199,43 @@ pub fn Plan.moved_day(self, due: Date) -> Date? {
   day = try @new_day(due)
   is_as_asked = @from.teaching_weeks.has(week_of(due)) and @asked_day(due) == some(day)
   if is_as_asked { none } else { day }
+}
+
+// A deadline that's due on `due_on` in the old course, and that the plan puts on `day`.
+data Placed { due_on: Date, day: Date }
+
+// Each deadline goes where the plan puts its chosen day, unless that would swap two. It could,
+// since a teacher may set one deadline between another's chosen day and the day to which it was
+// postponed.
+pub type Schedule { pub readonly plan: Plan, placed: List<Placed> }
+
+pub fn Schedule.new(
+  by_week: ByWeek,
+  from: Calendar,
+  to: Calendar,
+  deadlines: [Deadline],
+) -> Schedule {
+  plan = Plan(by_week, from, to, deadlines.map(each => each.chosen))
+  placed = deadlines.filter_map(each => {
+    Placed { due_on: try each.due_on, day: try plan.new_day(each.chosen) }
+  })
+
+  Schedule { plan, placed }
+}
+
+// The new day of one of the schedule's deadlines, or none if it doesn't fit.
+pub fn Schedule.new_day(self, deadline: Deadline) -> Date? {
+  var day = try @plan.new_day(deadline.chosen)
+  due_on = deadline.due_on else return day
+  for other in @placed {
+    if other.due_on < due_on and day < other.day { day = other.day }
+  }
+
+  day
+}
+
+// Its new day, if the teacher should check that: the plan moved it, or another deadline held it.
+pub fn Schedule.moved_day(self, deadline: Deadline) -> Date? {
+  day = @new_day(deadline)
+  if day == @plan.new_day(deadline.chosen) { @plan.moved_day(deadline.chosen) } else { day }
 }

@@ -81,6 +81,54 @@ test "the last week of the last year has no weekend" {
   expect placed(["2026-09-04", "2026-09-05"], to: last) == "9999-12-31 none"
 }
 
+// Each deadline is its chosen day, and the day that it's now due or "taken".
+fn scheduled(deadlines: [(Str, Str)], by_week: ByWeek = ByWeek {}) -> List<Text> {
+  all = deadlines.map(((chosen, due_on)) => Deadline {
+    chosen: date(chosen),
+    due_on: Date.parse(due_on),
+  })
+
+  schedule = Schedule(by_week, fall(), spring(), all)
+  all.map(each => {
+    day = schedule.new_day(each).map(it => "{it}") else "none"
+    schedule.moved_day(each).map(it => "moved to {it}") else day
+  })
+}
+
+test "a postponed or taken deadline goes from its chosen day, and waits from there" {
+  expect scheduled([("2026-11-04", "2026-11-09"), ("2026-11-09", "2026-11-09")])
+    == ["2027-03-31", "2027-04-05"]
+  expect scheduled([("2026-09-29", "2026-09-29"), ("2026-09-28", "taken")])
+    == ["moved to 2027-02-17", "moved to 2027-02-17"]
+}
+
+test "a postponed deadline goes back no further than the latest of those that are now due earlier" {
+  expect scheduled([
+    ("2026-11-06", "2026-11-06"),
+    ("2026-11-05", "2026-11-05"),
+    ("2026-11-04", "2026-11-09"),
+    ("2026-11-07", "2026-11-09"),
+  ]) == ["2027-04-02", "2027-04-01", "moved to 2027-04-02", "2027-04-03"]
+}
+
+test "a deadline is only held if two would really swap" {
+  // They come to share a day.
+  expect scheduled([("2026-11-05", "2026-11-05"), ("2026-11-04", "2026-11-09")], ByWeek {
+    weekdays: Replacements { thursday: :wednesday },
+  }) == ["2027-03-31", "2027-03-31"]
+
+  // The other doesn't fit.
+  expect scheduled([("2026-12-10", "2026-12-10"), ("2026-12-07", "2026-12-11")], ByWeek {
+    shift: 1,
+  }) == ["none", "2027-05-03"]
+
+  // One of them is no longer due at all.
+  expect scheduled([("2026-12-11", "2026-12-11"), ("2026-12-09", "taken")])
+    == ["2027-04-30", "2027-04-28"]
+  expect scheduled([("2026-12-07", "2026-12-11"), ("2026-12-09", "taken")])
+    == ["2027-04-26", "2027-04-28"]
+}
+
 fn day_after(monday: Str, days: Int) -> Date {
   date(monday).plus_days(days) else panic("that's past the last date")
 }
