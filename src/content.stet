@@ -39,6 +39,20 @@ pub data Assignment is Row {
 // The day that the teacher chose, and where late holidays have left it, if they haven't taken it.
 pub data Deadline { chosen: Date, due_on: Date? }
 
+pub fn Assignment.deadline(self) -> Deadline? {
+  claim (result is none) == (@postponed_from is none and @details.due_on is none)
+  claim if result is some(deadline) {
+    deadline.due_on == @details.due_on
+      and if @postponed_from is some(day) {
+        deadline.chosen == day
+      } else {
+        some(deadline.chosen) == @details.due_on
+      }
+  }
+
+  Deadline { chosen: try (@postponed_from else @details.due_on), due_on: @details.due_on }
+}
+
 pub data Content {
   modules: List<Module>,
   prerequisites: List<Prerequisite>,
@@ -52,12 +66,12 @@ pub fn Content.ids(self) -> List<Uuid> {
   @modules.map(each => each.id) + @rubrics.map(each => each.id) + @assignments.map(each => each.id)
 }
 
-pub fn Content.deadlines(self) -> List<Date> {
-  claim every day: Date {
-    result.has(day) == any each in @assignments { each.details.due_on == some(day) }
+pub fn Content.deadlines(self) -> List<Deadline> {
+  claim every deadline: Deadline {
+    result.has(deadline) == any each in @assignments { each.deadline() == some(deadline) }
   }
 
-  @assignments.filter_map(each => each.details.due_on)
+  @assignments.filter_map(each => each.deadline())
 }
 
 // A text that can hold a link, with the id of the piece that it's in.

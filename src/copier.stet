@@ -66,25 +66,25 @@ pub fn link_targets(
 }
 
 // How a copy takes deadlines from the old course's calendar to the new one's.
-pub type Placing = by_meeting(from: Calendar, to: Calendar) | by_week(weekly.Plan)
+pub type Placing = by_meeting(from: Calendar, to: Calendar) | by_week(weekly.Schedule)
 
 pub fn Placing.new(by_week: ByWeek?, from: Calendar, to: Calendar, picked: Content) -> Placing {
   claim match result {
     :by_meeting(old_calendar, new_calendar) =>
       by_week is none and old_calendar == from and new_calendar == to
-    :by_week(plan) =>
-      by_week is some(options) and plan == weekly.Plan(options, from, to, picked.deadlines())
+    :by_week(schedule) => by_week is some(options)
+      and schedule == weekly.Schedule(options, from, to, picked.deadlines())
   }
 
   options = by_week else return :by_meeting(from, to)
-  :by_week(weekly.Plan(options, from, to, picked.deadlines()))
+  :by_week(weekly.Schedule(options, from, to, picked.deadlines()))
 }
 
-// It's none if the deadline doesn't fit.
-pub fn Placing.new_day(self, due: Date) -> Date? {
+// It's none if the assignment has no deadline to go from, or that doesn't fit.
+pub fn Placing.new_day(self, original: Assignment) -> Date? {
   match self {
-    :by_meeting(from, to) => calendar.matching_meeting(due, from, to)
-    :by_week(plan) => plan.new_day(due)
+    :by_meeting(from, to) => calendar.matching_meeting(try original.details.due_on, from, to)
+    :by_week(schedule) => schedule.new_day(try original.deadline())
   }
 }
 
@@ -144,17 +144,20 @@ pub fn Copier.copy_of(self, picked: Content) -> Content {
     if result.has_text(piece, text) { links.has_no_links(text, @targets) }
   }
 
-  // Each deadline is at the matching meeting, or on the day that the plan by week gives it.
+  // Each deadline is at the matching meeting, or on the day that the schedule by week gives it.
   claim every i, original in picked.assignments {
-    result.assignments[i].details.due_on
-      == if original.details.due_on is some(due) {
-        match @placing {
-          :by_meeting(from, to) => calendar.matching_meeting(due, from, to)
-          :by_week(plan) => plan.new_day(due)
-        }
+    result.assignments[i].details.due_on == match @placing {
+      :by_meeting(from, to) => if original.details.due_on is some(due) {
+        calendar.matching_meeting(due, from, to)
       } else {
         none
       }
+      :by_week(schedule) => if original.deadline() is some(deadline) {
+        schedule.new_day(deadline)
+      } else {
+        none
+      }
+    }
   }
 
   // So it's on a day when the new class meets, or by week on any day of the term but a holiday.
@@ -162,7 +165,10 @@ pub fn Copier.copy_of(self, picked: Content) -> Content {
     if copied.details.due_on is some(day) {
       match @placing {
         :by_meeting(_, to) => to.meetings.has(day)
-        :by_week(plan) => plan.to.first <= day <= plan.to.last and not plan.to.holidays.has(day)
+        :by_week(schedule) => {
+          to = schedule.plan.to
+          to.first <= day <= to.last and not to.holidays.has(day)
+        }
       }
     }
   }
@@ -206,7 +212,7 @@ fn Copier.rubric(self, original: Rubric) -> Rubric {
 }
 
 fn Copier.assignment(self, original: Assignment) -> Assignment {
-  AssignmentDetails { title, body, module_id, rubric_id, due_on } = original.details
+  AssignmentDetails { title, body, module_id, rubric_id, due_on: _ } = original.details
   Assignment {
     id: @id(original.id),
     details: AssignmentDetails {
@@ -214,7 +220,7 @@ fn Copier.assignment(self, original: Assignment) -> Assignment {
       body: @text(body),
       module_id: module_id.map(id => @id(id)),
       rubric_id: rubric_id.map(id => @id(id)),
-      due_on: if due_on is some(due) { @placing.new_day(due) } else { none },
+      due_on: @placing.new_day(original),
     },
     postponed_from: none,
   }

@@ -1191,15 +1191,6 @@ test "a copy by week replaces the weekdays that are named, and no others" {
   })
 }
 
-test "a copy by week goes by the deadlines and the calendar as late holidays left them" {
-  with_server(() => {
-    year = add_year([("Quiz", "2026-09-02"), ("Lab", "2026-10-28"), ("Final", "2026-12-09")])
-    for day in ["2026-09-02", "2026-12-09"] { expect set_holiday(year.fall, day).status() == 204 }
-    expect year.copied()
-      == ["Quiz 2027-01-25", "Lab 2027-03-24", "Final null", "unplaced: Final, 2026-12-09"]
-  })
-}
-
 test "a copy by week is refused if its days go backward, or it has a bad shift, day or field" {
   with_server(() => {
     year = add_year([("Quiz", "2026-09-02")])
@@ -1227,6 +1218,121 @@ test "a copy by week is refused if its days go backward, or it has a bad shift, 
     expect year.copied(
       `{"weekdays":{"monday":"wednesday","tuesday":"wednesday","wednesday":"thursday"}}`
     ) == ["Quiz 2027-01-21"]
+  })
+}
+
+// ## Copies by week, after a late holiday
+
+fn Year.snow_on(self, day: Str) { expect set_holiday(@fall, day).status() == 204 }
+
+fn add_snowy_week() -> Year {
+  year = add_year([
+    ("Quiz", "2026-11-04"),
+    ("Draft", "2026-11-07"),
+    ("Review", "2026-11-08"),
+    ("Lab", "2026-11-09"),
+  ])
+
+  year.snow_on("2026-11-04")
+  year
+}
+
+test "a copy by week goes from the days that were chosen, and the old course keeps its extra days" {
+  with_server(() => {
+    year = add_snowy_week()
+    before = year.teacher.get("{year.course}/outline")
+    expect entries(before, "assignments", "old", ["title", "due_on", "postponed_from"]) == [
+      "old: Quiz, 2026-11-09, 2026-11-04",
+      "old: Draft, 2026-11-09, 2026-11-07",
+      "old: Review, 2026-11-09, 2026-11-08",
+      "old: Lab, 2026-11-09, null",
+    ]
+
+    expect year.copied()
+      == ["Quiz 2027-03-31", "Draft 2027-04-03", "Review 2027-04-04", "Lab 2027-04-05"]
+    expect copy_deadlines(year.teacher, year.course, year.spring, year.ids)
+      == ["Quiz 2027-04-07", "Draft 2027-04-07", "Review 2027-04-07", "Lab 2027-04-07"]
+    expect year.teacher.get("{year.course}/outline").body == before.body
+  })
+}
+
+test "a copy by week goes from another day once the teacher has set one" {
+  with_server(() => {
+    year = add_snowy_week()
+    expect set_deadline(year.teacher, year.course, year.ids[0], "2026-11-11").status() == 204
+    expect year.copied()
+      == ["Draft 2027-04-03", "Review 2027-04-04", "Lab 2027-04-05", "Quiz 2027-04-07"]
+  })
+}
+
+test "a deadline that was postponed twice goes from its chosen day, even once the holidays are gone" {
+  with_server(() => {
+    (year, days) = (add_year([("Quiz", "2026-11-04")]), ["2026-11-04", "2026-11-09"])
+    for day in days { year.snow_on(day) }
+    expect year.copied() == ["Quiz 2027-03-31"]
+    for day in days {
+      expect registrar().delete("/terms/{year.fall}/holidays/{day}").status() == 204
+    }
+
+    expect year.copied() == ["Quiz 2027-03-31"]
+  })
+}
+
+test "by week, a deadline that a late holiday took is only unplaced if it doesn't fit" {
+  with_server(() => {
+    year = add_year([("Quiz", "2026-09-02"), ("Lab", "2026-10-28"), ("Final", "2026-12-09")])
+    for day in ["2026-09-02", "2026-12-09"] { year.snow_on(day) }
+    expect year.copied() == ["Quiz 2027-01-20", "Lab 2027-03-24", "Final 2027-04-28"]
+    expect year.copied(`{"shift":2}`)
+      == ["Quiz 2027-02-03", "Lab 2027-04-07", "Final null", "unplaced: Final, 2026-12-09"]
+    expect copy_deadlines(year.teacher, year.course, year.spring, year.ids)
+      == ["Quiz 2027-01-25", "Lab 2027-03-29", "Final null", "unplaced: Final, 2026-12-09"]
+  })
+}
+
+test "the usual rules by week apply to the chosen day, and the report names that day" {
+  with_server(() => {
+    year = add_year([("Test", "2026-09-28")])
+    year.snow_on("2026-09-28")
+    expect year.copied() == ["Test 2027-02-17", "moved: Test, 2026-09-28, 2027-02-17"]
+    expect year.copied(`{"shift":-5}`) == ["Test null", "unplaced: Test, 2026-09-28"]
+
+    by_week = `{"weekdays":{"monday":"tuesday","wednesday":"thursday"}}`
+    expect deadlines_in(year.teacher, year.post_copy(by_week, ["tuesday", "thursday"]))
+      == ["Test 2027-02-16"]
+  })
+}
+
+test "a chosen day in a week with no meeting left goes with the next Monday, and is reported" {
+  with_server(() => {
+    year = add_year([("Quiz", "2026-11-04")])
+    expect year.teacher.patch(year.course, `{"meets_on":["wednesday"]}`).status() == 204
+    year.snow_on("2026-11-04")
+    expect deadlines_in(year.teacher, year.post_copy(`{}`, ["wednesday"]))
+      == ["Quiz 2027-03-29", "moved: Quiz, 2026-11-04, 2027-03-29"]
+  })
+}
+
+test "a postponed deadline isn't put before a copied one that the teacher has since set ahead of it" {
+  with_server(() => {
+    year = add_snowy_week()
+    guide =
+      add_assignment(year.teacher, year.course, Draft { title: "Guide", due_on: "2026-11-06" })
+    with_guide = Year { ..year, ids: year.ids + [guide] }
+    expect with_guide.copied() == [
+      "Guide 2027-04-02",
+      "Quiz 2027-04-02",
+      "Draft 2027-04-03",
+      "Review 2027-04-04",
+      "Lab 2027-04-05",
+      "moved: Quiz, 2026-11-04, 2027-04-02",
+    ]
+
+    expect year.copied()[0] == "Quiz 2027-03-31"
+
+    // The report is in the old outline's order, and not in that of the chosen days.
+    expect Year { ..year, ids: [year.ids[0], guide] }.copied(`{"shift":20}`)
+      == ["Guide null", "Quiz null", "unplaced: Guide, 2026-11-06", "unplaced: Quiz, 2026-11-04"]
   })
 }
 

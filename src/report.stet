@@ -4,7 +4,7 @@ import json { Json }
 import time { Date }
 import uuid { Uuid }
 import ./content { Assignment, Content }
-import ./copier { Copier }
+import ./copier { Copier, Placing }
 import ./links
 import ./selection { Choice }
 
@@ -25,9 +25,9 @@ pub data Report {
 pub Report is Json { is_saved = true }
 
 pub fn Report.new(whole: Content, choice: Choice, picked: Content, copier: Copier) -> Report {
-  // A deadline is listed just when the copy loses it, or a late holiday has already taken it.
+  // A deadline is listed just when the copy doesn't have it.
   claim every each in picked.assignments {
-    if each.details.due_on is some(due) and copier.placing.new_day(due) is none {
+    if old_day(each, copier.placing) is some(due) and copier.placing.new_day(each) is none {
       any entry in result.unplaced_deadlines {
         entry.assignment_id == copier.id(each.id) and entry.was_due_on == due
       }
@@ -35,8 +35,9 @@ pub fn Report.new(whole: Content, choice: Choice, picked: Content, copier: Copie
   }
 
   claim every entry in result.unplaced_deadlines {
-    copier.placing.new_day(entry.was_due_on) is none or any each in picked.assignments {
-      each.details.due_on is none and each.postponed_from == some(entry.was_due_on)
+    any each in picked.assignments {
+      copier.placing.new_day(each) is none
+        and old_day(each, copier.placing) == some(entry.was_due_on)
     }
   }
 
@@ -46,7 +47,7 @@ pub fn Report.new(whole: Content, choice: Choice, picked: Content, copier: Copie
   claim every i, original in unplaced {
     entry = result.unplaced_deadlines[i]
     entry.assignment_id == copier.id(original.id)
-      and some(entry.was_due_on) == (original.details.due_on else original.postponed_from)
+      and some(entry.was_due_on) == old_day(original, copier.placing)
       and is_title_of(entry.title, original.id, whole, copier)
   }
 
@@ -56,8 +57,8 @@ pub fn Report.new(whole: Content, choice: Choice, picked: Content, copier: Copie
   claim every i, original in moved {
     entry = result.moved_deadlines[i]
     entry.assignment_id == copier.id(original.id)
-      and some(entry.was_due_on) == original.details.due_on
-      and some(entry.due_on) == copier.placing.new_day(entry.was_due_on)
+      and some(entry.was_due_on) == old_day(original, copier.placing)
+      and some(entry.due_on) == copier.placing.new_day(original)
       and is_title_of(entry.title, original.id, whole, copier)
   }
 
@@ -157,10 +158,10 @@ pub proof fn no_deadline_moves_unreported(
 ) {
   require copied == copier.copy_of(picked), report == Report(whole, choice, picked, copier)
   claim every i, original in picked.assignments {
-    if copier.placing is :by_week(plan) and original.details.due_on is some(due) {
+    if copier.placing is :by_week(schedule) and old_day(original, copier.placing) is some(due) {
       id = copied.assignments[i].id
       match copied.assignments[i].details.due_on {
-        some(day) => plan.is_as_asked(due, day) or any entry in report.moved_deadlines {
+        some(day) => schedule.plan.is_as_asked(due, day) or any entry in report.moved_deadlines {
           entry.assignment_id == id and entry.was_due_on == due and entry.due_on == day
         }
         none => any entry in report.unplaced_deadlines {
@@ -175,36 +176,45 @@ spec fn has_chosen_day(assignment: Assignment) -> Bool {
   assignment.details.due_on is not none or assignment.postponed_from is not none
 }
 
+// The day that a report gives as `was_due_on`.
+spec fn old_day(assignment: Assignment, placing: Placing) -> Date? {
+  match placing {
+    :by_meeting(_, _) => assignment.details.due_on else assignment.postponed_from
+    :by_week(_) => assignment.postponed_from else assignment.details.due_on
+  }
+}
+
 spec fn loses_deadline(assignment: Assignment, copier: Copier) -> Bool {
-  has_chosen_day(assignment)
-    and not (assignment.details.due_on is some(due) and copier.placing.new_day(due) is not none)
+  has_chosen_day(assignment) and copier.placing.new_day(assignment) is none
 }
 
 // The day to report, if the assignment's deadline doesn't reach the copy.
 fn unplaced_day(assignment: Assignment, copier: Copier) -> Date? {
   claim (result is not none) == loses_deadline(assignment, copier)
 
-  due = assignment.details.due_on else return assignment.postponed_from
-  if copier.placing.new_day(due) is none { due } else { none }
+  if copier.placing.new_day(assignment) is not none { return none }
+  deadline = try assignment.deadline()
+  if copier.placing is :by_week(_) { deadline.chosen } else { deadline.due_on else deadline.chosen }
 }
 
 spec fn is_moved(assignment: Assignment, copier: Copier) -> Bool {
   opaque
-  copier.placing is :by_week(plan)
-    and assignment.details.due_on is some(due)
-    and plan.moved_day(due) is not none
+  copier.placing is :by_week(schedule)
+    and assignment.deadline() is some(deadline)
+    and schedule.moved_day(deadline) is not none
 }
 
-// The old day and the new one, if a copy by week has moved the assignment's deadline.
+// The chosen day and the new one, if a copy by week has moved the assignment's deadline.
 fn moved_days(assignment: Assignment, copier: Copier) -> (Date, Date)? {
   claim (result is not none) == is_moved(assignment, copier)
   claim if result is some((was, now)) {
-    assignment.details.due_on == some(was) and copier.placing.new_day(was) == some(now)
+    old_day(assignment, copier.placing) == some(was)
+      and copier.placing.new_day(assignment) == some(now)
   }
 
-  :by_week(plan) = copier.placing else return none
-  due = try assignment.details.due_on
-  (due, try plan.moved_day(due))
+  :by_week(schedule) = copier.placing else return none
+  deadline = try assignment.deadline()
+  (deadline.chosen, try schedule.moved_day(deadline))
 }
 
 // Whether `title` is that of the piece with this old id, once its links are rewired.
