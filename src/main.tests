@@ -1565,6 +1565,22 @@ fn add_planned_term(term: model.Term, day_name: fn(Int) -> Text) -> Int {
   id
 }
 
+fn weekly_request(wanted: model.WeeklyCopy, term: Int, ids: [Text]) -> Text {
+  var weekdays = json.object()
+  for day, replacement in wanted.replacements() {
+    if replacement != day {
+      weekdays = weekdays.put(weekday_names[day], weekday_names[replacement])
+    }
+  }
+
+  json.object()
+    .put("term_id", term)
+    .put("meets_on", wanted.to.weekdays.map(day => copy weekday_names[day]))
+    .put("assignments", ids)
+    .object("by_week", json.object().put("shift", Int(wanted.shift)).object("weekdays", weekdays))
+    .finish()
+}
+
 test "a copy by week, between any terms, is what the model says" (wanted: model.WeeklyCopy) {
   set_time_limit(2m)
   with_server(() => {
@@ -1577,22 +1593,10 @@ test "a copy by week, between any terms, is what the model says" (wanted: model.
       if wanted.is_chosen(due) { ids.push(id) }
     }
 
-    var weekdays = json.object()
-    for day, replacement in wanted.replacements() {
-      if replacement != day {
-        weekdays = weekdays.put(weekday_names[day], weekday_names[replacement])
-      }
-    }
-
-    body = json.object()
-      .put("term_id", add_planned_term(wanted.to, new_day))
-      .put("meets_on", wanted.to.weekdays.map(day => copy weekday_names[day]))
-      .put("assignments", ids)
-      .object("by_week", json.object().put("shift", Int(wanted.shift)).object("weekdays", weekdays))
-
+    body = weekly_request(wanted, add_planned_term(wanted.to, new_day), ids)
     outcomes = wanted.outcomes()
     unplaced = outcomes.filter(each => each.now is none)
-    expect deadlines_in(ann, ann.post("{course}/copies", body.finish()))
+    expect deadlines_in(ann, ann.post("{course}/copies", body))
       == outcomes.filter_map(each => "Day {each.was} {new_day(try each.now)}")
         + unplaced.map(each => "Day {each.was} null")
         + ["Undated null"]
@@ -1600,6 +1604,65 @@ test "a copy by week, between any terms, is what the model says" (wanted: model.
         + outcomes.filter(each => each.is_moved).filter_map(each => {
           "moved: Day {each.was}, {old_day(each.was)}, {new_day(try each.now)}"
         })
+  })
+}
+
+// The model's outcomes, in the words of `deadlines_in`.
+fn in_words(outcomes: [(Int, model.Outcome?)]) -> List<Text> {
+  var days = List<(Int, Text)>(), unplaced = List<Text>(), moved = List<Text>()
+  for (slot, outcome) in outcomes {
+    now = outcome?.now
+    days.push((now else 28, "a{slot} {now.map(day => new_day(day)) else "null"}"))
+    model.Outcome { was, is_moved, .. } = outcome else continue
+    match now {
+      none => unplaced.push("unplaced: a{slot}, {old_day(was)}")
+      some(day) => if is_moved { moved.push("moved: a{slot}, {old_day(was)}, {new_day(day)}") }
+    }
+  }
+
+  days.sorted_by(each => each.0).map(each => copy each.1) + unplaced + moved
+}
+
+test "after any late holidays and edits, a copy by week is what the model says, and changes nothing" (
+  wanted: model.WeeklyCopy,
+  snowed_out: model.Slot,
+  gap: model.Gap,
+  changes: model.Changes,
+) {
+  set_time_limit(2m)
+  with_server(() => {
+    (ann, term) = (add_teacher("ann"), add_planned_term(wanted.from, old_day))
+    (course, next_term) = (add_course(ann, term), add_planned_term(wanted.to, new_day))
+    expect set_weekdays(ann, course, wanted.from.weekdays).status() == 204
+    var modeled = model.Course(wanted)
+    ids = List.filled_by(8, slot => {
+      due_on = modeled.due(slot).map(day => old_day(day))
+      add_assignment(ann, course, Draft { title: "a{slot}", due_on })
+    })
+
+    slots = List
+      .filled_by(8, slot => slot)
+      .filter(slot => slot == 0 or wanted.is_chosen(wanted.days_due[slot]))
+    body = weekly_request(wanted, next_term, slots.map(slot => copy ids[slot]))
+
+    // Few changes that are drawn would set a deadline ahead of a postponed one, so these try to.
+    first: List<model.Change> = [
+      :snow_on_due_day(snowed_out),
+      :set_after_chosen_day(0, snowed_out, gap),
+    ]
+    for change in first + changes {
+      day = old_day(modeled.apply(change) else continue)
+      reply = match change {
+        :snow_on_due_day(_) => set_holiday(term, day)
+        :remove_holiday_on_chosen_day(_) => registrar().delete("/terms/{term}/holidays/{day}")
+        :set_after_chosen_day(slot, _, _) => set_deadline(ann, course, ids[slot], day)
+      }
+
+      expect reply.status() == 204
+      before = ann.get("{course}/outline").body
+      expect deadlines_in(ann, ann.post("{course}/copies", body)) == in_words(modeled.copied(slots))
+      expect ann.get("{course}/outline").body == before
+    }
   })
 }
 

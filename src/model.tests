@@ -272,14 +272,14 @@ pub fn Term.last(self) -> Int { 27 - @days_cut }
 fn Term.has(self, day: Int) -> Bool { @first <= day <= @last() }
 pub fn Term.holidays(self) -> List<Int> { @days_off.map(day => Int(day)).filter(day => @has(day)) }
 
-fn Term.meetings(self) -> List<Int> {
+fn Term.meetings(self, holidays: [Int]) -> List<Int> {
   List
     .filled_by(28, day => day)
-    .filter(day => @has(day) and @weekdays.has(day % 7) and not @holidays().has(day))
+    .filter(day => @has(day) and @weekdays.has(day % 7) and not holidays.has(day))
 }
 
-fn Term.teaching_weeks(self) -> List<Int> {
-  [0, 1, 2, 3].filter(week => @meetings().any(day => day / 7 == week))
+fn teaching_weeks(meeting_days: [Int]) -> List<Int> {
+  [0, 1, 2, 3].filter(week => meeting_days.any(day => day / 7 == week))
 }
 
 pub type Shift = Int where -2 <= it <= 2
@@ -312,19 +312,27 @@ pub data Outcome { was: Int, now: Int? = none, is_moved: Bool = false }
 
 // What becomes of each chosen deadline, in order.
 pub fn WeeklyCopy.outcomes(self) -> List<Outcome> {
+  @outcomes_of(@deadlines().filter(due => @is_chosen(due)), @from.holidays())
+}
+
+// The days are in order.
+fn WeeklyCopy.outcomes_of(self, days: [Int], old_holidays: [Int]) -> List<Outcome> {
+  new_meetings = @to.meetings(@to.holidays())
+  (old_weeks, new_weeks) =
+    (teaching_weeks(@from.meetings(old_holidays)), teaching_weeks(new_meetings))
   var outcomes = List<Outcome>(), latest_wait = 0
-  for was in @deadlines().filter(due => @is_chosen(due)) {
+  for was in days {
     var counts_as = was
-    while counts_as < 28 and not @from.teaching_weeks().has(counts_as / 7) {
+    while counts_as < 28 and not old_weeks.has(counts_as / 7) {
       counts_as = (counts_as / 7 + 1) * 7
     }
 
     var outcome = Outcome { was }
-    if @from.teaching_weeks().find(counts_as / 7) is some(number)
-        and @to.teaching_weeks().get(number + @shift) is some(week) {
+    if old_weeks.find(counts_as / 7) is some(number)
+        and new_weeks.get(number + @shift) is some(week) {
       asked = week * 7 + @replacements()[counts_as % 7]
       if asked < @to.first or @to.holidays().has(asked) {
-        outcome.now = @to.meetings().filter(day => day > asked).min()
+        outcome.now = new_meetings.filter(day => day > asked).min()
         latest_wait = outcome.now else latest_wait
       } else if asked <= @to.last() {
         outcome.now = max(asked, latest_wait)
@@ -337,4 +345,82 @@ pub fn WeeklyCopy.outcomes(self) -> List<Outcome> {
   }
 
   outcomes
+}
+
+// ## Copies by week, after late holidays
+
+// One of a WeeklyCopy's assignments.
+pub type Slot = Int where 0 <= it < 8
+pub type Gap = Int where 0 <= it <= 3
+
+// Each names its day by an assignment's, so that deadlines and holidays often meet.
+pub type Change =
+  | snow_on_due_day(Slot)
+  | remove_holiday_on_chosen_day(Slot)
+  | set_after_chosen_day(Slot, Slot, Gap)
+
+pub type Changes = List<Change> where it.size <= 5
+
+pub type Course { wanted: WeeklyCopy, pub readonly holidays: List<Int>, deadlines: List<Deadline> }
+
+pub fn Course.new(wanted: WeeklyCopy) -> Course {
+  deadlines = wanted.days_due[..].map(day => {
+    due = if wanted.deadlines().has(day) { some(Int(day)) } else { none }
+    Deadline { chosen: due, due }
+  })
+
+  Course { wanted, holidays: wanted.from.holidays(), deadlines }
+}
+
+pub fn Course.due(self, slot: Int) -> Int? { @deadlines[slot].due }
+
+// Returns the change's day. If it has none, or the server would refuse it, nothing changes.
+pub fn Course.apply(edit self, change: Change) -> Int? {
+  match change {
+    :snow_on_due_day(slot) => {
+      day = try @due(slot)
+      @holidays.push(day)
+      moved = postponed(@deadlines.map(each => each.due), day, @wanted.from.meetings(@holidays))
+      for i, due in moved { @deadlines[i].due = due }
+      day
+    }
+    :remove_holiday_on_chosen_day(slot) => {
+      day = try @deadlines[slot].chosen
+      if not @holidays.has(day) { return none }
+      @holidays.retain(each => each != day)
+      day
+    }
+    :set_after_chosen_day(slot, other, gap) => {
+      day = (try @deadlines[other].chosen) + gap
+      if not @wanted.from.has(day) or @holidays.has(day) { return none }
+      if @due(slot) != day { @deadlines[slot] = Deadline { chosen: day, due: day } }
+      day
+    }
+  }
+}
+
+// What becomes of each of these assignments, in the old outline's order. It's none for one that has
+// never had a deadline.
+pub fn Course.copied(self, slots: [Int]) -> List<(Int, Outcome?)> {
+  outline = slots.sorted_by(slot => {
+    Deadline { chosen, due } = @deadlines[slot]
+    (due else 28, if chosen == due { 28 } else { chosen else 28 })
+  })
+
+  usual = @wanted.outcomes_of(slots.filter_map(slot => @deadlines[slot].chosen).sorted(), @holidays)
+  var copied = List<(Int, Outcome?)>(), latest = 0
+  for slot in outline {
+    Deadline { chosen, due } = @deadlines[slot]
+    var outcome = usual.filter(each => each.was == chosen).pop()
+
+    // Those that are still due keep the outline's order.
+    if due is not none and outcome is some(Outcome { was, now: some(day), .. }) {
+      if day < latest { outcome = Outcome { was, now: latest, is_moved: true } }
+      latest = max(latest, day)
+    }
+
+    copied.push((slot, outcome))
+  }
+
+  copied
 }

@@ -133,37 +133,43 @@ fn day_after(monday: Str, days: Int) -> Date {
   date(monday).plus_days(days) else panic("that's past the last date")
 }
 
-fn calendar_from(monday: Str, term: model.Term) -> Calendar {
+fn calendar_from(monday: Str, term: model.Term, holidays: [Int]) -> Calendar {
   Calendar(
     day_after(monday, term.first),
     day_after(monday, term.last()),
     term.weekdays.map(day => Weekday.all[day]),
-    term.holidays().map(day => day_after(monday, day)),
+    holidays.map(day => day_after(monday, day)),
   )
 }
 
-// The old term has days on both sides of day number 0, and the new one is in two years.
-test "any deadlines are placed and moved as the model says" (copies: [model.WeeklyCopy; 8]) {
-  (old_monday, new_monday) = ("1969-12-22", "2027-12-20")
-  for wanted in copies {
-    days = wanted.replacements().map(day => Weekday.all[day])
-    weekdays = Replacements {
-      monday: days[0],
-      tuesday: days[1],
-      wednesday: days[2],
-      thursday: days[3],
-      friday: days[4],
-      saturday: days[5],
-      sunday: days[6],
-    }
+fn options_of(wanted: model.WeeklyCopy) -> ByWeek {
+  days = wanted.replacements().map(day => Weekday.all[day])
+  weekdays = Replacements {
+    monday: days[0],
+    tuesday: days[1],
+    wednesday: days[2],
+    thursday: days[3],
+    friday: days[4],
+    saturday: days[5],
+    sunday: days[6],
+  }
 
+  ByWeek { shift: wanted.shift, weekdays }
+}
+
+// The old term has days on both sides of day number 0, and the new one is in two years.
+const old_monday: Str = "1969-12-22"
+const new_monday: Str = "2027-12-20"
+
+test "any deadlines are placed and moved as the model says" (copies: [model.WeeklyCopy; 8]) {
+  for wanted in copies {
     outcomes = wanted.outcomes()
 
     // A plan doesn't rely on the deadlines' order.
     plan = Plan(
-      ByWeek { shift: wanted.shift, weekdays },
-      calendar_from(old_monday, wanted.from),
-      calendar_from(new_monday, wanted.to),
+      options_of(wanted),
+      calendar_from(old_monday, wanted.from, wanted.from.holidays()),
+      calendar_from(new_monday, wanted.to, wanted.to.holidays()),
       outcomes.reversed().map(each => day_after(old_monday, each.was)),
     )
 
@@ -172,6 +178,47 @@ test "any deadlines are placed and moved as the model says" (copies: [model.Week
         (day_after(old_monday, outcome.was), outcome.now.map(it => day_after(new_monday, it)))
       expect plan.new_day(due) == now
       expect plan.moved_day(due) == if outcome.is_moved { now } else { none }
+    }
+  }
+}
+
+// Each deadline in turn is snowed out, and the next is then set a few days after its chosen day.
+test "after any late holidays and edits, deadlines are scheduled as the model says" (
+  copies: [model.WeeklyCopy; 8],
+  changes: model.Changes,
+) {
+  slots = List.filled_by(8, slot => slot)
+  for wanted in copies {
+    for slot in 0..8 {
+      var course = model.Course(wanted)
+      snow: List<model.Change> = [
+        :snow_on_due_day(slot),
+        :set_after_chosen_day((slot + 1) % 8, slot, 1 + slot % 3),
+      ]
+      for change in snow + changes { _ = course.apply(change) }
+
+      outcomes = course.copied(slots).filter_map(((each, outcome)) => {
+        deadline = Deadline {
+          chosen: day_after(old_monday, (try outcome).was),
+          due_on: course.due(each).map(day => day_after(old_monday, day)),
+        }
+
+        (deadline, try outcome)
+      })
+
+      // A schedule doesn't rely on the deadlines' order.
+      schedule = Schedule(
+        options_of(wanted),
+        calendar_from(old_monday, wanted.from, course.holidays),
+        calendar_from(new_monday, wanted.to, wanted.to.holidays()),
+        outcomes.reversed().map(each => each.0),
+      )
+
+      for (deadline, outcome) in outcomes {
+        now = outcome.now.map(day => day_after(new_monday, day))
+        expect schedule.new_day(deadline) == now
+        expect schedule.moved_day(deadline) == if outcome.is_moved { now } else { none }
+      }
     }
   }
 }
