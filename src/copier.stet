@@ -88,6 +88,31 @@ pub fn Placing.new_day(self, original: Assignment) -> Date? {
   }
 }
 
+// No copy puts an assignment before one that's due earlier in the old course.
+pub proof fn no_deadlines_swap(
+  by_week: ByWeek?,
+  from: Calendar,
+  to: Calendar,
+  picked: Content,
+  placing: Placing,
+  earlier: Assignment,
+  later: Assignment,
+) {
+  require identical(placing, Placing(by_week, from, to, picked)), picked.assignments.has(earlier)
+  require earlier.details.due_on is some(one)
+    and later.details.due_on is some(other)
+    and one < other
+  claim if placing.new_day(earlier) is some(first) and placing.new_day(later) is some(second) {
+    first <= second
+  }
+
+  if placing is :by_week(schedule)
+      and earlier.deadline() is some(one)
+      and later.deadline() is some(other) {
+    weekly.holding_keeps_order(schedule, picked.deadlines(), one, other)
+  }
+}
+
 pub data Copier { new_course: Uuid, targets: links.Targets, placing: Placing }
 
 pub fn Copier.copy_of(self, picked: Content) -> Content {

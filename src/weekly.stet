@@ -208,6 +208,7 @@ data Placed { due_on: Date, day: Date }
 // since a teacher may set one deadline between another's chosen day and the day to which it was
 // postponed.
 pub type Schedule { pub readonly plan: Plan, placed: List<Placed> }
+  claim every each in @placed { @plan.to.is_open(each.day) }
 
 pub fn Schedule.new(
   by_week: ByWeek,
@@ -215,6 +216,22 @@ pub fn Schedule.new(
   to: Calendar,
   deadlines: [Deadline],
 ) -> Schedule {
+  claim result.plan == Plan(by_week, from, to, deadlines.map(each => each.chosen))
+
+  // It has each deadline that's still due and that fits, and no other.
+  claim every each in result.placed {
+    any deadline in deadlines {
+      deadline.due_on == some(each.due_on)
+        and result.plan.new_day(deadline.chosen) == some(each.day)
+    }
+  }
+
+  claim every deadline in deadlines {
+    if deadline.due_on is some(due_on) and result.plan.new_day(deadline.chosen) is some(day) {
+      any each in result.placed { each.due_on == due_on and each.day == day }
+    }
+  }
+
   plan = Plan(by_week, from, to, deadlines.map(each => each.chosen))
   placed = deadlines.filter_map(each => {
     Placed { due_on: try each.due_on, day: try plan.new_day(each.chosen) }
@@ -225,17 +242,100 @@ pub fn Schedule.new(
 
 // The new day of one of the schedule's deadlines, or none if it doesn't fit.
 pub fn Schedule.new_day(self, deadline: Deadline) -> Date? {
+  claim (result is none) == (@plan.new_day(deadline.chosen) is none)
+  claim if result is some(day) { @plan.to.is_open(day) }
+
+  // It's the latest of its own day in the plan, and the days of those that are now due earlier.
+  claim if result is some(day) and @plan.new_day(deadline.chosen) is some(own) {
+    own <= day
+      and (every other in @placed {
+        if other.is_before(deadline) { other.day <= day }
+      })
+      and (day == own or any other in @placed { other.is_before(deadline) and other.day == day })
+  }
+
   var day = try @plan.new_day(deadline.chosen)
   due_on = deadline.due_on else return day
-  for other in @placed {
+  spec own = day
+  for at, other in @placed {
+    invariant own <= day
+    invariant every each in @placed[..at] {
+      if each.due_on < due_on { each.day <= day }
+    }
+
+    invariant day == own or any each in @placed { each.due_on < due_on and each.day == day }
+
     if other.due_on < due_on and day < other.day { day = other.day }
   }
 
   day
 }
 
+spec fn Placed.is_before(self, deadline: Deadline) -> Bool {
+  deadline.due_on is some(due_on) and @due_on < due_on
+}
+
+// A deadline goes from its chosen day by the usual rules, unless that would put it before another
+// that's now due earlier. Then it shares a day with such a one.
+pub proof fn is_held_only_if_it_must(
+  schedule: Schedule,
+  deadlines: [Deadline],
+  deadline: Deadline,
+) {
+  require identical(
+    schedule,
+    Schedule(schedule.plan.by_week, schedule.plan.from, schedule.plan.to, deadlines),
+  )
+  claim schedule.new_day(deadline) == schedule.plan.new_day(deadline.chosen)
+    or any other in deadlines {
+      other.due_on is some(earlier)
+        and deadline.due_on is some(later)
+        and earlier < later
+        and schedule.plan.new_day(other.chosen) is some(day)
+        and schedule.plan.new_day(deadline.chosen) is some(own)
+        and own < day
+        and schedule.new_day(deadline) == some(day)
+    }
+}
+
+// Two deadlines that are due on different days never swap, whatever days were chosen for them.
+pub proof fn holding_keeps_order(
+  schedule: Schedule,
+  deadlines: [Deadline],
+  earlier: Deadline,
+  later: Deadline,
+) {
+  require identical(
+    schedule,
+    Schedule(schedule.plan.by_week, schedule.plan.from, schedule.plan.to, deadlines),
+  )
+  require deadlines.has(earlier)
+  require earlier.due_on is some(one) and later.due_on is some(other) and one < other
+  claim if schedule.new_day(earlier) is some(first) and schedule.new_day(later) is some(second) {
+    first <= second
+  }
+}
+
+// Two that holidays have put on one day go back in the order of their chosen days.
+pub proof fn going_back_keeps_order(schedule: Schedule, earlier: Deadline, later: Deadline) {
+  require earlier.due_on == later.due_on, earlier.chosen <= later.chosen
+  require schedule.plan.by_week.weekdays.is_in_order()
+  claim if schedule.new_day(earlier) is some(first) and schedule.new_day(later) is some(second) {
+    first <= second
+  }
+
+  placing_keeps_order(schedule.plan, earlier.chosen, later.chosen)
+}
+
 // Its new day, if the teacher should check that: the plan moved it, or another deadline held it.
 pub fn Schedule.moved_day(self, deadline: Deadline) -> Date? {
+  claim result
+    == if @new_day(deadline) is some(day) and not @plan.is_as_asked(deadline.chosen, day) {
+      some(day)
+    } else {
+      none
+    }
+
   day = @new_day(deadline)
   if day == @plan.new_day(deadline.chosen) { @plan.moved_day(deadline.chosen) } else { day }
 }
