@@ -72,6 +72,10 @@ def largest_course():
         timed("a late holiday", REGISTRAR, "PUT", f"/terms/{new_term}/holidays/{meetings[0]}", {"name": "Snow"})
         assert call(ann, "GET", f"/courses/{whole['id']}/outline")["assignments"][0]["due_on"] == meetings[1]
 
+    # These postpone half of the deadlines, and take the last. A copy by week goes from the chosen days.
+    for day in old_days[::2]:
+        call(REGISTRAR, "PUT", f"/terms/{old_term}/holidays/{day}", {"name": "Snow"})
+
     # Beside the colleague, these would spend most of their time waiting out the copy's turn.
     weekly = timed("copying it by week", ann, "POST", f"{course}/copies", {"term_id": new_term, "modules": modules, "by_week": {}})
 
