@@ -51,11 +51,19 @@ The reply has the new course's `id` and its `report`:
 | `broken_links` | `missing_title`, and the ids of the pieces that it's `linked_from` |
 | `added_rubrics` | `rubric_id` and `title` of one that was needed but not chosen |
 
-A deadline is unplaced if it doesn't fit, as when it has no matching meeting, or if a late holiday
-left the old assignment with no deadline. Then `was_due_on` is the old outline's `postponed_from`.
-Both lists of deadlines are in the old outline's order.
+A deadline is unplaced if it doesn't fit, as when it has no matching meeting. Both lists of deadlines
+are in the old outline's order.
 
-A copy goes by the deadlines and the calendar as a late holiday left them. So a cancelled meeting
+**Which day a copy goes from** matters once a late holiday has postponed a deadline, or taken it.
+- By week, it goes from the day that you chose, which is the old outline's `postponed_from`, even if
+  the holiday has been removed. That day is its `was_due_on` in either list. Once you set another
+  day, it goes from that one.
+- Without `by_week`, it goes from the `due_on` that the holiday left. One that the holiday took is
+  unplaced, and its `was_due_on` is its `postponed_from`.
+
+Either way, the old course keeps its deadlines, and the copy starts with no `postponed_from`.
+
+A copy counts meetings and teaching weeks by the calendar as it is now. So a cancelled meeting
 makes the later deadlines of a copy a meeting earlier. By week, only a week with no meeting left does
 anything like that, and makes them a week earlier.
 
@@ -97,6 +105,10 @@ Monday of the next teaching week. One whose new day is a holiday, or before the 
 next meeting, and so does any that it would overtake. A deadline is unplaced if there's no such
 meeting, if either course lacks its teaching week, or if its day is after the term.
 
+Going back to the chosen day needs no entry, but it never swaps two deadlines. If Wednesday's quiz
+was postponed to Monday, and you then set a study guide for the Friday between, a copy of both holds
+the quiz to the guide's day, and lists it as moved.
+
 ## Grading
 **Send `submitted_at` with each grade,** exactly as the list of submissions gave it, with all of its
 digits. If the student has replaced that work, the grade gets 409 `work_replaced`, and nothing
@@ -134,14 +146,18 @@ done once. A list with `items` and `next` takes `?after=` and `?limit=`. Below, 
   just those with a meeting.
 - Without `by_week`, each copied deadline is at the meeting with the same number. If there's none, it
   has no deadline. Two never swap, and only come to share a day if no meeting had separated them.
-- By week, each deadline is in the teaching week and on the weekday that were asked for, or the
-  report lists it. Two never swap, and none is on a holiday or outside the term.
+- By week, each deadline goes from its chosen day, even if a holiday postponed it or took it. It's in
+  the teaching week and on the weekday that were asked for, or the report lists it with that day.
+  None is on a holiday or outside the term.
+- By week, two that are due on different days in the old course never swap. Two that share a day
+  there are never put against the order of their chosen days.
 - By week, one in a break goes with the next teaching week's Monday. One waits for the next meeting
   just if its day is a holiday or before the term, or another that waits would overtake it. Any other
   stays on its day, and fits if both courses have the week and that day is in the term
-  and isn't a holiday.
+  and isn't a holiday. The one exception is a deadline that would then be before another that's now
+  due earlier. It's held to the day of such a one.
 - If a copied assignment has a deadline, or had one until a late holiday took it, then its copy has
-  a deadline or is in the report. That a holiday records the day that it took, and that only the
+  a deadline or is in the report. That a holiday records the day that was chosen, and that only the
   teacher clears it, is only tested.
 - The copy has just the chosen pieces, their modules' assignments and the rubrics that those need.
   A rubric is copied once, and every assignment that shared it refers to that copy.
@@ -197,6 +213,7 @@ later `submitted_at`.
 **Only tested.**
 - That the server agrees with a plain model, on copies of small generated courses, on copies by week,
   on late holidays, and on the deadlines of a copy after holidays, edits and changes of meeting days.
+  For a copy by week after holidays and edits, that the old outline is unchanged too.
 - How `by_week` is read from a request, and that a report from before `moved_deadlines` still opens.
 - That a grade is saved on just the work that it names, over generated hand-ins, with a clock that
   jumps, and when it races a replacement.
