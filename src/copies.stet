@@ -161,6 +161,9 @@ fn copy_course(
   to_new_course = Copier { new_course, targets, placing }
   copied = to_new_course.copy_of(picked)
 
+  // Stated here to steady the proof of what's saved, which otherwise takes a long search.
+  prove is_set_up(to_new_course, request.by_week, source, destination, whole, picked)
+
   // The copy's texts have no links, and every old id would count as one.
   prove every piece: Uuid, text: Text {
     if copied.has_text(piece, text) { is_free_of(text, old_course.id, whole) }
