@@ -168,7 +168,9 @@ fn copy_course(
   prove every piece: Uuid, text: Text {
     if copied.has_text(piece, text) { is_free_of(text, old_course.id, whole) }
   } by {
-    prove links.has_no_links(text, to_new_course.targets)
+    prove links.has_no_links(text, to_new_course.targets)  // By the claims of `copy_of`.
+
+    // The targets have every old id.
     no_links_leaves_no_old_id(text, to_new_course.targets, old_course.id, whole)
   }
 

@@ -257,13 +257,8 @@ pub fn Schedule.new_day(self, deadline: Deadline) -> Date? {
   var day = try @plan.new_day(deadline.chosen)
   due_on = deadline.due_on else return day
   spec own = day
-  for at, other in @placed {
+  for other in @placed {
     invariant own <= day
-    invariant every each in @placed[..at] {
-      if each.due_on < due_on { each.day <= day }
-    }
-
-    invariant day == own or any each in @placed { each.due_on < due_on and each.day == day }
 
     if other.due_on < due_on and day < other.day { day = other.day }
   }

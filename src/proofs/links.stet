@@ -34,7 +34,7 @@ proof fn joining_makes_no_link(left: [u8], right: [u8], targets: Targets) {
       } else {
         // An id that ran across the join would have one of those letters.
         prove joined[left.size - 1] == 'g' or joined[left.size] == 'm'
-        prove end_of(joined, at, 36) <= left.size
+        prove end_of(joined, at, 36) <= left.size  // This one ends before the join.
 
         // So it's all in `left`, which has no links.
         same_bytes_read_alike(joined, at, left, at, 36)
