@@ -144,18 +144,21 @@ done once. A list with `items` and `next` takes `?after=` and `?limit=`. Below, 
 **Proved,** of the code that works out a copy:
 - A class meets on just its weekdays within the term, and never on a holiday. Its teaching weeks are
   just those with a meeting.
-- Without `by_week`, each copied deadline is at the meeting with the same number. If there's none, it
-  has no deadline. Two never swap, and only come to share a day if no meeting had separated them.
-- By week, each deadline goes from its chosen day, even if a holiday postponed it or took it. It's in
-  the teaching week and on the weekday that were asked for, or the report lists it with that day.
-  None is on a holiday or outside the term.
-- By week, two that are due on different days in the old course never swap. Two that share a day
-  there are never put against the order of their chosen days.
-- By week, one in a break goes with the next teaching week's Monday. One waits for the next meeting
-  just if its day is a holiday or before the term, or another that waits would overtake it. Any other
-  stays on its day, and fits if both courses have the week and that day is in the term
-  and isn't a holiday. The one exception is a deadline that would then be before another that's now
-  due earlier. It's held to the day of such a one.
+- Without `by_week`, each deadline goes to the meeting with the same number, and one between meetings
+  counts as the next. If there's no such meeting, its copy has no deadline. Two never swap, and only
+  come to share a day if no meeting had separated them.
+- By week, each deadline goes from the day that you chose, even if a holiday postponed it or took it.
+  It lands in the teaching week and on the weekday that you asked for, or else the report lists it,
+  with the day that you chose. None lands on a holiday or outside the term.
+- By week, two deadlines that are now due on different days never swap. Two that now share a day keep
+  the order of the days that you chose. One that a holiday took has no place in that order, so it may
+  land before one that used to be due earlier.
+- By week, a deadline in a week with no meeting counts as due on the next teaching week's Monday.
+- By week, a deadline fits if both courses have its week, and the day that you asked for is in the
+  term and isn't a holiday. Only two things put it on another day:
+  - It waits for the next meeting if that day is a holiday or before the term, or if another that
+    waits would overtake it.
+  - If it would land before one that's now due earlier, it's held to that one's new day.
 - If a copied assignment has a deadline, or had one until a late holiday took it, then its copy has
   a deadline or is in the report. That a holiday records the day that was chosen, and that only the
   teacher clears it, is only tested.
@@ -184,22 +187,28 @@ done once. A list with `items` and `next` takes `?after=` and `?limit=`. Below, 
   for. Each calendar is made from that course's weekdays, and the dates and holidays that were read
   for its term.
 - If it succeeds, it has sent the database the whole copy of what it loaded, and the report on that.
-  It writes nothing but those and the new course.
+  Its only other write is the step that makes the new course. That this step changes nothing else,
+  such as your old course, isn't proved.
 - It never calls the two functions that give out students' work, even through another.
 
-**Proved,** of a late holiday: the day to which it postpones a deadline is a meeting, isn't that
-holiday, and swaps no deadlines. One that's before the holiday, or at or after the next meeting, isn't
-moved. Finding the deadlines to postpone is only tested.
+**Proved,** of the rule for a late holiday, given the course's calendar with that holiday in it:
+- A postponed deadline goes to the next meeting, and no two swap.
+- A deadline is taken away only if it's on the holiday, and the class doesn't meet again.
+- One that's before the holiday, or at or after the next meeting, isn't moved.
+
+Finding the deadlines, using the right calendar for each course and saving the new days are only
+tested.
 
 **Proved,** of the grade route: a grade with a `submitted_at` is written only if that's the time that
-was just read for this student and assignment. That the right row is read, that it can't be replaced
-in between, and that a matching grade is accepted, are only tested.
+was just read for this student and assignment. That the right work is read and graded, that it can't
+be replaced in between, and that a matching grade is accepted, are only tested.
 
 **Where the proofs stop.** They're about calls that return, so they don't rule out a panic, which
 would fail the request and save nothing. They can't see what a SQL statement does. So it's only
-tested that the right rows are read, in the right order, that the course and its rows are saved as
-sent and belong together, and that the reply shows the saved report. That a valid copy is accepted
-is only tested too. A copy's ids are hashes, and nothing proves that those differ.
+tested that the right rows are read, that the course and its rows are saved as sent and belong
+together, and that the reply shows the saved report. It's also only tested that a valid copy is
+accepted, and that a copy and its report keep the old outline's order. A copy's ids are hashes, and
+nothing proves that those differ.
 
 **Checked by the compiler.** No statement can name the table of students' work, and only the routes
 for handing in and grading can call the two functions that give it out. Nothing would stop a third
