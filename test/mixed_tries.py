@@ -3,11 +3,8 @@
 
 A large copy's do that by chance. Here a trigger makes a small copy's do it every time."""
 import datetime
-import os
-import shutil
-import subprocess
 
-from school import EVERY_DAY, add_teacher, add_term, call, colleague_at_work, running_server, timed
+from school import EVERY_DAY, add_teacher, add_term, call, colleague_at_work, running_server, skip_without_psql, sql, timed
 
 # Seconds. Each is long enough to lose to an edit, and neither counts toward a turn (src/database.stet).
 EARLY, LATE = 0.15, 1.2
@@ -15,14 +12,14 @@ TRIES = [EARLY] * 3 + [LATE, EARLY] * 8
 
 
 def slow_down_tries():
-    subprocess.run(["psql", "-Xq", os.environ["DATABASE_URL"], "-c", f"""
+    sql(f"""
         create sequence tries;
         create function slow_down() returns trigger language plpgsql as $$ begin
           perform pg_sleep(coalesce((array{TRIES})[nextval('tries')], {EARLY}));
           return new;
         end $$;
         create trigger slow_down before insert on course for each row execute function slow_down()
-        """], check=True)
+        """)
 
 
 def mixed_tries():
@@ -37,9 +34,6 @@ def mixed_tries():
     assert len(call(ann, "GET", "/courses")["items"]) == 2
 
 
-if shutil.which("psql"):
-    with running_server():
-        mixed_tries()
-else:
-    with open(os.environ["SKIP_FILE"], "w") as reason:
-        reason.write("it needs psql")
+skip_without_psql()
+with running_server():
+    mixed_tries()

@@ -5,7 +5,9 @@ import datetime
 import http.client
 import json
 import os
+import shutil
 import subprocess
+import sys
 import threading
 import time
 
@@ -54,9 +56,61 @@ def add_term(start):
     return term["id"], days
 
 
+def add_person(name, role):
+    account = call(REGISTRAR, "POST", "/accounts", {"name": name, "role": role})["id"]
+    return account, call(REGISTRAR, "POST", f"/accounts/{account}/token")["token"]
+
+
 def add_teacher(name):
-    account = call(REGISTRAR, "POST", "/accounts", {"name": name, "role": "teacher"})["id"]
-    return call(REGISTRAR, "POST", f"/accounts/{account}/token")["token"]
+    return add_person(name, "teacher")[1]
+
+
+def skip_without_psql():
+    if not shutil.which("psql"):
+        with open(os.environ["SKIP_FILE"], "w") as reason:
+            reason.write("it needs psql")
+        sys.exit()
+
+
+def sql(statements):
+    """Runs these on the server's database, and returns the lines that they print."""
+    psql = ["psql", "-XqAt", "-v", "ON_ERROR_STOP=1", os.environ["DATABASE_URL"]]
+    return subprocess.run(psql, input=statements, text=True, stdout=subprocess.PIPE, check=True).stdout.splitlines()
+
+
+def fill_terms(starts, days, courses, deadlines, meets_on=("monday,wednesday,friday",), due_days="1, 3, 5", holidays=0):
+    """Adds a term for each of `starts` by SQL, updates the statistics, and returns the first term's id.
+
+    Each starts on a Monday, and its holidays are its first Tuesdays. Its courses take the lists in
+    `meets_on` in turn. Their deadlines are on the first of its `due_days`, where Monday is 1. The
+    rules are off meanwhile, since they'd take minutes."""
+    return int(sql(f"""
+        begin;
+        alter table course disable trigger user;
+        alter table assignment disable trigger user;
+        alter table holiday disable trigger user;
+        with terms as (
+            insert into term (name, starts_on, ends_on)
+            select 'Term', day, day + {days - 1} from unnest(array{[str(day) for day in starts]}::date[]) day returning *),
+          holidays as (
+            insert into holiday (term_id, day, name)
+            select id, starts_on + n, 'Tuesday' from terms, generate_series(1, {min(7 * holidays, days - 1)}, 7) n),
+          courses as (
+            insert into course (teacher_id, term_id, title, meets_on)
+            select 1, id, 'Course', string_to_array((array{list(meets_on)})[1 + n % {len(meets_on)}], ',')
+            from terms, generate_series(1, {courses}) n order by id returning *),
+          assignments as (
+            insert into assignment (course_id, title, body, due_on)
+            select courses.id, 'Due ' || starts_on + n, '', starts_on + n
+            from courses join terms on terms.id = term_id, unnest(array(
+              select n from generate_series(0, {days - 1}) n where n % 7 + 1 in ({due_days}) limit {deadlines})) n)
+        select min(id) from terms;
+        alter table course enable trigger user;
+        alter table assignment enable trigger user;
+        alter table holiday enable trigger user;
+        commit;
+        analyze term, holiday, course, assignment
+        """)[0])
 
 
 @contextlib.contextmanager
@@ -90,5 +144,6 @@ def running_server():
             wait_until_up()
             yield
         finally:
+            connection.close()
             server.terminate()
             server.wait()
