@@ -86,6 +86,7 @@ def fill_terms(starts, days, courses, deadlines, meets_on=("monday,wednesday,fri
     rules are off meanwhile, since they'd take minutes."""
     return int(sql(f"""
         begin;
+        alter table term disable trigger user;
         alter table course disable trigger user;
         alter table assignment disable trigger user;
         alter table holiday disable trigger user;
@@ -105,6 +106,7 @@ def fill_terms(starts, days, courses, deadlines, meets_on=("monday,wednesday,fri
             from courses join terms on terms.id = term_id, unnest(array(
               select n from generate_series(0, {days - 1}) n where n % 7 + 1 in ({due_days}) limit {deadlines})) n)
         select min(id) from terms;
+        alter table term enable trigger user;
         alter table course enable trigger user;
         alter table assignment enable trigger user;
         alter table holiday enable trigger user;
