@@ -76,6 +76,8 @@
   wait about a minute for its own turn. If it still can't be done, it gets a 503, and saves nothing.
 - Reads don't wait for such a turn. But while a large copy computes, any request on the same core
   may wait a few seconds.
+- The time that a holiday takes depends on its own term, however many others are on file. Removing
+  one from a term of 20,000 courses takes under a second.
 - A report is as it was when the copy was made, and only the teacher sees it.
 - A course has one teacher. To anyone but them and its students, the registrar included, it's a 404.
   But a registrar hands out every token, so has to be trusted with every account.

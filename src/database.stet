@@ -215,5 +215,25 @@ pub Migrations is db.Schema {
           or (new.submitted_at = old.submitted_at and new.body = old.body)
         """,
     ),
+
+    // Postgres plans each rule's check once, for a term of average size. These steps have it start
+    // from the term's own courses, and look up each one's deadlines. Given an index of days alone,
+    // it may read all of a day's deadlines again for each course of the largest term.
+    db.step(
+      "index_deadlines_by_course",
+      "create index concurrently if not exists assignment_deadline on assignment (course_id, due_on)",
+    ),
+    db.step("drop_index_of_days", "drop index concurrently if exists assignment_due_on_idx")
+      .ignorable(),
+
+    // If it knew of just one term, it would take any term to have every course, even a new one.
+    // The setting counts from the next `analyze`, which would mislead it on an empty table.
+    db.step(
+      "expect_many_terms",
+      """
+        alter table course alter column term_id set (n_distinct = 100);
+        do $$ begin if exists (select from course) then analyze course; end if; end $$
+        """,
+    ).ignorable(),
   ]
 }

@@ -2,6 +2,7 @@
 import error
 import json
 import keys { FakeKeys }
+import sql
 import tasks
 import time
 import server/access_test { Customer }
@@ -460,6 +461,25 @@ test "a deadline and a holiday that are set at once don't end up on the same day
 
     expect declared == 204
     expect (added, schedule(ann, course)) is (201, ["Essay 2026-09-16"]) | (422, [])
+  })
+}
+
+test "a school from before deadlines were indexed by course opens, and keeps them off holidays" {
+  school: Sql = """
+    insert into term (name, starts_on, ends_on) values ('Fall', '2026-08-31', '2026-09-27');
+    insert into course (teacher_id, term_id, title, meets_on) values (1, 1, 'Art', array['monday']);
+    insert into assignment (course_id, title, body, due_on)
+    select id, 'Essay', '', '2026-09-07' from course
+    """
+
+  test_db.run(main, database.Migrations.steps[..15], inserts: [school], () => {
+    expect set_holiday(1, "2026-09-07").status() == 204
+    expect test_db.rows("select due_on from assignment") == [[some("2026-09-14")]]
+    with db.Pool = db.new_pool(), db.Db = test_db.of_scene() {
+      expect db.execute(
+        "insert into holiday (term_id, day, name) values (1, '2026-09-14', 'Snow')"
+      ) fails e and e.status == 409
+    }
   })
 }
 
