@@ -1,5 +1,5 @@
 #!/usr/bin/env python3
-"""Times a holiday in a term of 20,000 courses, as earlier terms are added. It takes a few minutes.
+"""Times a holiday in a term of 20,000 courses, as other terms are added. It takes a few minutes.
 
 With the argument `history`, it's the school in REVIEWS.md that has more deadlines and meeting days.
 It needs psql, PROGRAM, PORT and an empty database in DATABASE_URL, and writes server.log here."""
@@ -113,6 +113,11 @@ def summer_sessions():
         fill_terms(weeks_before_fall(range(58 + 6 * before, 58 + 6 * after, 6)), 42, 30, 1 if HAS_HISTORY else 18)
         declaring, removing = snow_day(fall, f"with {after} short terms")
         assert declaring < 1.5 * alone + 0.5 and removing < 1
+
+    put_deadlines_back()
+    fill_terms(weeks_before_fall(range(30)), 731, 100, 300)
+    declaring, removing = snow_day(fall, "with 30 long terms too")
+    assert declaring < 1.5 * alone + 0.5 and removing < 1
 
     # Here the holiday first has to lose to their edits, and earn its turn.
     put_deadlines_back()

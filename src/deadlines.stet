@@ -55,9 +55,13 @@ pub fn clear_holiday(registrar: Registrar, edit tx: Tx, term: Term, holiday: Dat
 
   for pattern in patterns {
     meetings = Calendar(term.starts_on, term.ends_on, pattern.meets_on, holidays)
+
+    // No later deadline moves. Asked for those too, Postgres may scan every other term's.
+    last_day = meetings.next_meeting(holiday) else holiday
     groups = tx.all<DueTogether>("""
       select due_on, array_agg(id) as ids from {assignments}
-      where course_id = any({pattern.course_ids}::uuid[]) and due_on >= {holiday} group by due_on
+      where course_id = any({pattern.course_ids}::uuid[]) and due_on between {holiday} and {last_day}
+      group by due_on
       """)
 
     for group in groups {
