@@ -723,6 +723,40 @@ test "the database itself refuses to change work without giving it a later time"
   })
 }
 
+// ## Putting a grade right
+
+// Sam and Tia have each handed in "draft" for Ann's essay.
+data Class { ann: TestClient, course: Text, essay: Text, sam: Person, tia: Person }
+
+fn add_class() -> Class {
+  ann = add_teacher("ann")
+  course = add_course(ann, add_fall())
+  (sam, tia) = (enroll(ann, course, "sam"), enroll(ann, course, "tia"))
+  essay = "{course}/assignments/{add_assignment(ann, course)}"
+  expect submit(sam, essay, "draft") == 204 and submit(tia, essay, "draft") == 204
+  Class { ann, course, essay, sam, tia }
+}
+
+// `body` is JSON.
+fn put_grade(client: TestClient, assignment: Str, student: Person, body: Str) -> Int {
+  client.put("{assignment}/grades/{student.id}", body).status()
+}
+
+test "a grade that leaves out the feedback keeps it, and an empty text clears it" {
+  with_server(() => {
+    Class { ann, essay, sam, tia, .. } = add_class()
+    expect put_grade(ann, essay, sam, `{"points":5,"feedback":"Good start"}`) == 204
+    expect put_grade(ann, essay, sam, `{"points":6}`) == 204
+    expect marked_work(sam, essay) == "draft, 6, Good start"
+    expect put_grade(ann, essay, sam, `{"points":7,"feedback":null}`) == 400
+    expect marked_work(sam, essay) == "draft, 6, Good start"
+    expect put_grade(ann, essay, sam, `{"points":7,"feedback":""}`) == 204
+    expect marked_work(sam, essay) == "draft, 7, "
+    expect put_grade(ann, essay, tia, `{"points":4}`) == 204
+    expect marked_work(tia, essay) == "draft, 4, "
+  })
+}
+
 // ## Copies
 
 // Three weeks from a Monday, whose first Thursday is a holiday.
