@@ -757,6 +757,71 @@ test "a grade that leaves out the feedback keeps it, and an empty text clears it
   })
 }
 
+type FeedbackSent = left_out | as_null | empty | words
+type GradingStep = hand_in | grade(points: OneOfFive, sent: FeedbackSent) | leave_and_return
+type OneOfFour = Int where 0 <= it < 4
+type GradingSteps = List<(OneOfFour, GradingStep)> where it.size <= 12
+
+// A model of what a student sees of one work.
+data Seen { body: Text, submitted_at: Text, points: Int? = none, feedback: Text = "" }
+
+fn seen_by(student: Person, assignment: Str) -> Seen {
+  reply = student.client.get("{assignment}/submission")
+  Seen {
+    body: reply.text_at("body"),
+    submitted_at: reply.text_at("submitted_at"),
+    points: reply.json_at("points").to_int(),
+    feedback: reply.text_at("feedback"),
+  }
+}
+
+test "feedback changes only as its teacher asks, and work only as its student does" (
+  steps: GradingSteps,
+) {
+  set_time_limit(2m)
+  with_server(() => {
+    Class { ann, course, essay, sam, tia } = add_class()
+    quiz = "{course}/assignments/{add_assignment(ann, course)}"
+    expect submit(sam, quiz, "draft") == 204 and submit(tia, quiz, "draft") == 204
+    works = [(sam, essay), (sam, quiz), (tia, essay), (tia, quiz)]
+    var expected = works.map(((student, assignment)) => seen_by(student, assignment))
+
+    // Few steps that are drawn would find feedback to lose, so three of the works start with some.
+    first = List.filled_by(3, i => (OneOfFour(i), GradingStep.grade(1, :words)))
+    for n, (which, step) in first + steps {
+      (student, assignment) = works[which]
+      edit work = expected[which]
+      match step {
+        :hand_in => if work.points is none {
+          expect submit(student, assignment, "Work {n}") == 204
+          work = Seen { body: "Work {n}", submitted_at: seen_by(student, assignment).submitted_at }
+        } else {
+          expect submit(student, assignment, "Too late") == 409
+        }
+        :grade(points, sent) => {
+          body = json.object().put("points", points)
+          (request, feedback) = match sent {
+            :left_out => (body, copy work.feedback)
+            :as_null => (body.raw("feedback", "null"), copy work.feedback)
+            :empty => (body.put("feedback", ""), "")
+            :words => (body.put("feedback", "Note {n}"), "Note {n}")
+          }
+
+          expect put_grade(ann, assignment, student, request.finish())
+            == if sent is :as_null { 400 } else { 204 }
+          if sent is not :as_null { work = Seen { ..work, points, feedback } }
+        }
+        :leave_and_return => {
+          expect ann.delete("{course}/students/{student.id}").status() == 204
+          expect ann.put("{course}/students/{student.id}", "").status() == 204
+        }
+      }
+
+      expect works.map(((whose, path)) => seen_by(whose, path)) == expected
+    }
+  })
+}
+
 // ## Copies
 
 // Three weeks from a Monday, whose first Thursday is a holiday.
