@@ -21,6 +21,7 @@
 8. My copy keeps the titles, bodies, positions and points of what I chose. Only its links change.
 9. No deadline is outside its term, and no prerequisites form a circle.
 10. A grade that names the work that I read is never saved on other work.
+11. My feedback changes only when I send other feedback, and that doesn't change a student's work.
 
 ## Other rules
 - A deadline is a day, with no time. A teacher may put it on any day of the term but a holiday.

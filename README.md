@@ -115,6 +115,9 @@ digits. If the student has replaced that work, the grade gets 409 `work_replaced
 changes. Read the new work, and grade that. The same goes for correcting a grade. Without
 `submitted_at`, a grade goes on whatever work is there, even if you haven't read it.
 
+A grade that leaves out `feedback` keeps the feedback that's there. Text replaces it, `""` clears it,
+and a null gets 400.
+
 ## Routes
 Send a bearer token, and JSON. A write that's repeated with the same `Idempotency-Key` header is
 done once. A list with `items` and `next` takes `?after=` and `?limit=`. Below, `C` stands for

@@ -595,7 +595,7 @@ test "a grade for work that has since been replaced is refused" {
     expect grade_work(ann, essay, sam, 3, none).status() == 204
     expect marked_work(sam, essay) == "third, 3, Worth 3"
     expect ann.put("{essay}/grades/{sam.id}", `{"points":6,"submitted_at":null}`).status() == 204
-    expect marked_work(sam, essay) == "third, 6, "
+    expect marked_work(sam, essay) == "third, 6, Worth 3"
   })
 }
 

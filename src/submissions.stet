@@ -69,8 +69,10 @@ fn list_submissions(
   tx.page<Submission>(handed_in, "student_id", paging.page())
 }
 
-// `submitted_at` names the work that the teacher read.
-data Grade is Json { points: Points, feedback: Body = "", submitted_at: Moment? = none }
+// Without `feedback`, what's there is kept. `submitted_at` names the work that the teacher read,
+// and is the only field that may be null.
+data Grade { points: Points, feedback: Body? = none, submitted_at: Moment?? = none }
+Grade is Json { null_is_none = false }
 
 fn present_work_time(instructor: Instructor, edit tx: Tx, id: Uuid, student: Int) -> Moment {
   error.found(tx.one<Moment>("""
@@ -83,7 +85,7 @@ fn present_work_time(instructor: Instructor, edit tx: Tx, id: Uuid, student: Int
 fn set_grade(instructor: Instructor, edit tx: Tx, id: Uuid, student: Int, grade: Grade) {
   // A grade that names some work is only written once that's been found to be the present work.
   claim before Tx.must_change(_, _) {
-    if grade.submitted_at is some(named) {
+    if grade.submitted_at is some(some(named)) {
       any present_work_time(_, _, assignment, whose) returned present {
         assignment == id and whose == student and present == named
       }
@@ -92,14 +94,14 @@ fn set_grade(instructor: Instructor, edit tx: Tx, id: Uuid, student: Int, grade:
 
   claim never uses db.Db.write except [Tx.must_change]
 
-  if grade.submitted_at is some(named)
+  if grade.submitted_at is some(some(named))
       and named != present_work_time(instructor, edit tx, id, student) {
     fail error.conflict("That work has been replaced.", code: "work_replaced")
   }
 
   tx.must_change("""
     update {access.all_submissions(instructor)}
-    set points = {grade.points}, feedback = {grade.feedback}
+    set points = {grade.points}, feedback = coalesce({grade.feedback}, feedback)
     where assignment_id = {id} and student_id = {student}
     """)
 }
