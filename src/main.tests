@@ -757,6 +757,56 @@ test "a grade that leaves out the feedback keeps it, and an empty text clears it
   })
 }
 
+fn take_back(client: TestClient, assignment: Str, student: Person) -> Int {
+  client.delete("{assignment}/grades/{student.id}").status()
+}
+
+test "once a grade is taken back, the work can be replaced as if it had never been graded" {
+  with_server(() => {
+    Class { ann, essay, sam, tia, .. } = add_class()
+    draft = read_work(ann, essay)
+    expect put_grade(ann, essay, sam, `{"points":5,"feedback":"Good start"}`) == 204
+    expect put_grade(ann, essay, tia, `{"points":4,"feedback":"Thin"}`) == 204
+    expect sam.client.put("{essay}/submission", `{"body":"final"}`).text_at("code")
+      == "already_graded"
+
+    expect take_back(ann, essay, sam) == 204
+    expect seen_by(sam, essay) == Seen { body: "draft", submitted_at: draft }
+    expect marked_work(tia, essay) == "draft, 4, Thin"
+
+    expect submit(sam, essay, "final") == 204
+    refused = grade_work(ann, essay, sam, 9, draft)
+    expect refused.status() == 409 and refused.text_at("code") == "work_replaced"
+    expect put_grade(ann, essay, sam, `{"points":9}`) == 204
+    expect marked_work(sam, essay) == "final, 9, "
+  })
+}
+
+test "only a grade that's there can be taken back, even one of no points" {
+  with_server(() => {
+    Class { ann, course, essay, sam, .. } = add_class()
+    expect take_back(ann, essay, sam) == 404
+    expect put_grade(ann, essay, sam, `{"points":0}`) == 204
+    expect take_back(ann, essay, sam) == 204
+    expect take_back(ann, essay, sam) == 404
+    expect take_back(ann, essay, enroll(ann, course, "uma")) == 404
+  })
+}
+
+test "whoever may not give a grade is refused in the same way for taking it back" {
+  with_server(() => {
+    Class { ann, course, essay, sam, tia } = add_class()
+    expect put_grade(ann, essay, sam, `{"points":5}`) == 204
+    bo = add_teacher("bo")
+    for (client, status) in [(sam.client, 403), (tia.client, 403), (bo, 404), (registrar(), 404)] {
+      expect grade(client, essay, sam, "Poor") == status and take_back(client, essay, sam) == status
+    }
+
+    expect take_back(bo, essay.replace(course, add_course(bo, add_fall())), sam) == 404
+    expect marked_work(sam, essay) == "draft, 5, "
+  })
+}
+
 type FeedbackSent = left_out | as_null | empty | words
 type GradingStep = hand_in | grade(points: OneOfFive, sent: FeedbackSent) | leave_and_return
 type OneOfFour = Int where 0 <= it < 4
