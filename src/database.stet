@@ -235,5 +235,13 @@ pub Migrations is db.Schema {
         do $$ begin if exists (select from course) then analyze course; end if; end $$
         """,
     ).ignorable(),
+    db_rules.on_update(
+      "grading_leaves_work_alone",
+      "submission",
+      """
+        (new.points is not distinct from old.points and new.feedback = old.feedback)
+          or (new.body = old.body and new.submitted_at = old.submitted_at)
+        """,
+    ).ignorable(),
   ]
 }

@@ -640,7 +640,7 @@ test "a grade can't name work whose replacement came while the clock was set bac
 
 // Before work is handed in, the clock jumps by some minutes, either way. A grade names one of the
 // works so far, counting back from the latest.
-type WorkStep = hand_in(minutes: i8) | grade(OneOfFive) | grade_unnamed
+type WorkStep = hand_in(minutes: i8) | grade(OneOfFive) | grade_unnamed | take_back
 type WorkSteps = List<WorkStep> where it.size <= 12
 
 test "whatever the clock does, a grade that names some work is saved just on that work" (
@@ -672,6 +672,10 @@ test "whatever the clock does, a grade that names some work is saved just on tha
         :grade_unnamed => {
           expect grade_work(ann, essay, sam, points, none).status() == 204
           given = points
+        }
+        :take_back => {
+          expect take_back(ann, essay, sam) == if given is none { 404 } else { 204 }
+          given = none
         }
       }
 
@@ -807,8 +811,46 @@ test "whoever may not give a grade is refused in the same way for taking it back
   })
 }
 
+test "a grade that races a taking back and a replacement is never saved on the replacement" {
+  set_time_limit(2m)
+  with_server(() => {
+    Class { ann, essay, sam, .. } = add_class()
+    draft = read_work(ann, essay)
+    expect grade_work(ann, essay, sam, 1, draft).status() == 204
+    statuses = simulate(only: [], () => tasks.map_index(3, i => match i {
+      0 => take_back(ann, essay, sam)
+      1 => submit(sam, essay, "final")
+      else => grade_work(ann, essay, sam, 2, draft).status()
+    }))
+
+    expect (statuses, marked_work(sam, essay)) is ([204, 204, 204 | 409], "final, null, ")
+      | ([204, 409, 204], "draft, null, " | "draft, 2, Worth 2")
+  })
+}
+
+test "the database itself refuses to change work along with its grade" {
+  with_server(() => {
+    Class { ann, essay, sam, .. } = add_class()
+    expect grade(ann, essay, sam, "Good") == 204
+    with db.Pool = db.new_pool(), db.Db = test_db.of_scene() {
+      expect db.execute("update submission set points = null, submitted_at = now() + {1h}") fails e
+        and e.status == 500
+      expect db.execute(
+        "update submission set feedback = '', body = '', submitted_at = now() + {1h}"
+      ) fails e and e.status == 500
+      expect db.execute("update submission set points = null, feedback = ''") == 2
+    }
+  })
+}
+
 type FeedbackSent = left_out | as_null | empty | words
-type GradingStep = hand_in | grade(points: OneOfFive, sent: FeedbackSent) | leave_and_return
+
+type GradingStep =
+  | hand_in
+  | grade(points: OneOfFive, sent: FeedbackSent)
+  | take_back
+  | leave_and_return
+
 type OneOfFour = Int where 0 <= it < 4
 type GradingSteps = List<(OneOfFour, GradingStep)> where it.size <= 12
 
@@ -860,6 +902,10 @@ test "feedback changes only as its teacher asks, and work only as its student do
           expect put_grade(ann, assignment, student, request.finish())
             == if sent is :as_null { 400 } else { 204 }
           if sent is not :as_null { work = Seen { ..work, points, feedback } }
+        }
+        :take_back => {
+          expect take_back(ann, assignment, student) == if work.points is none { 404 } else { 204 }
+          work = Seen { ..work, points: none, feedback: "" }
         }
         :leave_and_return => {
           expect ann.delete("{course}/students/{student.id}").status() == 204
@@ -1879,6 +1925,7 @@ test "no reply tells a student of a classmate's work or grade, or that their cou
 
     _ = tia.client.delete(essay)
     _ = grade(tia.client, essay, sam, "Poor")
+    _ = take_back(tia.client, essay, sam)
     _ = submit(tia, essay, "By Tia")
   })
 }
@@ -1926,6 +1973,7 @@ fn set_up_class(name: Str) -> Customer {
   _ = submit(classmate, essay, "{name} private work")
   submitted_at = classmate.client.get("{essay}/submission").text_at("submitted_at")
   _ = grade_work(teacher, essay, classmate, 1, submitted_at)
+  _ = take_back(teacher, essay, classmate)
   _ = grade(teacher, essay, classmate, "{name} private feedback")
   _ = student.client.get("{essay}/submission")
 
