@@ -20,8 +20,10 @@
 7. As a student I see only my own courses, and no other student sees my work or grades.
 8. My copy keeps the titles, bodies, positions and points of what I chose. Only its links change.
 9. No deadline is outside its term, and no prerequisites form a circle.
-10. A grade that names the work that I read is never saved on other work.
-11. My feedback changes only when I send other feedback, and that doesn't change a student's work.
+10. A grade that names the work that I read is never saved on other work, even after a grade has been
+    taken back.
+11. My feedback changes only when I send other feedback or take the grade back, and neither changes
+    a student's work.
 
 ## Other rules
 - A deadline is a day, with no time. A teacher may put it on any day of the term but a holiday.
@@ -83,7 +85,8 @@
 - A course has one teacher. To anyone but them and its students, the registrar included, it's a 404.
   But a registrar hands out every token, so has to be trusted with every account.
 - Any teacher can list the school's students, and enroll any of them.
-- Work may be handed in late, and replaced until it's graded. It stays if the student is unenrolled.
+- Work may be handed in late, and replaced whenever it has no grade. It stays if the student is
+  unenrolled, and its grade can still be given or taken back.
 - Replacing work always gives it a later `submitted_at`, even if its text is the same or the clock
   has been set back. Times are compared to the microsecond.
 - These can't be deleted (409): a term with courses, a module or a rubric that an assignment uses,

@@ -118,6 +118,10 @@ changes. Read the new work, and grade that. The same goes for correcting a grade
 A grade that leaves out `feedback` keeps the feedback that's there. Text replaces it, `""` clears it,
 and a null gets 400.
 
+**To take a grade back,** send `DELETE` to its path. That removes the points and the feedback, and
+leaves the work and its `submitted_at` as they are. The student can then replace the work. If there's
+no such work, or it has no grade, the answer is 404.
+
 ## Routes
 Send a bearer token, and JSON. A write that's repeated with the same `Idempotency-Key` header is
 done once. A list with `items` and `next` takes `?after=` and `?limit=`. Below, `C` stands for
@@ -139,7 +143,7 @@ done once. A list with `items` and `next` takes `?after=` and `?limit=`. Below, 
 | `POST C/rubrics`; `PATCH`, `DELETE C/rubrics/:id` | Its teacher | `title`, `criteria` (`description`, `points`) |
 | `POST C/assignments`; `PATCH`, `DELETE C/assignments/:id` | Its teacher | `title`, `body?`, `module_id?`, `rubric_id?`, `due_on?` |
 | `PUT`, `GET C/assignments/:id/submission` | Its students | `body` |
-| `GET C/assignments/:id/submissions`; `PUT C/assignments/:id/grades/:student` | Its teacher | `points`, `feedback?`, `submitted_at?` |
+| `GET C/assignments/:id/submissions`; `PUT`, `DELETE C/assignments/:id/grades/:student` | Its teacher | `points`, `feedback?`, `submitted_at?` |
 | `POST C/copies`, `GET C/copy-report` | Its teacher | See above |
 | `GET /healthz` | Anyone | |
 
@@ -220,7 +224,7 @@ from being added to src/access.stet.
 **Checked by the database, on every write.** No deadline is on a holiday or outside its term. No
 prerequisites form a circle. No two pieces of a kind share an id, and no assignment or prerequisite
 refers to another course's module or rubric. No update changes a student's work without giving it a
-later `submitted_at`.
+later `submitted_at`, and none changes both the work and its points or feedback.
 
 **Only tested.**
 - That the server agrees with a plain model, on copies of small generated courses, on copies by week,
@@ -228,13 +232,18 @@ later `submitted_at`.
   For a copy by week after holidays and edits, that the old outline is unchanged too.
 - How `by_week` is read from a request, and that a report from before `moved_deadlines` still opens.
 - That a grade is saved on just the work that it names, over generated hand-ins, with a clock that
-  jumps, and when it races a replacement.
+  jumps, after a grade is taken back, and when it races a replacement.
+- That feedback changes only when it's sent or its grade is taken back, over generated steps.
 - Who may see and change what, on every route but the one for tokens, which has a scene of its own.
 - That no reply to a student depends on a classmate's work or grade, or on a copy of their course.
   That covers the reads, and the writes that involve work or the course as a whole. The tests of
   work try a student who has handed in their own, and one who hasn't.
 - That a copy is made whole and once, despite crashes, retries and a holiday that's declared
   meanwhile, and that a 503 with `Retry-After` has saved nothing.
+- That the rows read for a holiday, a term or a course's everyday requests are bounded by that term's
+  or course's size, beside generated terms of many shapes. slow/summer_sessions.py, which is run only
+  on demand, times a holiday for 20,000 courses beside up to 150 other terms. Declaring it takes 2 to
+  5 seconds, and removing it 0.1. Both tests keep the database's statistics up to date.
 - That the largest course, of 40 MB, can be copied, and a holiday can postpone 50,000 deadlines,
   while another teacher is working. Each takes 3 to 7 seconds, and longer if it has to wait its turn.
   The copy has to succeed the first time that it's sent. So does a small one whose tries are made to

@@ -14,6 +14,7 @@ pub fn add_routes(edit router: http.Router<Text>) {
   router.query("GET /courses/:course/assignments/:id/submission", show_own)
   router.query("GET /courses/:course/assignments/:id/submissions", list_submissions)
   router.change("PUT /courses/:course/assignments/:id/grades/:student", set_grade)
+  router.change("DELETE /courses/:course/assignments/:id/grades/:student", take_back_grade)
 }
 
 data Submission is Row {
@@ -103,5 +104,13 @@ fn set_grade(instructor: Instructor, edit tx: Tx, id: Uuid, student: Int, grade:
     update {access.all_submissions(instructor)}
     set points = {grade.points}, feedback = coalesce({grade.feedback}, feedback)
     where assignment_id = {id} and student_id = {student}
+    """)
+}
+
+// The work keeps its `submitted_at`, so a replacement still gets a later one.
+fn take_back_grade(instructor: Instructor, edit tx: Tx, id: Uuid, student: Int) {
+  tx.must_change("""
+    update {access.all_submissions(instructor)} set points = null, feedback = ''
+    where assignment_id = {id} and student_id = {student} and points is not null
     """)
 }
