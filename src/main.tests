@@ -7,7 +7,7 @@ import tasks
 import time
 import server/access_test { Customer }
 import server/db { Schema }
-import server/scenarios { Reply, TestClient, anonymous, as_user, move_clock, wait }
+import server/scenarios { Reply, TestClient, anonymous, as_user, move_clock, set_peer, wait }
 import server/test_db
 import server/two_worlds
 import ./content
@@ -1122,6 +1122,33 @@ test "a copy outlives its original, and can be copied in turn" {
     expect ann.get("{second}/outline").json_at("modules") == "[]"
     expect schedule(ann, second)
       == ["Peas 2027-09-02", "Mice 2027-09-09", "Flies 2027-09-09", "Finches null"]
+  })
+}
+
+// Whether README.md names this as a failure after which a copy may have been saved.
+fn may_have_saved(reply: Reply) -> Bool {
+  :status(status) = reply.end else return false
+  status == 503 and not reply.header_text.lower_ascii().contains("retry-after")
+}
+
+test "a copy whose database is lost just after it's saved says so, and its key makes no second one" {
+  with_server(() => {
+    ann = add_teacher("ann")
+    (biology, spring) = (add_biology(ann), add_spring())
+    retrying = ann.with_header("idempotency-key", "k")
+    (first, _) = tasks.all(
+      () => copy_biology(retrying, biology, spring),
+      () => {
+        while test_db.rows("select course_id from copy_report").is_empty() { wait(100us) }
+        set_peer("sql", :down)
+      },
+    )
+
+    expect may_have_saved(first)
+
+    set_peer("sql", :ok)
+    again = copy_biology(retrying, biology, spring)
+    expect again.status() == 201 and ann.get("/courses").int_at("items.size") == 2
   })
 }
 
