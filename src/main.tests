@@ -1169,6 +1169,10 @@ test "a copy that's retried after any fault is made once, and whole" {
       }
     }
 
+    if ann.get("/courses").int_at("items.size") > 1 {
+      expect first.end is :status(201) or may_have_saved(first)
+    }
+
     reply = copy_biology(retrying, biology, spring)
     expect reply.status() == 201 and reply.int_at("report.dropped_prerequisites.size") == 1
     expect ann.get("/courses").int_at("items.size") == 2
