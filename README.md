@@ -67,10 +67,28 @@ A copy counts meetings and teaching weeks by the calendar as it is now. So a can
 makes the later deadlines of a copy a meeting earlier. By week, only a week with no meeting left does
 anything like that, and makes them a week earlier.
 
-Copies are neither rationed nor queued, so a busy server may answer 503, with a `Retry-After` header.
-That 503 saves nothing, and the copy can be sent again. The exception is a 503 without that header,
-which says that it may have been done, as when the database is lost while it commits. Send each copy
-with an `Idempotency-Key`, and it's safe to repeat after either.
+## If a copy fails
+**Send each copy with an `Idempotency-Key` of its own.** A copy may have been saved, whole, after any
+of these:
+
+| Failure | As when |
+|-|-|
+| 500 | The database is lost after the copy is saved, and before its report is read back |
+| 503 without `Retry-After` | The database is lost while it commits |
+| 504, or any other 5xx but a 503 | Time runs out, or a proxy gives up |
+| No reply, or one that breaks off | The server stops, or your connection is lost or times out |
+| 409 `already_done`, with an `x-already-done` header | It was saved, and has since been deleted |
+| Any other 4xx with an `x-partly-done` or `x-key-conflict` header | The key was used for a different request |
+
+After the first four, **send the same request again with the same key,** within a day. You get 201 and
+just one new course, whether or not the first try was saved. If the repeat fails too, keep that key.
+Its failure, even one with a `Retry-After`, doesn't say that the first try saved nothing.
+
+After the last two, or if you sent no key, or a day has passed, **look in `GET /courses` before you
+copy again.** If you had no reply, first give the copy its two minutes to finish.
+
+A try that fails in any other way saves nothing. Copies are neither rationed nor queued, so a busy
+server may answer 503 with a `Retry-After` header, and the copy can then be sent again.
 
 A large copy that keeps losing to other writes gets a turn alone. The database library doesn't count
 losses toward that turn while the tries last under a quarter of a second and over a second in
@@ -239,7 +257,8 @@ later `submitted_at`, and none changes both the work and its points or feedback.
   That covers the reads, and the writes that involve work or the course as a whole. The tests of
   work try a student who has handed in their own, and one who hasn't.
 - That a copy is made whole and once, despite crashes, retries and a holiday that's declared
-  meanwhile, and that a 503 with `Retry-After` has saved nothing.
+  meanwhile. That one which was saved gets 201 or a failure that's listed under "If a copy fails", and
+  never a 503 with `Retry-After`.
 - That the rows read for a holiday, a term or a course's everyday requests are bounded by that term's
   or course's size, beside generated terms of many shapes. slow/summer_sessions.py, which is run only
   on demand, times a holiday for 20,000 courses beside up to 150 other terms. Declaring it takes 2 to

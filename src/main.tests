@@ -1127,8 +1127,15 @@ test "a copy outlives its original, and can be copied in turn" {
 
 // Whether README.md names this as a failure after which a copy may have been saved.
 fn may_have_saved(reply: Reply) -> Bool {
-  :status(status) = reply.end else return false
-  status == 503 and not reply.header_text.lower_ascii().contains("retry-after")
+  headers = reply.header_text.lower_ascii()
+  match reply.end {
+    :status(503) => not headers.contains("retry-after")
+    :status(500..=599) | :truncated | :gave_up => true
+    :status(400..=499) => {
+      ["x-already-done", "x-partly-done", "x-key-conflict"].any(name => headers.contains(name))
+    }
+    else => false
+  }
 }
 
 test "a copy whose database is lost just after it's saved says so, and its key makes no second one" {
@@ -1149,6 +1156,11 @@ test "a copy whose database is lost just after it's saved says so, and its key m
     set_peer("sql", :ok)
     again = copy_biology(retrying, biology, spring)
     expect again.status() == 201 and ann.get("/courses").int_at("items.size") == 2
+
+    expect ann.delete("/courses/{again.text_at("id")}").status() == 204
+    too_late = copy_biology(retrying, biology, spring)
+    expect too_late.text_at("code") == "already_done" and may_have_saved(too_late)
+    expect ann.get("/courses").int_at("items.size") == 1
   })
 }
 
