@@ -1,11 +1,7 @@
 # Notes
 
 ## Open questions
-- May going back to the chosen day swap two deadlines? Say that snow postpones Wednesday's quiz to
-  Monday, and you then set a study guide for the Friday between. The ticket "Leave last term's snow
-  day behind" would put the copy's quiz before its guide, which rule 4 forbids. The ticket doesn't
-  name that rule, so it's kept: the quiz goes back only as far as the guide's day, and is reported
-  as moved. If rule 4 should mean the order of the chosen days, the quiz can go back to Wednesday.
+None.
 
 ## Rules that must always hold
 1. My copy never points back into the old course.
@@ -13,13 +9,13 @@
 3. Every rubric that my copied assignments need is there, exactly once, however many share it.
 4. My deadlines keep their order, and each is at the matching class meeting. In a copy by week, each
    is instead in the teaching week and on the weekday that I asked for, or the report lists it.
-5. No deadline is ever on a holiday.
+5. No deadline is ever on a holiday, and the database refuses one.
 6. Nothing is dropped without my being told: the report lists each prerequisite that was dropped,
    and each deadline that no longer fits. Every deadline that I set and haven't removed is either in
    my copy or in its report, if I copied its assignment.
 7. As a student I see only my own courses, and no other student sees my work or grades.
 8. My copy keeps the titles, bodies, positions and points of what I chose. Only its links change.
-9. No deadline is outside its term, and no prerequisites form a circle.
+9. No deadline is outside its term, and no prerequisites form a circle. The database refuses both.
 10. A grade that names the work that I read is never saved on other work, even after a grade has been
     taken back.
 11. My feedback changes only when I send other feedback or take the grade back, and neither changes
@@ -36,8 +32,10 @@
 - A deadline that a holiday took is in the report of each copy without `by_week` until the teacher
   sets another day, even if the holiday is removed or the meeting days change. Sending a null
   `due_on` for it changes nothing, so to be rid of it, set a day and then remove that.
-- Removing a holiday, or changing a course's meeting days, moves no deadline. A copy counts meetings
-  and teaching weeks by the calendar as it is at that moment.
+- Removing a holiday moves no deadline, since students may have been told the new day. Nor does
+  changing a course's meeting days.
+- A copy counts meetings and teaching weeks by the calendar and the meeting days as they are at that
+  moment. Its report has no entry for a deadline just because those have changed.
 - Without `by_week`, a deadline goes to the matching meeting, which is the one with the same number.
   One at the old course's 7th goes to the new course's 7th, and holidays aren't counted in either
   term. One between two meetings goes with the one that follows it, so a Saturday and a Sunday
@@ -52,6 +50,8 @@
 - If that day is a holiday or before the term, the deadline waits for the next meeting, along with
   any copied deadline that it would overtake. If the class doesn't meet again, it doesn't fit, and
   overtakes nothing. A deadline that isn't copied never moves another.
+- Deadlines keep the order of the days on which they're now due, and not of those that were chosen.
+  So one that's held stays held.
 - By week, a postponed deadline that would land before a copied one that's now due earlier is held
   to that one's new day, or the latest of several. One that doesn't fit holds none. One that a
   holiday took isn't due before or after any other, so it's never held, and holds none.
@@ -65,12 +65,13 @@
 - A copy lists its pieces in the old outline's order, even if their deadlines now share a day. But
   its assignments are listed by deadline first, so a taken one that's placed is no longer last.
 - A prerequisite is between two modules of one course. It's shown to students, and locks nothing.
+- Deleting a module removes the prerequisites that name it.
 - A prerequisite is reported as dropped if its module is copied and the one that it requires isn't.
   It isn't passed on to that module's own prerequisites.
 - A link whose target isn't copied is broken on purpose, and reported unless it's in the course's own
   title. The target isn't pulled in, even if it's a rubric.
-- Links to other courses are copied as they are. So is the id of a piece that was already deleted,
-  and that isn't reported.
+- Links to other courses are copied as they are. So is the id of a piece that was already deleted.
+  A link that was already dead in the old course, even as `missing`, isn't reported.
 - Only the spellings of an id that this server follows are links: its 36-character form, in capitals
   or not, with or without percent-escapes. Any other, such as one without hyphens, is copied as it is.
 - A link's new id is written plainly. If a new id and the digits beside it happen to spell an old id,
