@@ -259,10 +259,10 @@ later `submitted_at`, and none changes both the work and its points or feedback.
 - That a copy is made whole and once, despite crashes, retries and a holiday that's declared
   meanwhile. That one which was saved gets 201 or a failure that's listed under "If a copy fails", and
   never a 503 with `Retry-After`.
-- That the rows read for a holiday, a term or a course's everyday requests are bounded by that term's
-  or course's size, beside generated terms of many shapes. slow/summer_sessions.py, which is run only
-  on demand, times a holiday for 20,000 courses beside up to 150 other terms. Declaring it takes 2 to
-  5 seconds, and removing it 0.1. Both tests keep the database's statistics up to date.
+- That a holiday, a new term or a course's everyday requests read at most ten rows for each of their
+  own, and 50,000 more, beside generated terms of many shapes. slow/summer_sessions.py, which is run
+  only on demand, times a holiday for 20,000 courses beside up to 150 other terms. Declaring it takes
+  2 to 4 seconds, and removing it 0.1. Both tests keep the database's statistics up to date.
 - That the largest course, of 40 MB, can be copied, and a holiday can postpone 50,000 deadlines,
   while another teacher is working. Each takes 3 to 7 seconds, and longer if it has to wait its turn.
   The copy has to succeed the first time that it's sent. So does a small one whose tries are made to
