@@ -1,7 +1,7 @@
 #!/usr/bin/env python3
 """Times a holiday in a term of 20,000 courses, as other terms are added. It takes a few minutes.
 
-With the argument `history`, it's the school in REVIEWS.md that has more deadlines and meeting days.
+With the argument `history`, courses have more deadlines and meeting days, and two large terms came first.
 It needs psql, PROGRAM, PORT and an empty database in DATABASE_URL, and writes server.log here."""
 import concurrent.futures
 import contextlib
