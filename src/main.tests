@@ -489,64 +489,20 @@ fn submit(student: Person, assignment: Str, work: Str) -> Int {
   student.client.put("{assignment}/submission", json.object().put("body", work).finish()).status()
 }
 
-fn grade(client: TestClient, assignment: Str, student: Person, feedback: Str) -> Int {
-  body = json.object().put("points", 9).put("feedback", feedback).finish()
-  client.put("{assignment}/grades/{student.id}", body).status()
+// A field that's none is left out, and `some(none)` is sent as null.
+data Grade is json.Json { points: Int, feedback: Text?? = none, submitted_at: Text?? = none }
+
+// Its feedback repeats its points, to show which of several grades was saved.
+fn worth(points: Int, submitted_at: Text? = none) -> Grade {
+  Grade { points, feedback: "Worth {points}", submitted_at: submitted_at.map(time => some(time)) }
 }
 
-test "work and grades are seen only by their student and the teacher" {
-  with_server(() => {
-    ann = add_person("ann", "teacher")
-    course = add_course(ann.client, add_fall())
-    (sam, tia) = (enroll(ann.client, course, "sam"), enroll(ann.client, course, "tia"))
-    essay = "{course}/assignments/{add_assignment(ann.client, course)}"
-    expect submit(sam, essay, "By Sam") == 204
-    expect submit(ann, essay, "By Ann") == 403
-    expect submit(add_person("uma", "student"), essay, "By Uma") == 404
-    expect tia.client.get("{essay}/submission").status() == 404
-    expect tia.client.get("{essay}/submissions").status() == 403
-
-    for work in ["A draft", "By Tia"] { expect submit(tia, essay, work) == 204 }
-    expect grade(sam.client, essay, sam, "Superb") == 403
-    expect grade(ann.client, essay, sam, "Good") == 204
-    expect sam.client.get("{essay}/submission").int_at("points") == 9
-    expect tia.client.get("{essay}/submission").json_at("points") == "null"
-    expect column(ann.client.get("{essay}/submissions"), "items", "body") == ["By Sam", "By Tia"]
-  })
+fn grade(client: TestClient, assignment: Str, student: Person, sent: Grade) -> Reply {
+  client.put("{assignment}/grades/{student.id}", json.encode(sent))
 }
 
-// The test of access lets staff see anything, so this covers the registrar.
-test "a registrar sees no course, work or grade with their own token" {
-  with_server(() => {
-    ann = add_teacher("ann")
-    course = add_course(ann, add_fall())
-    (sam, essay) =
-      (enroll(ann, course, "sam"), "{course}/assignments/{add_assignment(ann, course)}")
-    expect submit(sam, essay, "By Sam") == 204
-    for staff in [registrar(), add_person("reg", "registrar").client] {
-      expect staff.get("/courses").json_at("items") == "[]"
-      for path in [course, "{course}/outline", "{course}/students", essay, "{essay}/submissions"] {
-        expect ann.get(path).status() == 200 and staff.get(path).status() == 404
-      }
-
-      expect grade(staff, essay, sam, "Poor") == 404
-    }
-  })
-}
-
-test "graded work can't be replaced, and no work is deleted" {
-  with_server(() => {
-    ann = add_teacher("ann")
-    course = add_course(ann, add_fall())
-    (sam, essay) =
-      (enroll(ann, course, "sam"), "{course}/assignments/{add_assignment(ann, course)}")
-    expect grade(ann, essay, sam, "Good") == 404
-    expect submit(sam, essay, "By Sam") == 204 and grade(ann, essay, sam, "Good") == 204
-    expect submit(sam, essay, "Better") == 409
-    expect ann.delete(essay).status() == 409 and ann.delete(course).status() == 409
-    expect ann.delete("{course}/students/{sam.id}").status() == 204
-    expect column(ann.get("{essay}/submissions"), "items", "body") == ["By Sam"]
-  })
+fn take_back(client: TestClient, assignment: Str, student: Person) -> Int {
+  client.delete("{assignment}/grades/{student.id}").status()
 }
 
 // Reads the first student's work as their teacher does, and returns its `submitted_at`.
@@ -554,87 +510,144 @@ fn read_work(teacher: TestClient, assignment: Str) -> Text {
   teacher.get("{assignment}/submissions").text_at("items.0.submitted_at")
 }
 
-fn grade_work(
-  teacher: TestClient,
-  assignment: Str,
-  student: Person,
-  points: Int,
-  submitted_at: Str?,
-) -> Reply {
-  var body = json.object().put("points", points).put("feedback", "Worth {points}")
-  if submitted_at is some(time) { body = body.put("submitted_at", time) }
-  teacher.put("{assignment}/grades/{student.id}", body.finish())
+// What a student sees of one work.
+data Seen { body: Text, submitted_at: Text, points: Int? = none, feedback: Text = "" }
+
+fn seen_by(student: Person, assignment: Str) -> Seen {
+  reply = student.client.get("{assignment}/submission")
+  Seen {
+    body: reply.text_at("body"),
+    submitted_at: reply.text_at("submitted_at"),
+    points: if reply.json_at("points") == "null" { none } else { reply.int_at("points") },
+    feedback: reply.text_at("feedback"),
+  }
 }
 
-// A student's work, points and feedback.
-fn marked_work(student: Person, assignment: Str) -> Text {
-  fields_of(student.client.get("{assignment}/submission"), "", ["body", "points", "feedback"])
+// All but the time, on one line.
+fn Seen.summary(self) -> Text {
+  "{@body}, {@points.map(points => "{points}") else "null"}, {@feedback}"
+}
+
+// Sam and Tia are in Ann's course, which has an essay.
+data Class { ann: TestClient, fall: Int, course: Text, essay: Text, sam: Person, tia: Person }
+
+fn add_class() -> Class {
+  (ann, fall) = (add_teacher("ann"), add_fall())
+  course = add_course(ann, fall)
+  (sam, tia) = (enroll(ann, course, "sam"), enroll(ann, course, "tia"))
+  essay = "{course}/assignments/{add_assignment(ann, course)}"
+  Class { ann, fall, course, essay, sam, tia }
+}
+
+// Each of them has handed in "draft".
+fn add_class_with_drafts() -> Class {
+  class = add_class()
+  for student in [class.sam, class.tia] { expect submit(student, class.essay, "draft") == 204 }
+  class
+}
+
+test "work and grades are seen only by their student and the teacher" {
+  with_server(() => {
+    Class { ann, essay, sam, tia, .. } = add_class()
+    expect submit(sam, essay, "By Sam") == 204
+    expect ann.put("{essay}/submission", `{"body":"By Ann"}`).status() == 403
+    expect submit(add_person("uma", "student"), essay, "By Uma") == 404
+    expect tia.client.get("{essay}/submission").status() == 404
+    expect tia.client.get("{essay}/submissions").status() == 403
+
+    for work in ["A draft", "By Tia"] { expect submit(tia, essay, work) == 204 }
+    expect grade(sam.client, essay, sam, Grade { points: 9, feedback: "Superb" }).status() == 403
+    expect grade(ann, essay, sam, Grade { points: 9, feedback: "Good" }).status() == 204
+    expect sam.client.get("{essay}/submission").int_at("points") == 9
+    expect tia.client.get("{essay}/submission").json_at("points") == "null"
+    expect column(ann.get("{essay}/submissions"), "items", "body") == ["By Sam", "By Tia"]
+  })
+}
+
+// The test of access lets staff see anything, so this covers the registrar.
+test "a registrar sees no course, work or grade with their own token" {
+  with_server(() => {
+    Class { ann, course, essay, sam, .. } = add_class()
+    expect submit(sam, essay, "By Sam") == 204
+    for staff in [registrar(), add_person("reg", "registrar").client] {
+      expect staff.get("/courses").json_at("items") == "[]"
+      for path in [course, "{course}/outline", "{course}/students", essay, "{essay}/submissions"] {
+        expect ann.get(path).status() == 200 and staff.get(path).status() == 404
+      }
+
+      expect grade(staff, essay, sam, Grade { points: 9, feedback: "Poor" }).status() == 404
+    }
+  })
+}
+
+test "graded work can't be replaced, and no work is deleted" {
+  with_server(() => {
+    Class { ann, course, essay, sam, .. } = add_class()
+    expect grade(ann, essay, sam, Grade { points: 9, feedback: "Good" }).status() == 404
+    expect submit(sam, essay, "By Sam") == 204
+    expect grade(ann, essay, sam, Grade { points: 9, feedback: "Good" }).status() == 204
+    expect submit(sam, essay, "Better") == 409
+    expect ann.delete(essay).status() == 409 and ann.delete(course).status() == 409
+    expect ann.delete("{course}/students/{sam.id}").status() == 204
+    expect column(ann.get("{essay}/submissions"), "items", "body") == ["By Sam"]
+  })
 }
 
 test "a grade for work that has since been replaced is refused" {
   with_server(() => {
-    ann = add_teacher("ann")
-    course = add_course(ann, add_fall())
-    (sam, essay) =
-      (enroll(ann, course, "sam"), "{course}/assignments/{add_assignment(ann, course)}")
+    Class { ann, essay, sam, .. } = add_class()
     expect submit(sam, essay, "first") == 204
     first = read_work(ann, essay)
     expect submit(sam, essay, "second") == 204
-    refused = grade_work(ann, essay, sam, 2, first)
+    refused = grade(ann, essay, sam, worth(2, first))
     expect refused.status() == 409 and refused.text_at("code") == "work_replaced"
-    expect marked_work(sam, essay) == "second, null, "
+    expect seen_by(sam, essay).summary() == "second, null, "
     expect submit(sam, essay, "third") == 204
 
     third = read_work(ann, essay)
     for points in [4, 5] {
-      expect grade_work(ann, essay, sam, points, third).status() == 204
+      expect grade(ann, essay, sam, worth(points, third)).status() == 204
     }
 
-    expect grade_work(ann, essay, sam, 1, first).text_at("code") == "work_replaced"
-    expect marked_work(sam, essay) == "third, 5, Worth 5"
-    expect grade_work(ann, essay, sam, 3, none).status() == 204
-    expect marked_work(sam, essay) == "third, 3, Worth 3"
-    expect ann.put("{essay}/grades/{sam.id}", `{"points":6,"submitted_at":null}`).status() == 204
-    expect marked_work(sam, essay) == "third, 6, Worth 3"
+    expect grade(ann, essay, sam, worth(1, first)).text_at("code") == "work_replaced"
+    expect seen_by(sam, essay).summary() == "third, 5, Worth 5"
+    expect grade(ann, essay, sam, worth(3)).status() == 204
+    expect seen_by(sam, essay).summary() == "third, 3, Worth 3"
+    expect grade(ann, essay, sam, Grade { points: 6, submitted_at: some(none) }).status() == 204
+    expect seen_by(sam, essay).summary() == "third, 6, Worth 3"
   })
 }
 
 test "a grade's submitted_at has to be a time, and that of this student's work for this assignment" {
   with_server(() => {
-    ann = add_teacher("ann")
-    course = add_course(ann, add_fall())
-    (sam, tia) = (enroll(ann, course, "sam"), enroll(ann, course, "tia"))
-    essay = "{course}/assignments/{add_assignment(ann, course)}"
+    Class { ann, course, essay, sam, tia, .. } = add_class()
     quiz = "{course}/assignments/{add_assignment(ann, course)}"
     expect submit(sam, essay, "By Sam") == 204
     sams = read_work(ann, essay)
-    expect grade_work(ann, essay, sam, 1, "yesterday").status() == 400
-    expect grade_work(ann, essay, tia, 1, sams).status() == 404
-    expect grade_work(ann, quiz, sam, 1, sams).status() == 404
+    expect grade(ann, essay, sam, worth(1, "yesterday")).status() == 400
+    expect grade(ann, essay, tia, worth(1, sams)).status() == 404
+    expect grade(ann, quiz, sam, worth(1, sams)).status() == 404
 
     wait(1s)
     expect submit(tia, essay, "By Tia") == 204
     for time in [sams[..], "0000-01-01T00:00:00Z", "9999-12-31T23:59:59Z"] {
-      expect grade_work(ann, essay, tia, 1, time).text_at("code") == "work_replaced"
+      expect grade(ann, essay, tia, worth(1, time)).text_at("code") == "work_replaced"
     }
 
-    expect marked_work(sam, essay) == "By Sam, null, "
-    expect marked_work(tia, essay) == "By Tia, null, "
+    expect seen_by(sam, essay).summary() == "By Sam, null, "
+    expect seen_by(tia, essay).summary() == "By Tia, null, "
   })
 }
 
 test "a grade can't name work whose replacement came while the clock was set back" {
   with_server(() => {
-    ann = add_teacher("ann")
-    course = add_course(ann, add_fall())
-    (sam, essay) =
-      (enroll(ann, course, "sam"), "{course}/assignments/{add_assignment(ann, course)}")
+    Class { ann, essay, sam, .. } = add_class()
     expect submit(sam, essay, "first") == 204
     first = read_work(ann, essay)
     move_clock(0s - 1m)
     expect submit(sam, essay, "second") == 204
-    expect grade_work(ann, essay, sam, 2, first).text_at("code") == "work_replaced"
-    expect grade_work(ann, essay, sam, 2, read_work(ann, essay)).status() == 204
+    expect grade(ann, essay, sam, worth(2, first)).text_at("code") == "work_replaced"
+    expect grade(ann, essay, sam, worth(2, read_work(ann, essay))).status() == 204
   })
 }
 
@@ -648,10 +661,7 @@ test "whatever the clock does, a grade that names some work is saved just on tha
   steps: WorkSteps,
 ) {
   with_server(() => {
-    ann = add_teacher("ann")
-    course = add_course(ann, add_fall())
-    (sam, essay) =
-      (enroll(ann, course, "sam"), "{course}/assignments/{add_assignment(ann, course)}")
+    Class { ann, essay, sam, .. } = add_class()
     var times = List<Text>(), given: Int? = none
     for points, step in [WorkStep.hand_in(0), :hand_in(minutes)] + steps {
       match step {
@@ -665,12 +675,12 @@ test "whatever the clock does, a grade that names some work is saved just on tha
         :grade(back) => {
           named = max(times.size - 1 - back, 0)
           is_present = named == times.size - 1
-          expect grade_work(ann, essay, sam, points, times[named]).status()
+          expect grade(ann, essay, sam, worth(points, times[named])).status()
             == if is_present { 204 } else { 409 }
           if is_present { given = points }
         }
         :grade_unnamed => {
-          expect grade_work(ann, essay, sam, points, none).status() == 204
+          expect grade(ann, essay, sam, worth(points)).status() == 204
           given = points
         }
         :take_back => {
@@ -679,7 +689,7 @@ test "whatever the clock does, a grade that names some work is saved just on tha
         }
       }
 
-      expect marked_work(sam, essay)
+      expect seen_by(sam, essay).summary()
         == "Work {times.size}, {given.map(it => "{it}, Worth {it}") else "null, "}"
     }
 
@@ -691,31 +701,26 @@ test "whatever the clock does, a grade that names some work is saved just on tha
 
 test "of a grade and a replacement that arrive together, just one is saved" {
   with_server(() => {
-    ann = add_teacher("ann")
-    course = add_course(ann, add_fall())
-    (sam, essay) =
-      (enroll(ann, course, "sam"), "{course}/assignments/{add_assignment(ann, course)}")
+    Class { ann, essay, sam, .. } = add_class()
     expect submit(sam, essay, "first") == 204
     first = read_work(ann, essay)
     (graded, replaced) = simulate(
       only: [],
       () => tasks.all(
-        () => grade_work(ann, essay, sam, 2, first).status(),
+        () => grade(ann, essay, sam, worth(2, first)).status(),
         () => submit(sam, essay, "second"),
       ),
     )
 
-    expect (graded, replaced, marked_work(sam, essay)) is (204, 409, "first, 2, Worth 2")
+    expect (graded, replaced, seen_by(sam, essay).summary()) is (204, 409, "first, 2, Worth 2")
       | (409, 204, "second, null, ")
   })
 }
 
 test "the database itself refuses to change work without giving it a later time" {
   with_server(() => {
-    ann = add_teacher("ann")
-    course = add_course(ann, add_fall())
-    essay = "{course}/assignments/{add_assignment(ann, course)}"
-    expect submit(enroll(ann, course, "sam"), essay, "first") == 204
+    Class { essay, sam, .. } = add_class()
+    expect submit(sam, essay, "first") == 204
     with db.Pool = db.new_pool(), db.Db = test_db.of_scene() {
       expect db.execute("update submission set body = 'second'") fails e and e.status == 500
       expect db.execute("update submission set submitted_at = submitted_at - {1s}") fails e
@@ -729,68 +734,47 @@ test "the database itself refuses to change work without giving it a later time"
 
 // ## Putting a grade right
 
-// Sam and Tia have each handed in "draft" for Ann's essay.
-data Class { ann: TestClient, course: Text, essay: Text, sam: Person, tia: Person }
-
-fn add_class() -> Class {
-  ann = add_teacher("ann")
-  course = add_course(ann, add_fall())
-  (sam, tia) = (enroll(ann, course, "sam"), enroll(ann, course, "tia"))
-  essay = "{course}/assignments/{add_assignment(ann, course)}"
-  expect submit(sam, essay, "draft") == 204 and submit(tia, essay, "draft") == 204
-  Class { ann, course, essay, sam, tia }
-}
-
-// `body` is JSON.
-fn put_grade(client: TestClient, assignment: Str, student: Person, body: Str) -> Int {
-  client.put("{assignment}/grades/{student.id}", body).status()
-}
-
 test "a grade that leaves out the feedback keeps it, and an empty text clears it" {
   with_server(() => {
-    Class { ann, essay, sam, tia, .. } = add_class()
-    expect put_grade(ann, essay, sam, `{"points":5,"feedback":"Good start"}`) == 204
-    expect put_grade(ann, essay, sam, `{"points":6}`) == 204
-    expect marked_work(sam, essay) == "draft, 6, Good start"
-    expect put_grade(ann, essay, sam, `{"points":7,"feedback":null}`) == 400
-    expect marked_work(sam, essay) == "draft, 6, Good start"
-    expect put_grade(ann, essay, sam, `{"points":7,"feedback":""}`) == 204
-    expect marked_work(sam, essay) == "draft, 7, "
-    expect put_grade(ann, essay, tia, `{"points":4}`) == 204
-    expect marked_work(tia, essay) == "draft, 4, "
+    Class { ann, essay, sam, tia, .. } = add_class_with_drafts()
+    expect grade(ann, essay, sam, Grade { points: 5, feedback: "Good start" }).status() == 204
+    expect grade(ann, essay, sam, Grade { points: 6 }).status() == 204
+    expect seen_by(sam, essay).summary() == "draft, 6, Good start"
+    expect grade(ann, essay, sam, Grade { points: 7, feedback: some(none) }).status() == 400
+    expect seen_by(sam, essay).summary() == "draft, 6, Good start"
+    expect grade(ann, essay, sam, Grade { points: 7, feedback: "" }).status() == 204
+    expect seen_by(sam, essay).summary() == "draft, 7, "
+    expect grade(ann, essay, tia, Grade { points: 4 }).status() == 204
+    expect seen_by(tia, essay).summary() == "draft, 4, "
   })
-}
-
-fn take_back(client: TestClient, assignment: Str, student: Person) -> Int {
-  client.delete("{assignment}/grades/{student.id}").status()
 }
 
 test "once a grade is taken back, the work can be replaced as if it had never been graded" {
   with_server(() => {
-    Class { ann, essay, sam, tia, .. } = add_class()
+    Class { ann, essay, sam, tia, .. } = add_class_with_drafts()
     draft = read_work(ann, essay)
-    expect put_grade(ann, essay, sam, `{"points":5,"feedback":"Good start"}`) == 204
-    expect put_grade(ann, essay, tia, `{"points":4,"feedback":"Thin"}`) == 204
+    expect grade(ann, essay, sam, Grade { points: 5, feedback: "Good start" }).status() == 204
+    expect grade(ann, essay, tia, Grade { points: 4, feedback: "Thin" }).status() == 204
     expect sam.client.put("{essay}/submission", `{"body":"final"}`).text_at("code")
       == "already_graded"
 
     expect take_back(ann, essay, sam) == 204
     expect seen_by(sam, essay) == Seen { body: "draft", submitted_at: draft }
-    expect marked_work(tia, essay) == "draft, 4, Thin"
+    expect seen_by(tia, essay).summary() == "draft, 4, Thin"
 
     expect submit(sam, essay, "final") == 204
-    refused = grade_work(ann, essay, sam, 9, draft)
+    refused = grade(ann, essay, sam, worth(9, draft))
     expect refused.status() == 409 and refused.text_at("code") == "work_replaced"
-    expect put_grade(ann, essay, sam, `{"points":9}`) == 204
-    expect marked_work(sam, essay) == "final, 9, "
+    expect grade(ann, essay, sam, Grade { points: 9 }).status() == 204
+    expect seen_by(sam, essay).summary() == "final, 9, "
   })
 }
 
 test "only a grade that's there can be taken back, even one of no points" {
   with_server(() => {
-    Class { ann, course, essay, sam, .. } = add_class()
+    Class { ann, course, essay, sam, .. } = add_class_with_drafts()
     expect take_back(ann, essay, sam) == 404
-    expect put_grade(ann, essay, sam, `{"points":0}`) == 204
+    expect grade(ann, essay, sam, Grade { points: 0 }).status() == 204
     expect take_back(ann, essay, sam) == 204
     expect take_back(ann, essay, sam) == 404
     expect take_back(ann, essay, enroll(ann, course, "uma")) == 404
@@ -799,39 +783,40 @@ test "only a grade that's there can be taken back, even one of no points" {
 
 test "whoever may not give a grade is refused in the same way for taking it back" {
   with_server(() => {
-    Class { ann, course, essay, sam, tia } = add_class()
-    expect put_grade(ann, essay, sam, `{"points":5}`) == 204
+    Class { ann, course, essay, sam, tia, .. } = add_class_with_drafts()
+    expect grade(ann, essay, sam, Grade { points: 5 }).status() == 204
     bo = add_teacher("bo")
     for (client, status) in [(sam.client, 403), (tia.client, 403), (bo, 404), (registrar(), 404)] {
-      expect grade(client, essay, sam, "Poor") == status and take_back(client, essay, sam) == status
+      expect grade(client, essay, sam, Grade { points: 9, feedback: "Poor" }).status() == status
+      expect take_back(client, essay, sam) == status
     }
 
     expect take_back(bo, essay.replace(course, add_course(bo, add_fall())), sam) == 404
-    expect marked_work(sam, essay) == "draft, 5, "
+    expect seen_by(sam, essay).summary() == "draft, 5, "
   })
 }
 
 test "a grade that races a taking back and a replacement is never saved on the replacement" {
   set_time_limit(2m)
   with_server(() => {
-    Class { ann, essay, sam, .. } = add_class()
+    Class { ann, essay, sam, .. } = add_class_with_drafts()
     draft = read_work(ann, essay)
-    expect grade_work(ann, essay, sam, 1, draft).status() == 204
+    expect grade(ann, essay, sam, worth(1, draft)).status() == 204
     statuses = simulate(only: [], () => tasks.map_index(3, i => match i {
       0 => take_back(ann, essay, sam)
       1 => submit(sam, essay, "final")
-      else => grade_work(ann, essay, sam, 2, draft).status()
+      else => grade(ann, essay, sam, worth(2, draft)).status()
     }))
 
-    expect (statuses, marked_work(sam, essay)) is ([204, 204, 204 | 409], "final, null, ")
+    expect (statuses, seen_by(sam, essay).summary()) is ([204, 204, 204 | 409], "final, null, ")
       | ([204, 409, 204], "draft, null, " | "draft, 2, Worth 2")
   })
 }
 
 test "the database itself refuses to change work along with its grade" {
   with_server(() => {
-    Class { ann, essay, sam, .. } = add_class()
-    expect grade(ann, essay, sam, "Good") == 204
+    Class { ann, essay, sam, .. } = add_class_with_drafts()
+    expect grade(ann, essay, sam, Grade { points: 9, feedback: "Good" }).status() == 204
     with db.Pool = db.new_pool(), db.Db = test_db.of_scene() {
       expect db.execute("update submission set points = null, submitted_at = now() + {1h}") fails e
         and e.status == 500
@@ -854,25 +839,12 @@ type GradingStep =
 type OneOfFour = Int where 0 <= it < 4
 type GradingSteps = List<(OneOfFour, GradingStep)> where it.size <= 12
 
-// A model of what a student sees of one work.
-data Seen { body: Text, submitted_at: Text, points: Int? = none, feedback: Text = "" }
-
-fn seen_by(student: Person, assignment: Str) -> Seen {
-  reply = student.client.get("{assignment}/submission")
-  Seen {
-    body: reply.text_at("body"),
-    submitted_at: reply.text_at("submitted_at"),
-    points: reply.json_at("points").to_int(),
-    feedback: reply.text_at("feedback"),
-  }
-}
-
 test "feedback changes only as its teacher asks, and work only as its student does" (
   steps: GradingSteps,
 ) {
   set_time_limit(2m)
   with_server(() => {
-    Class { ann, course, essay, sam, tia } = add_class()
+    Class { ann, course, essay, sam, tia, .. } = add_class_with_drafts()
     quiz = "{course}/assignments/{add_assignment(ann, course)}"
     expect submit(sam, quiz, "draft") == 204 and submit(tia, quiz, "draft") == 204
     works = [(sam, essay), (sam, quiz), (tia, essay), (tia, quiz)]
@@ -891,17 +863,17 @@ test "feedback changes only as its teacher asks, and work only as its student do
           expect submit(student, assignment, "Too late") == 409
         }
         :grade(points, sent) => {
-          body = json.object().put("points", points)
-          (request, feedback) = match sent {
-            :left_out => (body, copy work.feedback)
-            :as_null => (body.raw("feedback", "null"), copy work.feedback)
-            :empty => (body.put("feedback", ""), "")
-            :words => (body.put("feedback", "Note {n}"), "Note {n}")
+          feedback: Text?? = match sent {
+            :left_out => none
+            :as_null => some(none)
+            :empty => some(some(""))
+            :words => some(some("Note {n}"))
           }
 
-          expect put_grade(ann, assignment, student, request.finish())
+          expect grade(ann, assignment, student, Grade { points, feedback }).status()
             == if sent is :as_null { 400 } else { 204 }
-          if sent is not :as_null { work = Seen { ..work, points, feedback } }
+          if sent is not :as_null { work.points = points }
+          if feedback is some(some(text)) { work.feedback = text }
         }
         :take_back => {
           expect take_back(ann, assignment, student) == if work.points is none { 404 } else { 204 }
@@ -1071,7 +1043,7 @@ test "a copy has no students, work or grades, and nothing of it points back" {
     (sam, finches) =
       (enroll(ann, biology.course, "sam"), "{biology.course}/assignments/{biology.finches}")
     expect submit(sam, finches, "Sam's work") == 204
-      and grade(ann, finches, sam, "Sam's grade") == 204
+    expect grade(ann, finches, sam, Grade { points: 9, feedback: "Sam's grade" }).status() == 204
     expect ann.patch(biology.course, json.object().put("title", finches).finish()).status() == 204
 
     course = "/courses/{copy_biology(ann, biology, add_spring()).text_at("id")}"
@@ -1953,13 +1925,11 @@ const unrelated_writes: List<Str> = [
 test "no reply tells a student of a classmate's work or grade, or that their course was copied" {
   set_time_limit(10m)
   two_worlds.run(with_server, except: unrelated_writes, worlds => {
-    (ann, fall) = (add_teacher("ann"), add_fall())
-    course = add_course(ann, fall)
-    (sam, tia) = (enroll(ann, course, "sam"), enroll(ann, course, "tia"))
-    id = add_assignment(ann, course)
-    essay = "{course}/assignments/{id}"
+    Class { ann, fall, course, essay, sam, tia } = add_class()
+    id = essay.trim_prefix("{course}/assignments/")
     _ = worlds.secretly(owner: ann, outsiders: [tia.client], () => {
-      expect submit(sam, essay, "By Sam") == 204 and grade(ann, essay, sam, "Good") == 204
+      expect submit(sam, essay, "By Sam") == 204
+      expect grade(ann, essay, sam, Grade { points: 9, feedback: "Good" }).status() == 204
       ann.post(
         "{course}/copies",
         json.object().put("term_id", fall).put("assignments", [id]).finish(),
@@ -1967,7 +1937,7 @@ test "no reply tells a student of a classmate's work or grade, or that their cou
     })
 
     _ = tia.client.delete(essay)
-    _ = grade(tia.client, essay, sam, "Poor")
+    _ = grade(tia.client, essay, sam, Grade { points: 9, feedback: "Poor" })
     _ = take_back(tia.client, essay, sam)
     _ = submit(tia, essay, "By Tia")
   })
@@ -1984,13 +1954,11 @@ test "no reply tells a student who has handed in nothing of their classmates' wo
   ]
 
   two_worlds.run(with_server, except: unrelated_writes + tried_above, worlds => {
-    ann = add_teacher("ann")
-    course = add_course(ann, add_fall())
-    (rex, sam, tia) =
-      (enroll(ann, course, "rex"), enroll(ann, course, "sam"), enroll(ann, course, "tia"))
-    essay = "{course}/assignments/{add_assignment(ann, course)}"
+    Class { ann, course, essay, sam, tia, .. } = add_class()
+    rex = enroll(ann, course, "rex")
     _ = worlds.secretly(owner: ann, outsiders: [tia.client], () => {
-      expect submit(sam, essay, "By Sam") == 204 and grade(ann, essay, sam, "Good") == 204
+      expect submit(sam, essay, "By Sam") == 204
+      expect grade(ann, essay, sam, Grade { points: 9, feedback: "Good" }).status() == 204
       expect submit(rex, essay, "By Rex") == 204
       ann.get("{essay}/submissions")
     })
@@ -2015,9 +1983,9 @@ fn set_up_class(name: Str) -> Customer {
   _ = submit(student, essay, "{name} work")
   _ = submit(classmate, essay, "{name} private work")
   submitted_at = classmate.client.get("{essay}/submission").text_at("submitted_at")
-  _ = grade_work(teacher, essay, classmate, 1, submitted_at)
+  _ = grade(teacher, essay, classmate, worth(1, submitted_at))
   _ = take_back(teacher, essay, classmate)
-  _ = grade(teacher, essay, classmate, "{name} private feedback")
+  _ = grade(teacher, essay, classmate, Grade { points: 9, feedback: "{name} private feedback" })
   _ = student.client.get("{essay}/submission")
 
   body = json.object().put("term_id", fall).put("modules", [module_id]).finish()
