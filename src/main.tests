@@ -128,9 +128,11 @@ fn post_course(client: TestClient, term: Int, title: Str = "Biology") -> Reply {
   client.post("/courses", body.put("meets_on", ["monday", "wednesday"]).finish())
 }
 
-// Returns the course's path.
+// The path of the course that a request has made.
+fn course_path(reply: Reply) -> Text { "/courses/{reply.text_at("id")}" }
+
 fn add_course(teacher: TestClient, term: Int, title: Str = "Biology") -> Text {
-  "/courses/{post_course(teacher, term, title).text_at("id")}"
+  course_path(post_course(teacher, term, title))
 }
 
 fn enroll(teacher: TestClient, course: Str, name: Str) -> Person {
@@ -892,6 +894,33 @@ test "feedback changes only as its teacher asks, and work only as its student do
 
 // ## Copies
 
+// A field that's none is left out.
+data CopyRequest {
+  term_id: Int,
+  title: Text? = none,
+  meets_on: List<Text>? = none,
+  modules: List<Text>? = none,
+  assignments: List<Text>? = none,
+  rubrics: List<Text>? = none,
+  by_week: json.RawJson? = none,
+}
+
+CopyRequest is json.Json
+
+// For a `by_week`, which a test may get wrong on purpose.
+fn raw_json(text: Str) -> json.RawJson {
+  json.RawJson.read_json(text) else panic("the test's JSON is wrong")
+}
+
+fn post_copy(client: TestClient, course: Str, request: CopyRequest) -> Reply {
+  client.post("{course}/copies", json.encode(request))
+}
+
+// Returns the copy's path.
+fn add_copy(teacher: TestClient, course: Str, request: CopyRequest) -> Text {
+  course_path(post_copy(teacher, course, request))
+}
+
 // Three weeks from a Monday, whose first Thursday is a holiday.
 fn add_spring() -> Int { add_term("2027-01-11", "2027-01-31", ["2027-01-14"]) }
 
@@ -923,11 +952,11 @@ fn add_biology(teacher: TestClient) -> Biology {
 
 // Copies the last two modules into a class that meets on Tuesdays and Thursdays.
 fn copy_biology(client: TestClient, biology: Biology, term: Int) -> Reply {
-  body = json.object()
-    .put("term_id", term)
-    .put("meets_on", ["tuesday", "thursday"])
-    .put("modules", [biology.evolution, biology.genes])
-  client.post("{biology.course}/copies", body.finish())
+  post_copy(client, biology.course, CopyRequest {
+    term_id: term,
+    meets_on: ["tuesday", "thursday"],
+    modules: [biology.evolution, biology.genes],
+  })
 }
 
 const spring_schedule: List<Text> = [
@@ -943,7 +972,7 @@ test "a copy has the chosen modules, their one rubric, new links and new deadlin
     expect reply.status() == 201
     expect ann.get("{biology.course}/outline").body == before
 
-    course = "/courses/{reply.text_at("id")}"
+    course = course_path(reply)
     outline = ann.get("{course}/outline")
     (genes, evolution) = (outline.text_at("modules.0.id"), outline.text_at("modules.1.id"))
     lab = outline.text_at("rubrics.0.id")
@@ -989,12 +1018,13 @@ test "a copy keeps the outline's order, even of deadlines that a holiday has put
     expect set_holiday(fall, "2026-09-14").status() == 204
     expect schedule(ann, course) == ["A 2026-09-16", "B 2026-09-16", "C 2026-09-16"]
 
-    body = json.object()
-      .put("term_id", add_spring())
-      .put("modules", modules)
-      .put("rubrics", rubrics.reversed())
-      .put("assignments", assignments)
-    copied = "/courses/{ann.post("{course}/copies", body.finish()).text_at("id")}"
+    copied = add_copy(ann, course, CopyRequest {
+      term_id: add_spring(),
+      modules,
+      rubrics: rubrics.reversed(),
+      assignments,
+    })
+
     outline = ann.get("{copied}/outline")
     expect column(outline, "modules", "title") == ["First", "Second", "Last"]
     expect column(outline, "rubrics", "title") == ["Lab", "Essay", "Talk"]
@@ -1012,8 +1042,8 @@ test "a refused copy leaves nothing behind" {
 
     elsewhere = Biology { ..biology, genes: add_biology(ann).genes }
     expect copy_biology(ann, elsewhere, spring).text_at("code") == "unknown_piece"
-    nothing = json.object().put("term_id", spring).finish()
-    expect ann.post("{biology.course}/copies", nothing).text_at("code") == "nothing_chosen"
+    nothing = CopyRequest { term_id: spring }
+    expect post_copy(ann, biology.course, nothing).text_at("code") == "nothing_chosen"
     expect ann.get("/courses").int_at("items.size") == 2
     expect ann.get("{biology.course}/copy-report").status() == 404
   })
@@ -1046,7 +1076,7 @@ test "a copy has no students, work or grades, and nothing of it points back" {
     expect grade(ann, finches, sam, Grade { points: 9, feedback: "Sam's grade" }).status() == 204
     expect ann.patch(biology.course, json.object().put("title", finches).finish()).status() == 204
 
-    course = "/courses/{copy_biology(ann, biology, add_spring()).text_at("id")}"
+    course = course_path(copy_biology(ann, biology, add_spring()))
     expect ann.get("{course}/students").json_at("items") == "[]"
     expect sam.client.get(course).status() == 404
     expect test_db.rows("select '/courses/' || course_id from submission")
@@ -1071,8 +1101,8 @@ test "a link with percent-escapes in its id leads to the copy too" {
     link = course.replace("-", "%2D")
     expect ann.get(link).body == ann.get(course).body
 
-    body = json.object().put("term_id", fall).put("modules", [add_module(ann, course, "A", link)])
-    copied = "/courses/{ann.post("{course}/copies", body.finish()).text_at("id")}"
+    original = add_module(ann, course, "A", link)
+    copied = add_copy(ann, course, CopyRequest { term_id: fall, modules: [original] })
     module_id = ann.get("{copied}/outline").text_at("modules.0.id")
     expect ann.get("{copied}/modules/{module_id}").text_at("body") == copied
   })
@@ -1082,14 +1112,15 @@ test "a copy outlives its original, and can be copied in turn" {
   with_server(() => {
     ann = add_teacher("ann")
     biology = add_biology(ann)
-    first = "/courses/{copy_biology(ann, biology, add_spring()).text_at("id")}"
+    first = course_path(copy_biology(ann, biology, add_spring()))
     expect ann.delete(biology.course).status() == 204
 
-    body = json.object()
-      .put("term_id", add_term("2027-08-30", "2027-12-17"))
-      .put("title", "Biology again")
-      .put("assignments", column(ann.get("{first}/outline"), "assignments", "id"))
-    second = "/courses/{ann.post("{first}/copies", body.finish()).text_at("id")}"
+    second = add_copy(ann, first, CopyRequest {
+      term_id: add_term("2027-08-30", "2027-12-17"),
+      title: "Biology again",
+      assignments: column(ann.get("{first}/outline"), "assignments", "id"),
+    })
+
     expect ann.get(second).text_at("title") == "Biology again"
     expect ann.get("{second}/outline").json_at("modules") == "[]"
     expect schedule(ann, second)
@@ -1129,7 +1160,7 @@ test "a copy whose database is lost just after it's saved says so, and its key m
     again = copy_biology(retrying, biology, spring)
     expect again.status() == 201 and ann.get("/courses").int_at("items.size") == 2
 
-    expect ann.delete("/courses/{again.text_at("id")}").status() == 204
+    expect ann.delete(course_path(again)).status() == 204
     too_late = copy_biology(retrying, biology, spring)
     expect too_late.text_at("code") == "already_done" and may_have_saved(too_late)
     expect ann.get("/courses").int_at("items.size") == 1
@@ -1160,7 +1191,7 @@ test "a copy that's retried after any fault is made once, and whole" {
     reply = copy_biology(retrying, biology, spring)
     expect reply.status() == 201 and reply.int_at("report.dropped_prerequisites.size") == 1
     expect ann.get("/courses").int_at("items.size") == 2
-    expect schedule(ann, "/courses/{reply.text_at("id")}") == spring_schedule
+    expect schedule(ann, course_path(reply)) == spring_schedule
   })
 }
 
@@ -1196,13 +1227,12 @@ fn set_deadline(teacher: TestClient, course: Str, id: Str, due_on: Text?) -> Rep
 }
 
 fn copy_deadlines(teacher: TestClient, course: Str, term: Int, ids: [Text]) -> List<Text> {
-  body = json.object().put("term_id", term).put("assignments", ids).finish()
-  deadlines_in(teacher, teacher.post("{course}/copies", body))
+  deadlines_in(teacher, post_copy(teacher, course, CopyRequest { term_id: term, assignments: ids }))
 }
 
 // Returns a copy's schedule, and then its unplaced deadlines and its moved ones.
 fn deadlines_in(teacher: TestClient, reply: Reply) -> List<Text> {
-  copied = "/courses/{reply.text_at("id")}"
+  copied = course_path(reply)
   outline = teacher.get("{copied}/outline")
   for i in 0..outline.int_at("assignments.size") {
     expect outline.json_at("assignments.{i}.postponed_from") == "null"
@@ -1290,9 +1320,13 @@ fn add_year(deadlines: [(Str, Str)]) -> Year {
 }
 
 // `by_week` is JSON.
-fn Year.post_copy(self, by_week: Str, meets_on: [Str] = ["monday", "wednesday"]) -> Reply {
-  body = json.object().put("term_id", @spring).put("assignments", @ids).put("meets_on", meets_on)
-  @teacher.post("{@course}/copies", body.raw("by_week", by_week).finish())
+fn Year.post_copy(self, by_week: Str, meets_on: [Text] = ["monday", "wednesday"]) -> Reply {
+  post_copy(@teacher, @course, CopyRequest {
+    term_id: @spring,
+    assignments: @ids,
+    meets_on,
+    by_week: raw_json(by_week),
+  })
 }
 
 fn Year.copied(self, by_week: Str = `{}`) -> List<Text> {
@@ -1342,8 +1376,7 @@ test "deadlines that wait for a meeting are reported, and only copied ones make 
       "moved: Notes, 2026-09-29, 2027-02-17",
     ]
 
-    expect year.teacher.get("/courses/{reply.text_at("id")}/copy-report").body
-      == reply.json_at("report")
+    expect year.teacher.get("{course_path(reply)}/copy-report").body == reply.json_at("report")
     expect Year { ..year, ids: [year.ids[2]] }.copied() == ["Notes 2027-02-16"]
   })
 }
@@ -1368,7 +1401,7 @@ test "a report that was saved before copies by week still opens, with no moved d
       expect db.execute("update copy_report set report = report - 'moved_deadlines'") == 1
     }
 
-    report = year.teacher.get("/courses/{reply.text_at("id")}/copy-report")
+    report = year.teacher.get("{course_path(reply)}/copy-report")
     expect report.json_at("moved_deadlines") == "[]" and report.body == reply.json_at("report")
   })
 }
@@ -1579,6 +1612,10 @@ const weekday_names: List<Text> = [
   "monday", "tuesday", "wednesday", "thursday", "friday", "saturday", "sunday",
 ]
 
+fn names_of(weekdays: [model.Weekday]) -> List<Text> {
+  weekdays.map(day => copy weekday_names[day])
+}
+
 // Builds the plan's course, and returns the id of each piece by its name.
 fn add_planned_course(teacher: TestClient, plan: Plan) -> Map<Text, Text> {
   holidays = plan.old_holidays.map(day => old_day(day))
@@ -1612,7 +1649,7 @@ fn add_planned_course(teacher: TestClient, plan: Plan) -> Map<Text, Text> {
       criterion = content.Criterion { description: text, points: plan.rubrics[Int(rubric)].points }
       ("/rubrics/{id}", titled.put("criteria", [criterion]))
     } else if piece is :course {
-      ("", titled.put("meets_on", plan.old_weekdays.map(day => copy weekday_names[day])))
+      ("", titled.put("meets_on", names_of(plan.old_weekdays)))
     } else {
       ("/assignments/{id}", titled.put("body", text))
     }
@@ -1628,19 +1665,13 @@ fn copy_as_planned(teacher: TestClient, plan: Plan, ids: Map<Text, Text>) -> Rep
   modules = model.Module.all.filter(each => plan.modules[Int(each)].is_chosen)
   rubrics = model.Rubric.all.filter(each => plan.rubrics[Int(each)].is_chosen)
   assignments = model.Assignment.all.filter(each => plan.assignments[Int(each)].is_chosen)
-  var body = json.object()
-    .put(
-      "term_id",
-      add_term(new_day(0), new_day(plan.new_last_day()), holidays.map(day => day[..])),
-    )
-    .put("modules", modules.map(each => copy ids[each.name]))
-    .put("rubrics", rubrics.map(each => copy ids[each.name]))
-    .put("assignments", assignments.map(each => copy ids[each.name]))
-  if plan.new_weekdays is some(days) {
-    body = body.put("meets_on", days.map(day => copy weekday_names[day]))
-  }
-
-  teacher.post("/courses/{ids["course"]}/copies", body.finish())
+  post_copy(teacher, "/courses/{ids["course"]}", CopyRequest {
+    term_id: add_term(new_day(0), new_day(plan.new_last_day()), holidays.map(day => day[..])),
+    meets_on: plan.new_weekdays.map(days => names_of(days)),
+    modules: modules.map(each => copy ids[each.name]),
+    rubrics: rubrics.map(each => copy ids[each.name]),
+    assignments: assignments.map(each => copy ids[each.name]),
+  })
 }
 
 // Some fields of a reply, on one line.
@@ -1746,8 +1777,7 @@ test "late holidays move each course's deadlines as the model says" (
 }
 
 fn set_weekdays(teacher: TestClient, course: Str, weekdays: model.Weekdays) -> Reply {
-  meets_on = weekdays.map(day => copy weekday_names[day])
-  teacher.patch(course, json.object().put("meets_on", meets_on).finish())
+  teacher.patch(course, json.object().put("meets_on", names_of(weekdays)).finish())
 }
 
 test "whatever has happened to a course, each deadline that's set is in its copy or its report" (
@@ -1795,7 +1825,7 @@ fn add_planned_term(term: model.Term, day_name: fn(Int) -> Text) -> Int {
   id
 }
 
-fn weekly_request(wanted: model.WeeklyCopy, term: Int, ids: [Text]) -> Text {
+fn weekly_request(wanted: model.WeeklyCopy, term: Int, ids: [Text]) -> CopyRequest {
   var weekdays = json.object()
   for day, replacement in wanted.replacements() {
     if replacement != day {
@@ -1803,12 +1833,15 @@ fn weekly_request(wanted: model.WeeklyCopy, term: Int, ids: [Text]) -> Text {
     }
   }
 
-  json.object()
-    .put("term_id", term)
-    .put("meets_on", wanted.to.weekdays.map(day => copy weekday_names[day]))
-    .put("assignments", ids)
-    .object("by_week", json.object().put("shift", Int(wanted.shift)).object("weekdays", weekdays))
-    .finish()
+  CopyRequest {
+    term_id: term,
+    meets_on: names_of(wanted.to.weekdays),
+    assignments: ids,
+    by_week: json.object()
+      .put("shift", Int(wanted.shift))
+      .object("weekdays", weekdays)
+      .finish_raw(),
+  }
 }
 
 test "a copy by week, between any terms, is what the model says" (wanted: model.WeeklyCopy) {
@@ -1823,10 +1856,10 @@ test "a copy by week, between any terms, is what the model says" (wanted: model.
       if wanted.is_chosen(due) { ids.push(id) }
     }
 
-    body = weekly_request(wanted, add_planned_term(wanted.to, new_day), ids)
+    request = weekly_request(wanted, add_planned_term(wanted.to, new_day), ids)
     outcomes = wanted.outcomes()
     unplaced = outcomes.filter(each => each.now is none)
-    expect deadlines_in(ann, ann.post("{course}/copies", body))
+    expect deadlines_in(ann, post_copy(ann, course, request))
       == outcomes.filter_map(each => "Day {each.was} {new_day(try each.now)}")
         + unplaced.map(each => "Day {each.was} null")
         + ["Undated null"]
@@ -1873,7 +1906,7 @@ test "after any late holidays and edits, a copy by week is what the model says, 
     slots = List
       .filled_by(8, slot => slot)
       .filter(slot => slot == 0 or wanted.is_chosen(wanted.days_due[slot]))
-    body = weekly_request(wanted, next_term, slots.map(slot => copy ids[slot]))
+    request = weekly_request(wanted, next_term, slots.map(slot => copy ids[slot]))
 
     // Few changes that are drawn would set a deadline ahead of a postponed one, so these try to.
     first: List<model.Change> = [
@@ -1890,7 +1923,7 @@ test "after any late holidays and edits, a copy by week is what the model says, 
 
       expect reply.status() == 204
       before = ann.get("{course}/outline").body
-      expect deadlines_in(ann, ann.post("{course}/copies", body)) == in_words(modeled.copied(slots))
+      expect deadlines_in(ann, post_copy(ann, course, request)) == in_words(modeled.copied(slots))
       expect ann.get("{course}/outline").body == before
     }
   })
@@ -1930,10 +1963,7 @@ test "no reply tells a student of a classmate's work or grade, or that their cou
     _ = worlds.secretly(owner: ann, outsiders: [tia.client], () => {
       expect submit(sam, essay, "By Sam") == 204
       expect grade(ann, essay, sam, Grade { points: 9, feedback: "Good" }).status() == 204
-      ann.post(
-        "{course}/copies",
-        json.object().put("term_id", fall).put("assignments", [id]).finish(),
-      )
+      post_copy(ann, course, CopyRequest { term_id: fall, assignments: [id] })
     })
 
     _ = tia.client.delete(essay)
@@ -1988,17 +2018,14 @@ fn set_up_class(name: Str) -> Customer {
   _ = grade(teacher, essay, classmate, Grade { points: 9, feedback: "{name} private feedback" })
   _ = student.client.get("{essay}/submission")
 
-  body = json.object().put("term_id", fall).put("modules", [module_id]).finish()
-  _ = teacher.get("/courses/{teacher.post("{course}/copies", body).text_at("id")}/copy-report")
+  request = CopyRequest { term_id: fall, modules: [module_id] }
+  _ = teacher.get("{add_copy(teacher, course, request)}/copy-report")
 
   // The essay is moved, since the second Monday is a holiday.
-  by_week = json.object()
-    .put("term_id", fall)
-    .put("modules", [module_id])
-    .raw("by_week", `{"shift":1,"weekdays":{"tuesday":"monday","wednesday":"monday"}}`)
-  moved = teacher.post("{course}/copies", by_week.finish())
+  by_week = raw_json(`{"shift":1,"weekdays":{"tuesday":"monday","wednesday":"monday"}}`)
+  moved = post_copy(teacher, course, CopyRequest { ..request, by_week })
   expect moved.int_at("report.moved_deadlines.size") == 1
-  _ = teacher.get("/courses/{moved.text_at("id")}/copy-report")
+  _ = teacher.get("{course_path(moved)}/copy-report")
 
   Customer {
     people: [teacher, student.client],
