@@ -1,47 +1,37 @@
 // These tests run the real server beside an empty database, on a simulated network and clock.
 import error
 import json
-import keys { FakeKeys }
 import sql
 import tasks
 import time
 import server/access_test { Customer }
 import server/db { Schema }
-import server/scenarios { Reply, TestClient, anonymous, as_user, move_clock, set_peer, wait }
+import server/scenarios { Reply, TestClient, anonymous, move_clock, set_peer, wait }
 import server/test_db
 import server/two_worlds
 import ./content
+import ./database
 import ./model { Piece, Plan, Timetable }
-import ./samples
+import ./samples { days_after }
+import ./scenes/helpers/class {
+  Class, Grade, Seen, add_class, add_class_with_drafts, grade, read_work, seen_by, submit,
+  take_back, worth,
+}
+import ./scenes/helpers/copying {
+  CopyRequest, add_copy, copy_deadlines, deadlines_in, post_copy, raw_json,
+}
+import ./scenes/helpers/replies { column, entries, fields_of }
+import ./scenes/helpers/school {
+  Draft, add_assignment, add_course, add_fall, add_module, add_person, add_prerequisite, add_rubric,
+  add_spring, add_teacher, add_term, add_whole_fall, add_whole_spring, course_path, enroll,
+  post_assignment, post_course, post_term, registrar, schedule, server_keys, set_deadline,
+  set_holiday, with_server,
+}
 
 with scenarios
-
-const registrar_token: Str = "the registrar's token for tests"
-
-// The test database accepts any client, so its password is empty.
-with Keys, KeyChecks =
-  FakeKeys.with_keys([("DATABASE_URL", "".bytes), ("REGISTRAR_TOKEN", registrar_token.bytes)])
-
-fn with_server(scene: fn()) { test_db.run(main, database.Migrations.steps, scene) }
+with Keys, KeyChecks = server_keys()
 
 // ## Accounts
-
-data Person { id: Int, client: TestClient }
-
-fn with_token(name: Str, token: Str) -> TestClient {
-  as_user(name).with_header("authorization", "Bearer {token}")
-}
-
-fn registrar() -> TestClient { with_token("registrar", registrar_token) }
-
-fn add_person(name: Str, role: Str) -> Person {
-  body = json.object().put("name", name).put("role", role).finish()
-  id = registrar().post("/accounts", body).int_at("id")
-  token = registrar().post("/accounts/{id}/token", "").text_at("token")
-  Person { id, client: with_token(name, token) }
-}
-
-fn add_teacher(name: Str) -> TestClient { add_person(name, "teacher").client }
 
 test "only the registrar hands out tokens, and a new token ends the last one" {
   with_server(() => {
@@ -68,24 +58,6 @@ test "a teacher can list the students, and a student only themselves" {
 }
 
 // ## Terms
-
-fn post_term(client: TestClient, starts_on: Str, ends_on: Str) -> Reply {
-  body = json.object().put("name", "Term").put("starts_on", starts_on).put("ends_on", ends_on)
-  client.post("/terms", body.finish())
-}
-
-fn set_holiday(term: Int, day: Str) -> Reply {
-  registrar().put("/terms/{term}/holidays/{day}", `{"name":"Holiday"}`)
-}
-
-fn add_term(starts_on: Str, ends_on: Str, holidays: [Str] = []) -> Int {
-  id = post_term(registrar(), starts_on, ends_on).int_at("id")
-  for day in holidays { expect set_holiday(id, day).status() == 204 }
-  id
-}
-
-// Four weeks from a Monday, whose second Monday is a holiday.
-fn add_fall() -> Int { add_term("2026-08-31", "2026-09-27", ["2026-09-07"]) }
 
 test "only the registrar sets terms and holidays" {
   with_server(() => {
@@ -122,24 +94,6 @@ test "a term lasts from one day to two years, and its holidays are inside it" {
 }
 
 // ## Courses
-
-fn post_course(client: TestClient, term: Int, title: Str = "Biology") -> Reply {
-  body = json.object().put("title", title).put("term_id", term)
-  client.post("/courses", body.put("meets_on", ["monday", "wednesday"]).finish())
-}
-
-// The path of the course that a request has made.
-fn course_path(reply: Reply) -> Text { "/courses/{reply.text_at("id")}" }
-
-fn add_course(teacher: TestClient, term: Int, title: Str = "Biology") -> Text {
-  course_path(post_course(teacher, term, title))
-}
-
-fn enroll(teacher: TestClient, course: Str, name: Str) -> Person {
-  student = add_person(name, "student")
-  expect teacher.put("{course}/students/{student.id}", "").status() == 204
-  student
-}
 
 test "a student sees only their own courses, and only while they're enrolled" {
   with_server(() => {
@@ -181,20 +135,6 @@ test "only its teacher changes a course" {
 }
 
 // ## Modules
-
-fn add_module(teacher: TestClient, course: Str, title: Str, body: Str = "") -> Text {
-  teacher.post("{course}/modules", json.object().put("title", title).put("body", body).finish())
-    .text_at("id")
-}
-
-fn add_prerequisite(teacher: TestClient, course: Str, module_id: Str, required_id: Str) -> Int {
-  teacher.put("{course}/modules/{module_id}/prerequisites/{required_id}", "").status()
-}
-
-// One field of each item in a list of the reply.
-fn column(reply: Reply, list: Str, field: Str) -> List<Text> {
-  List.filled_by(reply.int_at("{list}.size"), i => reply.text_at("{list}.{i}.{field}"))
-}
 
 test "a teacher writes and orders modules, and students read them" {
   with_server(() => {
@@ -304,13 +244,6 @@ test "the database itself refuses a long circle, or one that's made by an update
 
 // ## Rubrics
 
-fn add_rubric(teacher: TestClient, course: Str, title: Str, description: Str = "Clear") -> Text {
-  body = json.object()
-    .put("title", title)
-    .put("criteria", [content.Criterion { description, points: 5 }])
-  teacher.post("{course}/rubrics", body.finish()).text_at("id")
-}
-
 test "a teacher writes rubrics, and students read them" {
   with_server(() => {
     ann = add_teacher("ann")
@@ -330,24 +263,6 @@ test "a teacher writes rubrics, and students read them" {
 }
 
 // ## Assignments
-
-data Draft {
-  title: Text = "Essay",
-  body: Text = "",
-  module_id: Text? = none,
-  rubric_id: Text? = none,
-  due_on: Text? = none,
-}
-
-Draft is json.Json
-
-fn post_assignment(teacher: TestClient, course: Str, draft: Draft) -> Reply {
-  teacher.post("{course}/assignments", json.encode(draft))
-}
-
-fn add_assignment(teacher: TestClient, course: Str, draft: Draft = Draft {}) -> Text {
-  post_assignment(teacher, course, draft).text_at("id")
-}
 
 test "assignments are listed by deadline, which is in the term and not on a holiday" {
   with_server(() => {
@@ -418,15 +333,6 @@ test "the database itself keeps a deadline inside its term, whichever of them ch
 
 // ## Holidays that are declared late
 
-// Each assignment's title and deadline, in the outline's order.
-fn schedule(client: TestClient, course: Str) -> List<Text> {
-  outline = client.get("{course}/outline")
-  List.filled_by(outline.int_at("assignments.size"), i => {
-    due_on = outline.json_at("assignments.{i}.due_on").replace(`"`, "")
-    "{outline.text_at("assignments.{i}.title")} {due_on}"
-  })
-}
-
 test "a new holiday postpones its deadlines, in order, and leaves other courses alone" {
   with_server(() => {
     (ann, fall) = (add_teacher("ann"), add_fall())
@@ -486,67 +392,6 @@ test "a school from before deadlines were indexed by course opens, and keeps the
 }
 
 // ## Students' work
-
-fn submit(student: Person, assignment: Str, work: Str) -> Int {
-  student.client.put("{assignment}/submission", json.object().put("body", work).finish()).status()
-}
-
-// A field that's none is left out, and `some(none)` is sent as null.
-data Grade is json.Json { points: Int, feedback: Text?? = none, submitted_at: Text?? = none }
-
-// Its feedback repeats its points, to show which of several grades was saved.
-fn worth(points: Int, submitted_at: Text? = none) -> Grade {
-  Grade { points, feedback: "Worth {points}", submitted_at: submitted_at.map(time => some(time)) }
-}
-
-fn grade(client: TestClient, assignment: Str, student: Person, sent: Grade) -> Reply {
-  client.put("{assignment}/grades/{student.id}", json.encode(sent))
-}
-
-fn take_back(client: TestClient, assignment: Str, student: Person) -> Int {
-  client.delete("{assignment}/grades/{student.id}").status()
-}
-
-// Reads the first student's work as their teacher does, and returns its `submitted_at`.
-fn read_work(teacher: TestClient, assignment: Str) -> Text {
-  teacher.get("{assignment}/submissions").text_at("items.0.submitted_at")
-}
-
-// What a student sees of one work.
-data Seen { body: Text, submitted_at: Text, points: Int? = none, feedback: Text = "" }
-
-fn seen_by(student: Person, assignment: Str) -> Seen {
-  reply = student.client.get("{assignment}/submission")
-  Seen {
-    body: reply.text_at("body"),
-    submitted_at: reply.text_at("submitted_at"),
-    points: if reply.json_at("points") == "null" { none } else { reply.int_at("points") },
-    feedback: reply.text_at("feedback"),
-  }
-}
-
-// All but the time, on one line.
-fn Seen.summary(self) -> Text {
-  "{@body}, {@points.map(points => "{points}") else "null"}, {@feedback}"
-}
-
-// Sam and Tia are in Ann's course, which has an essay.
-data Class { ann: TestClient, fall: Int, course: Text, essay: Text, sam: Person, tia: Person }
-
-fn add_class() -> Class {
-  (ann, fall) = (add_teacher("ann"), add_fall())
-  course = add_course(ann, fall)
-  (sam, tia) = (enroll(ann, course, "sam"), enroll(ann, course, "tia"))
-  essay = "{course}/assignments/{add_assignment(ann, course)}"
-  Class { ann, fall, course, essay, sam, tia }
-}
-
-// Each of them has handed in "draft".
-fn add_class_with_drafts() -> Class {
-  class = add_class()
-  for student in [class.sam, class.tia] { expect submit(student, class.essay, "draft") == 204 }
-  class
-}
 
 test "work and grades are seen only by their student and the teacher" {
   with_server(() => {
@@ -894,36 +739,6 @@ test "feedback changes only as its teacher asks, and work only as its student do
 
 // ## Copies
 
-// A field that's none is left out.
-data CopyRequest {
-  term_id: Int,
-  title: Text? = none,
-  meets_on: List<Text>? = none,
-  modules: List<Text>? = none,
-  assignments: List<Text>? = none,
-  rubrics: List<Text>? = none,
-  by_week: json.RawJson? = none,
-}
-
-CopyRequest is json.Json
-
-// For a `by_week`, which a test may get wrong on purpose.
-fn raw_json(text: Str) -> json.RawJson {
-  json.RawJson.read_json(text) else panic("the test's JSON is wrong")
-}
-
-fn post_copy(client: TestClient, course: Str, request: CopyRequest) -> Reply {
-  client.post("{course}/copies", json.encode(request))
-}
-
-// Returns the copy's path.
-fn add_copy(teacher: TestClient, course: Str, request: CopyRequest) -> Text {
-  course_path(post_copy(teacher, course, request))
-}
-
-// Three weeks from a Monday, whose first Thursday is a holiday.
-fn add_spring() -> Int { add_term("2027-01-11", "2027-01-31", ["2027-01-14"]) }
-
 data Biology { course: Text, cells: Text, genes: Text, evolution: Text, lab: Text, finches: Text }
 
 // It meets on August 31, and on September 2, 9, 14, 16, 21 and 23.
@@ -1218,37 +1033,6 @@ test "a holiday that's declared during a copy gets no deadline" {
 
 // ## Copies after a late holiday
 
-fn add_whole_fall() -> Int { add_term("2026-08-31", "2026-12-11") }
-fn add_whole_spring() -> Int { add_term("2027-01-11", "2027-04-30") }
-
-fn set_deadline(teacher: TestClient, course: Str, id: Str, due_on: Text?) -> Reply {
-  patch = "\{\"due_on\":{due_on.map(day => json.quote(day)) else "null"}}"
-  teacher.patch("{course}/assignments/{id}", patch)
-}
-
-fn copy_deadlines(teacher: TestClient, course: Str, term: Int, ids: [Text]) -> List<Text> {
-  deadlines_in(teacher, post_copy(teacher, course, CopyRequest { term_id: term, assignments: ids }))
-}
-
-// Returns a copy's schedule, and then its unplaced deadlines and its moved ones.
-fn deadlines_in(teacher: TestClient, reply: Reply) -> List<Text> {
-  copied = course_path(reply)
-  outline = teacher.get("{copied}/outline")
-  for i in 0..outline.int_at("assignments.size") {
-    expect outline.json_at("assignments.{i}.postponed_from") == "null"
-  }
-
-  // Each entry has the id of the copy with its title.
-  pieces = entries(outline, "assignments", "", ["id", "title"])
-  for list in ["report.unplaced_deadlines", "report.moved_deadlines"] {
-    expect entries(reply, list, "", ["assignment_id", "title"]).all(entry => pieces.has(entry))
-  }
-
-  schedule(teacher, copied)
-    + entries(reply, "report.unplaced_deadlines", "unplaced", ["title", "was_due_on"])
-    + entries(reply, "report.moved_deadlines", "moved", ["title", "was_due_on", "due_on"])
-}
-
 test "a deadline that a late holiday took is reported, until the teacher sets another" {
   with_server(() => {
     (ann, fall, spring) = (add_teacher("ann"), add_whole_fall(), add_whole_spring())
@@ -1305,7 +1089,7 @@ data Year { teacher: TestClient, fall: Int, spring: Int, course: Text, ids: List
 
 fn add_break(term: Int, monday: Str) {
   for day in 0..5 {
-    expect set_holiday(term, days_after(monday, day)).status() == 204
+    expect set_holiday(term, "{days_after(monday, day)}").status() == 204
   }
 }
 
@@ -1601,12 +1385,8 @@ test "a postponed deadline isn't put before a copied one that the teacher has si
 
 // ## Any course, against a model
 
-fn days_after(start: Str, days: Int) -> Text {
-  "{samples.date(start).plus_days(days) else panic("that's past the last date")}"
-}
-
-fn old_day(day: Int) -> Text { days_after("2026-08-31", day) }
-fn new_day(day: Int) -> Text { days_after("2027-01-11", day) }
+fn old_day(day: Int) -> Text { "{days_after("2026-08-31", day)}" }
+fn new_day(day: Int) -> Text { "{days_after("2027-01-11", day)}" }
 
 const weekday_names: List<Text> = [
   "monday", "tuesday", "wednesday", "thursday", "friday", "saturday", "sunday",
@@ -1672,18 +1452,6 @@ fn copy_as_planned(teacher: TestClient, plan: Plan, ids: Map<Text, Text>) -> Rep
     rubrics: rubrics.map(each => copy ids[each.name]),
     assignments: assignments.map(each => copy ids[each.name]),
   })
-}
-
-// Some fields of a reply, on one line.
-fn fields_of(reply: Reply, prefix: Str, names: [Str]) -> Text {
-  names.map(name => reply.json_at("{prefix}{name}").replace(`"`, "")).join(", ")
-}
-
-fn entries(reply: Reply, list: Str, label: Str, names: [Str]) -> List<Text> {
-  List.filled_by(
-    reply.int_at("{list}.size"),
-    i => "{label}: {fields_of(reply, "{list}.{i}.", names)}",
-  )
 }
 
 // Reads a copy and its report from the server, in the words of `Plan.expected`.

@@ -11,6 +11,10 @@ import ./copier { Copier }
 
 pub fn date(text: Str) -> Date { Date.parse(text) else panic("the test's date is wrong") }
 
+pub fn days_after(start: Str, days: Int) -> Date {
+  date(start).plus_days(days) else panic("that's past the last date")
+}
+
 // Mondays and Wednesdays, apart from the second Monday.
 pub fn fall() -> Calendar {
   Calendar(date("2026-08-31"), date("2026-09-27"), [:monday, :wednesday], [date("2026-09-07")])

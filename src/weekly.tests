@@ -1,5 +1,5 @@
 import ./model
-import ./samples { date }
+import ./samples { date, days_after }
 
 // Both meet on Mondays and Wednesdays, and have a break of a week.
 fn fall() -> Calendar {
@@ -129,16 +129,12 @@ test "a deadline is only held if two would really swap" {
     == ["2027-04-26", "2027-04-28"]
 }
 
-fn day_after(monday: Str, days: Int) -> Date {
-  date(monday).plus_days(days) else panic("that's past the last date")
-}
-
 fn calendar_from(monday: Str, term: model.Term, holidays: [Int]) -> Calendar {
   Calendar(
-    day_after(monday, term.first),
-    day_after(monday, term.last()),
+    days_after(monday, term.first),
+    days_after(monday, term.last()),
     term.weekdays.map(day => Weekday.all[day]),
-    holidays.map(day => day_after(monday, day)),
+    holidays.map(day => days_after(monday, day)),
   )
 }
 
@@ -170,12 +166,12 @@ test "any deadlines are placed and moved as the model says" (copies: [model.Week
       options_of(wanted),
       calendar_from(old_monday, wanted.from, wanted.from.holidays()),
       calendar_from(new_monday, wanted.to, wanted.to.holidays()),
-      outcomes.reversed().map(each => day_after(old_monday, each.was)),
+      outcomes.reversed().map(each => days_after(old_monday, each.was)),
     )
 
     for outcome in outcomes {
       (due, now) =
-        (day_after(old_monday, outcome.was), outcome.now.map(it => day_after(new_monday, it)))
+        (days_after(old_monday, outcome.was), outcome.now.map(it => days_after(new_monday, it)))
       expect plan.new_day(due) == now
       expect plan.moved_day(due) == if outcome.is_moved { now } else { none }
     }
@@ -199,8 +195,8 @@ test "after any late holidays and edits, deadlines are scheduled as the model sa
 
       outcomes = course.copied(slots).filter_map(((each, outcome)) => {
         deadline = Deadline {
-          chosen: day_after(old_monday, (try outcome).was),
-          due_on: course.due(each).map(day => day_after(old_monday, day)),
+          chosen: days_after(old_monday, (try outcome).was),
+          due_on: course.due(each).map(day => days_after(old_monday, day)),
         }
 
         (deadline, try outcome)
@@ -215,7 +211,7 @@ test "after any late holidays and edits, deadlines are scheduled as the model sa
       )
 
       for (deadline, outcome) in outcomes {
-        now = outcome.now.map(day => day_after(new_monday, day))
+        now = outcome.now.map(day => days_after(new_monday, day))
         expect schedule.new_day(deadline) == now
         expect schedule.moved_day(deadline) == if outcome.is_moved { now } else { none }
       }
