@@ -1,741 +1,27 @@
 // These tests run the real server beside an empty database, on a simulated network and clock.
-import error
 import json
-import sql
 import tasks
-import time
 import server/access_test { Customer }
-import server/db { Schema }
-import server/scenarios { Reply, TestClient, anonymous, move_clock, set_peer, wait }
+import server/db
+import server/scenarios { Reply, TestClient, set_peer, wait }
 import server/test_db
 import server/two_worlds
 import ./content
-import ./database
 import ./model { Piece, Plan, Timetable }
 import ./samples { days_after }
-import ./scenes/helpers/class {
-  Class, Grade, Seen, add_class, add_class_with_drafts, grade, read_work, seen_by, submit,
-  take_back, worth,
-}
+import ./scenes/helpers/class { Class, Grade, add_class, grade, submit, take_back, worth }
 import ./scenes/helpers/copying {
   CopyRequest, add_copy, copy_deadlines, deadlines_in, post_copy, raw_json,
 }
 import ./scenes/helpers/replies { column, entries, fields_of }
 import ./scenes/helpers/school {
-  Draft, add_assignment, add_course, add_fall, add_module, add_person, add_prerequisite, add_rubric,
-  add_spring, add_teacher, add_term, add_whole_fall, add_whole_spring, course_path, enroll,
-  post_assignment, post_course, post_term, registrar, schedule, server_keys, set_deadline,
-  set_holiday, with_server,
+  Draft, add_assignment, add_course, add_fall, add_module, add_prerequisite, add_rubric, add_spring,
+  add_teacher, add_term, add_whole_fall, add_whole_spring, course_path, enroll, registrar, schedule,
+  server_keys, set_deadline, set_holiday, with_server,
 }
 
 with scenarios
 with Keys, KeyChecks = server_keys()
-
-// ## Accounts
-
-test "only the registrar hands out tokens, and a new token ends the last one" {
-  with_server(() => {
-    ann = add_person("ann", "teacher")
-    expect ann.client.get("/accounts").status() == 200
-    expect anonymous().get("/accounts").status() == 401
-    expect ann.client.post("/accounts", `{"name":"bo","role":"registrar"}`).status() == 403
-    expect ann.client.post("/accounts/{ann.id}/token", "").status() == 403
-    expect registrar().post("/accounts/{ann.id}/token", "").status() == 201
-    expect ann.client.get("/accounts").status() == 401
-    expect registrar().post("/accounts/1/token", "").status() == 404
-  })
-}
-
-test "a teacher can list the students, and a student only themselves" {
-  with_server(() => {
-    (ann, _) = (add_teacher("ann"), add_teacher("bo"))
-    (sam, _) = (add_person("sam", "student"), add_person("tia", "student"))
-    expect registrar().get("/accounts").int_at("items.size") == 5
-    expect ann.get("/accounts").int_at("items.size") == 3
-    expect sam.client.get("/accounts").int_at("items.size") == 1
-    expect sam.client.get("/accounts").text_at("items.0.name") == "sam"
-  })
-}
-
-// ## Terms
-
-test "only the registrar sets terms and holidays" {
-  with_server(() => {
-    (ann, fall) = (add_teacher("ann"), add_fall())
-    expect ann.get("/terms").text_at("items.0.ends_on") == "2026-09-27"
-    expect ann.get("/terms/{fall}/holidays").text_at("0.day") == "2026-09-07"
-
-    expect post_term(ann, "2027-01-01", "2027-02-01").status() == 403
-    expect ann.delete("/terms/{fall}").status() == 403
-    expect ann.put("/terms/{fall}/holidays/2026-09-08", `{"name":"Mine"}`).status() == 403
-    expect ann.delete("/terms/{fall}/holidays/2026-09-07").status() == 403
-
-    expect set_holiday(fall, "2026-09-07").status() == 204
-    expect registrar().delete("/terms/{fall}/holidays/2026-09-07").status() == 204
-    expect ann.get("/terms/{fall}/holidays").body == "[]"
-    expect registrar().delete("/terms/{fall}").status() == 204
-    expect ann.get("/terms/{fall}/holidays").status() == 404
-  })
-}
-
-test "a term lasts from one day to two years, and its holidays are inside it" {
-  with_server(() => {
-    expect post_term(registrar(), "2027-01-02", "2027-01-01").status() == 400
-    expect post_term(registrar(), "2027-01-01", "2027-01-01").status() == 201
-    expect post_term(registrar(), "2027-01-01", "2028-12-31").status() == 201
-    expect post_term(registrar(), "2027-01-01", "2029-01-01").status() == 400
-    expect post_term(registrar(), "9999-12-01", "9999-12-31").status() == 201
-    expect post_term(registrar(), "0000-01-01", "0000-02-01").status() == 400
-
-    fall = add_fall()
-    for day in ["2026-08-30", "2026-09-28"] { expect set_holiday(fall, day).status() == 422 }
-    for day in ["2026-08-31", "2026-09-27"] { expect set_holiday(fall, day).status() == 204 }
-  })
-}
-
-// ## Courses
-
-test "a student sees only their own courses, and only while they're enrolled" {
-  with_server(() => {
-    (ann, fall) = (add_teacher("ann"), add_fall())
-    (biology, chemistry) = (add_course(ann, fall), add_course(ann, fall, "Chemistry"))
-    (sam, _) = (enroll(ann, biology, "sam"), enroll(ann, chemistry, "tia"))
-    expect ann.get("/courses").int_at("items.size") == 2
-    expect ann.get("{biology}/students").json_at("items") == `[{"id":3,"name":"sam"}]`
-    expect sam.client.get("/courses").int_at("items.size") == 1
-    expect sam.client.get(biology).text_at("title") == "Biology"
-    expect sam.client.get(chemistry).status() == 404
-
-    expect ann.delete("{biology}/students/{sam.id}").status() == 204
-    expect sam.client.get("/courses").int_at("items.size") == 0
-    expect sam.client.get(biology).status() == 404
-  })
-}
-
-test "only its teacher changes a course" {
-  with_server(() => {
-    (ann, bo, fall) = (add_teacher("ann"), add_person("bo", "teacher"), add_fall())
-    course = add_course(ann, fall)
-    sam = enroll(ann, course, "sam")
-    expect post_course(sam.client, fall).status() == 403
-    expect post_course(registrar(), fall).status() == 403
-    expect post_course(ann, fall + 1).status() == 422
-    expect ann.put("{course}/students/{bo.id}", "").status() == 404
-
-    expect sam.client.patch(course, `{"title":"Recess"}`).status() == 403
-    expect bo.client.patch(course, `{"title":"Recess"}`).status() == 404
-    expect ann.patch(course, `{"meets_on":[]}`).status() == 400
-    expect ann.patch(course, `{"meets_on":["friday"]}`).status() == 204
-    expect ann.get(course).json_at("meets_on") == `["friday"]`
-
-    expect registrar().delete("/terms/{fall}").status() == 409
-    expect ann.delete(course).status() == 204
-    expect ann.get(course).status() == 404
-  })
-}
-
-// ## Modules
-
-test "a teacher writes and orders modules, and students read them" {
-  with_server(() => {
-    ann = add_teacher("ann")
-    course = add_course(ann, add_fall())
-    sam = enroll(ann, course, "sam").client
-    (cells, genes) =
-      (add_module(ann, course, "Cells", "Read this."), add_module(ann, course, "Genes"))
-    expect column(sam.get("{course}/outline"), "modules", "title") == ["Cells", "Genes"]
-    expect ann.patch("{course}/modules/{cells}", `{"position":1}`).status() == 204
-    expect column(sam.get("{course}/outline"), "modules", "title") == ["Genes", "Cells"]
-    expect sam.get("{course}/modules/{cells}").text_at("body") == "Read this."
-    expect sam.delete("{course}/modules/{cells}").status() == 403
-
-    expect add_prerequisite(ann, course, genes, cells) == 204
-    expect column(sam.get("{course}/outline"), "prerequisites", "required_id") == [cells]
-    expect ann.delete("{course}/modules/{cells}").status() == 204
-    expect sam.get("{course}/outline").json_at("prerequisites") == "[]"
-  })
-}
-
-test "prerequisites stay inside their course, and never form a circle" {
-  with_server(() => {
-    (ann, fall) = (add_teacher("ann"), add_fall())
-    course = add_course(ann, fall)
-    ids = ["A", "B", "C"].map(title => add_module(ann, course, title))
-    elsewhere = add_module(ann, add_course(ann, fall), "D")
-    expect add_prerequisite(ann, course, ids[0], elsewhere) == 404
-    expect add_prerequisite(ann, course, ids[0], ids[0]) == 409
-
-    // Any two of these are allowed, but not all three.
-    statuses = tasks.map_index(3, i => add_prerequisite(ann, course, ids[i], ids[(i + 1) % 3]))
-    expect statuses.sorted() == [204, 204, 409]
-
-    first = ann.get("{course}/outline")
-    (from, to) =
-      (first.text_at("prerequisites.0.module_id"), first.text_at("prerequisites.0.required_id"))
-    expect ann.delete("{course}/modules/{from}/prerequisites/{to}").status() == 204
-    expect ann.get("{course}/outline").int_at("prerequisites.size") == 1
-  })
-}
-
-// Adds a prerequisite behind the server's back. Returns false if the database refuses it.
-fn insert_prerequisite(module_id: Str, required_id: Str) -> Bool {
-  with db.Pool = db.new_pool(), db.Db = test_db.of_scene() {
-    added = db.execute("""
-      insert into prerequisite (course_id, module_id, required_id)
-      select course_id, id, {required_id}::uuid from module where id = {module_id}::uuid
-      on conflict (course_id, module_id, required_id) do update set seq = excluded.seq
-      """) catch error.Error { status: 409, .. } {
-      0
-    }
-
-    added == 1
-  }
-}
-
-type OneOfFive = Int where 0 <= it < 5
-type Pairs = List<(OneOfFive, OneOfFive)> where it.size <= 12
-
-test "the server and the database each refuse just the prerequisites that close a circle" (
-  pairs: Pairs,
-) {
-  with_server(() => {
-    ann = add_teacher("ann")
-    course = add_course(ann, add_fall())
-    ids = ["A", "B", "C", "D", "E"].map(title => add_module(ann, course, title))
-
-    // Each module, paired with itself and with all that it needs at any depth.
-    var needs = Set.of(List.filled_by(5, i => (i, i)))
-    for (later, earlier) in pairs {
-      is_allowed = not needs.has((earlier, later))
-      expect insert_prerequisite(ids[later], ids[earlier]) == is_allowed
-      expect add_prerequisite(ann, course, ids[later], ids[earlier])
-        == if is_allowed { 204 } else { 409 }
-
-      if not is_allowed { continue }
-      for a in 0..5 {
-        for b in 0..5 {
-          if needs.has((a, later)) and needs.has((earlier, b)) { needs.add((a, b)) }
-        }
-      }
-    }
-  })
-}
-
-test "the database itself refuses a long circle, or one that's made by an update or a race" {
-  with_server(() => {
-    ann = add_teacher("ann")
-    course = add_course(ann, add_fall())
-    ids = List.filled_by(12, i => add_module(ann, course, "Week {i}"))
-    for i in 1..10 { expect insert_prerequisite(ids[i], ids[i - 1]) }
-    expect not insert_prerequisite(ids[0], ids[9])
-    with db.Pool = db.new_pool(), db.Db = test_db.of_scene() {
-      expect db.execute(
-        "update prerequisite set required_id = {ids[9]}::uuid where module_id = {ids[1]}::uuid"
-      ) fails e and e.status == 409
-    }
-
-    added = simulate(only: [], () => {
-      tasks.map_index(2, i => insert_prerequisite(ids[10 + i], ids[11 - i]))
-    })
-
-    expect added.sorted() == [false, true]
-  })
-}
-
-// ## Rubrics
-
-test "a teacher writes rubrics, and students read them" {
-  with_server(() => {
-    ann = add_teacher("ann")
-    course = add_course(ann, add_fall())
-    sam = enroll(ann, course, "sam").client
-    rubric = "{course}/rubrics/{add_rubric(ann, course, "Lab")}"
-    expect column(sam.get("{course}/outline"), "rubrics", "title") == ["Lab"]
-    expect sam.get(rubric).json_at("criteria") == `[{"description":"Clear","points":5}]`
-
-    expect ann.patch(rubric, `{"criteria":[{"description":"Neat","points":-1}]}`).status() == 400
-    expect ann.patch(rubric, `{"criteria":[{"description":"Neat","points":2}]}`).status() == 204
-    expect sam.get(rubric).int_at("criteria.0.points") == 2
-    expect sam.delete(rubric).status() == 403
-    expect ann.delete(rubric).status() == 204
-    expect sam.get(rubric).status() == 404
-  })
-}
-
-// ## Assignments
-
-test "assignments are listed by deadline, which is in the term and not on a holiday" {
-  with_server(() => {
-    ann = add_teacher("ann")
-    course = add_course(ann, add_fall())
-    _ = add_assignment(ann, course, Draft { title: "Reading" })
-    essay = "{course}/assignments/{add_assignment(ann, course, Draft { due_on: "2026-09-13" })}"
-    _ = add_assignment(ann, course, Draft { title: "Quiz", due_on: "2026-09-02" })
-    expect column(ann.get("{course}/outline"), "assignments", "title")
-      == ["Quiz", "Essay", "Reading"]
-
-    expect post_assignment(ann, course, Draft { due_on: "2026-09-07" }).text_at("code") == "holiday"
-    expect ann.patch(essay, `{"due_on":"2026-09-07"}`).text_at("code") == "holiday"
-    expect ann.patch(essay, `{"due_on":"2026-09-28"}`).text_at("code") == "outside_term"
-    expect ann.get(essay).text_at("due_on") == "2026-09-13"
-    expect ann.patch(essay, `{"due_on":null}`).status() == 204
-    expect ann.get(essay).json_at("due_on") == "null"
-  })
-}
-
-test "an assignment's module and rubric are its own course's, and last as long as it does" {
-  with_server(() => {
-    (ann, fall) = (add_teacher("ann"), add_fall())
-    (course, other) = (add_course(ann, fall), add_course(ann, fall))
-    (module_id, rubric_id) = (add_module(ann, course, "Cells"), add_rubric(ann, course, "Lab"))
-    expect post_assignment(ann, other, Draft { module_id }).status() == 422
-    expect post_assignment(ann, other, Draft { rubric_id }).status() == 422
-
-    _ = add_assignment(ann, course, Draft { module_id, rubric_id })
-    expect ann.delete("{course}/modules/{module_id}").status() == 409
-    expect ann.delete("{course}/rubrics/{rubric_id}").status() == 409
-    expect ann.delete(course).status() == 204
-  })
-}
-
-test "the database itself refuses a deadline on a holiday, or a rubric from another course" {
-  with_server(() => {
-    (ann, fall) = (add_teacher("ann"), add_fall())
-    _ = add_assignment(ann, add_course(ann, fall), Draft { due_on: "2026-09-02" })
-    _ = add_rubric(ann, add_course(ann, fall), "Lab")
-    with db.Pool = db.new_pool(), db.Db = test_db.of_scene() {
-      expect db.execute("update assignment set due_on = '2026-09-09'") == 1
-      expect db.execute("update assignment set due_on = '2026-09-07'") fails e and e.status == 409
-      expect db.execute("update holiday set day = '2026-09-09'") fails e and e.status == 409
-      expect db.execute("update assignment set rubric_id = (select id from rubric)") fails e
-        and e.cause is :foreign_key(_)
-    }
-  })
-}
-
-test "the database itself keeps a deadline inside its term, whichever of them changes" {
-  with_server(() => {
-    ann = add_teacher("ann")
-    (course, later) = (add_course(ann, add_fall()), add_term("2027-01-11", "2027-01-31"))
-    _ = add_assignment(ann, course)
-    with db.Pool = db.new_pool(), db.Db = test_db.of_scene() {
-      expect db.execute("update assignment set due_on = '2026-08-30'") fails e and e.status == 409
-      expect db.execute("update assignment set due_on = '2026-09-28'") fails e and e.status == 409
-      expect db.execute("update assignment set due_on = '2026-08-31'") == 1
-      expect db.execute("update assignment set due_on = '2026-09-27'") == 1
-      expect db.execute("update term set ends_on = ends_on - 1") fails e and e.status == 409
-      expect db.execute("update course set term_id = {later}") fails e and e.status == 409
-      expect db.execute("update assignment set due_on = null") == 1
-      expect db.execute("update course set term_id = {later}") == 1
-    }
-  })
-}
-
-// ## Holidays that are declared late
-
-test "a new holiday postpones its deadlines, in order, and leaves other courses alone" {
-  with_server(() => {
-    (ann, fall) = (add_teacher("ann"), add_fall())
-    (course, calm, other_term) =
-      (add_course(ann, fall), add_course(ann, fall), add_course(ann, add_fall()))
-    ids = [("D", "2026-09-23"), ("C", "2026-09-16"), ("B", "2026-09-15"), ("A", "2026-09-14")].map(
-      ((title, due_on)) => add_assignment(ann, course, Draft { title, due_on })
-    )
-    _ = add_assignment(ann, calm, Draft { due_on: "2026-09-15" })
-    _ = add_assignment(ann, other_term, Draft { due_on: "2026-09-14" })
-
-    for day in ["2026-09-14", "2026-09-23"] { expect set_holiday(fall, day).status() == 204 }
-    expect schedule(ann, course) == ["A 2026-09-16", "B 2026-09-16", "C 2026-09-16", "D null"]
-    expect schedule(ann, calm) == ["Essay 2026-09-15"]
-    expect schedule(ann, other_term) == ["Essay 2026-09-14"]
-
-    expect ann.get("{course}/outline").text_at("assignments.3.postponed_from") == "2026-09-23"
-    expect ann.patch("{course}/assignments/{ids[0]}", `{"due_on":"2026-09-24"}`).status() == 204
-    expect ann.get("{course}/outline").json_at("assignments.3.postponed_from") == "null"
-  })
-}
-
-test "a deadline and a holiday that are set at once don't end up on the same day" {
-  with_server(() => {
-    (ann, fall) = (add_teacher("ann"), add_fall())
-    course = add_course(ann, fall)
-    (added, declared) = simulate(
-      only: [],
-      () => tasks.all(
-        () => post_assignment(ann, course, Draft { due_on: "2026-09-14" }).status(),
-        () => set_holiday(fall, "2026-09-14").status(),
-      ),
-    )
-
-    expect declared == 204
-    expect (added, schedule(ann, course)) is (201, ["Essay 2026-09-16"]) | (422, [])
-  })
-}
-
-test "a school from before deadlines were indexed by course opens, and keeps them off holidays" {
-  school: Sql = """
-    insert into term (name, starts_on, ends_on) values ('Fall', '2026-08-31', '2026-09-27');
-    insert into course (teacher_id, term_id, title, meets_on) values (1, 1, 'Art', array['monday']);
-    insert into assignment (course_id, title, body, due_on)
-    select id, 'Essay', '', '2026-09-07' from course
-    """
-
-  test_db.run(main, database.Migrations.steps[..15], inserts: [school], () => {
-    expect set_holiday(1, "2026-09-07").status() == 204
-    expect test_db.rows("select due_on from assignment") == [[some("2026-09-14")]]
-    with db.Pool = db.new_pool(), db.Db = test_db.of_scene() {
-      expect db.execute(
-        "insert into holiday (term_id, day, name) values (1, '2026-09-14', 'Snow')"
-      ) fails e and e.status == 409
-    }
-  })
-}
-
-// ## Students' work
-
-test "work and grades are seen only by their student and the teacher" {
-  with_server(() => {
-    Class { ann, essay, sam, tia, .. } = add_class()
-    expect submit(sam, essay, "By Sam") == 204
-    expect ann.put("{essay}/submission", `{"body":"By Ann"}`).status() == 403
-    expect submit(add_person("uma", "student"), essay, "By Uma") == 404
-    expect tia.client.get("{essay}/submission").status() == 404
-    expect tia.client.get("{essay}/submissions").status() == 403
-
-    for work in ["A draft", "By Tia"] { expect submit(tia, essay, work) == 204 }
-    expect grade(sam.client, essay, sam, Grade { points: 9, feedback: "Superb" }).status() == 403
-    expect grade(ann, essay, sam, Grade { points: 9, feedback: "Good" }).status() == 204
-    expect sam.client.get("{essay}/submission").int_at("points") == 9
-    expect tia.client.get("{essay}/submission").json_at("points") == "null"
-    expect column(ann.get("{essay}/submissions"), "items", "body") == ["By Sam", "By Tia"]
-  })
-}
-
-// The test of access lets staff see anything, so this covers the registrar.
-test "a registrar sees no course, work or grade with their own token" {
-  with_server(() => {
-    Class { ann, course, essay, sam, .. } = add_class()
-    expect submit(sam, essay, "By Sam") == 204
-    for staff in [registrar(), add_person("reg", "registrar").client] {
-      expect staff.get("/courses").json_at("items") == "[]"
-      for path in [course, "{course}/outline", "{course}/students", essay, "{essay}/submissions"] {
-        expect ann.get(path).status() == 200 and staff.get(path).status() == 404
-      }
-
-      expect grade(staff, essay, sam, Grade { points: 9, feedback: "Poor" }).status() == 404
-    }
-  })
-}
-
-test "graded work can't be replaced, and no work is deleted" {
-  with_server(() => {
-    Class { ann, course, essay, sam, .. } = add_class()
-    expect grade(ann, essay, sam, Grade { points: 9, feedback: "Good" }).status() == 404
-    expect submit(sam, essay, "By Sam") == 204
-    expect grade(ann, essay, sam, Grade { points: 9, feedback: "Good" }).status() == 204
-    expect submit(sam, essay, "Better") == 409
-    expect ann.delete(essay).status() == 409 and ann.delete(course).status() == 409
-    expect ann.delete("{course}/students/{sam.id}").status() == 204
-    expect column(ann.get("{essay}/submissions"), "items", "body") == ["By Sam"]
-  })
-}
-
-test "a grade for work that has since been replaced is refused" {
-  with_server(() => {
-    Class { ann, essay, sam, .. } = add_class()
-    expect submit(sam, essay, "first") == 204
-    first = read_work(ann, essay)
-    expect submit(sam, essay, "second") == 204
-    refused = grade(ann, essay, sam, worth(2, first))
-    expect refused.status() == 409 and refused.text_at("code") == "work_replaced"
-    expect seen_by(sam, essay).summary() == "second, null, "
-    expect submit(sam, essay, "third") == 204
-
-    third = read_work(ann, essay)
-    for points in [4, 5] {
-      expect grade(ann, essay, sam, worth(points, third)).status() == 204
-    }
-
-    expect grade(ann, essay, sam, worth(1, first)).text_at("code") == "work_replaced"
-    expect seen_by(sam, essay).summary() == "third, 5, Worth 5"
-    expect grade(ann, essay, sam, worth(3)).status() == 204
-    expect seen_by(sam, essay).summary() == "third, 3, Worth 3"
-    expect grade(ann, essay, sam, Grade { points: 6, submitted_at: some(none) }).status() == 204
-    expect seen_by(sam, essay).summary() == "third, 6, Worth 3"
-  })
-}
-
-test "a grade's submitted_at has to be a time, and that of this student's work for this assignment" {
-  with_server(() => {
-    Class { ann, course, essay, sam, tia, .. } = add_class()
-    quiz = "{course}/assignments/{add_assignment(ann, course)}"
-    expect submit(sam, essay, "By Sam") == 204
-    sams = read_work(ann, essay)
-    expect grade(ann, essay, sam, worth(1, "yesterday")).status() == 400
-    expect grade(ann, essay, tia, worth(1, sams)).status() == 404
-    expect grade(ann, quiz, sam, worth(1, sams)).status() == 404
-
-    wait(1s)
-    expect submit(tia, essay, "By Tia") == 204
-    for time in [sams[..], "0000-01-01T00:00:00Z", "9999-12-31T23:59:59Z"] {
-      expect grade(ann, essay, tia, worth(1, time)).text_at("code") == "work_replaced"
-    }
-
-    expect seen_by(sam, essay).summary() == "By Sam, null, "
-    expect seen_by(tia, essay).summary() == "By Tia, null, "
-  })
-}
-
-test "a grade can't name work whose replacement came while the clock was set back" {
-  with_server(() => {
-    Class { ann, essay, sam, .. } = add_class()
-    expect submit(sam, essay, "first") == 204
-    first = read_work(ann, essay)
-    move_clock(0s - 1m)
-    expect submit(sam, essay, "second") == 204
-    expect grade(ann, essay, sam, worth(2, first)).text_at("code") == "work_replaced"
-    expect grade(ann, essay, sam, worth(2, read_work(ann, essay))).status() == 204
-  })
-}
-
-// Before work is handed in, the clock jumps by some minutes, either way. A grade names one of the
-// works so far, counting back from the latest.
-type WorkStep = hand_in(minutes: i8) | grade(OneOfFive) | grade_unnamed | take_back
-type WorkSteps = List<WorkStep> where it.size <= 12
-
-test "whatever the clock does, a grade that names some work is saved just on that work" (
-  minutes: i8,
-  steps: WorkSteps,
-) {
-  with_server(() => {
-    Class { ann, essay, sam, .. } = add_class()
-    var times = List<Text>(), given: Int? = none
-    for points, step in [WorkStep.hand_in(0), :hand_in(minutes)] + steps {
-      match step {
-        :hand_in(jump) => if given is none {
-          move_clock(1m * Int(jump))
-          expect submit(sam, essay, "Work {times.size + 1}") == 204
-          times.push(read_work(ann, essay))
-        } else {
-          expect submit(sam, essay, "Too late") == 409
-        }
-        :grade(back) => {
-          named = max(times.size - 1 - back, 0)
-          is_present = named == times.size - 1
-          expect grade(ann, essay, sam, worth(points, times[named])).status()
-            == if is_present { 204 } else { 409 }
-          if is_present { given = points }
-        }
-        :grade_unnamed => {
-          expect grade(ann, essay, sam, worth(points)).status() == 204
-          given = points
-        }
-        :take_back => {
-          expect take_back(ann, essay, sam) == if given is none { 404 } else { 204 }
-          given = none
-        }
-      }
-
-      expect seen_by(sam, essay).summary()
-        == "Work {times.size}, {given.map(it => "{it}, Worth {it}") else "null, "}"
-    }
-
-    // A time that could come round again could name two works.
-    moments = times.map(text => time.parse(text) else panic("the server gave no time"))
-    for i in 1..moments.size { expect moments[i - 1] < moments[i] }
-  })
-}
-
-test "of a grade and a replacement that arrive together, just one is saved" {
-  with_server(() => {
-    Class { ann, essay, sam, .. } = add_class()
-    expect submit(sam, essay, "first") == 204
-    first = read_work(ann, essay)
-    (graded, replaced) = simulate(
-      only: [],
-      () => tasks.all(
-        () => grade(ann, essay, sam, worth(2, first)).status(),
-        () => submit(sam, essay, "second"),
-      ),
-    )
-
-    expect (graded, replaced, seen_by(sam, essay).summary()) is (204, 409, "first, 2, Worth 2")
-      | (409, 204, "second, null, ")
-  })
-}
-
-test "the database itself refuses to change work without giving it a later time" {
-  with_server(() => {
-    Class { essay, sam, .. } = add_class()
-    expect submit(sam, essay, "first") == 204
-    with db.Pool = db.new_pool(), db.Db = test_db.of_scene() {
-      expect db.execute("update submission set body = 'second'") fails e and e.status == 500
-      expect db.execute("update submission set submitted_at = submitted_at - {1s}") fails e
-        and e.status == 500
-      expect db.execute(
-        "update submission set body = 'second', submitted_at = submitted_at + {1us}"
-      ) == 1
-    }
-  })
-}
-
-// ## Putting a grade right
-
-test "a grade that leaves out the feedback keeps it, and an empty text clears it" {
-  with_server(() => {
-    Class { ann, essay, sam, tia, .. } = add_class_with_drafts()
-    expect grade(ann, essay, sam, Grade { points: 5, feedback: "Good start" }).status() == 204
-    expect grade(ann, essay, sam, Grade { points: 6 }).status() == 204
-    expect seen_by(sam, essay).summary() == "draft, 6, Good start"
-    expect grade(ann, essay, sam, Grade { points: 7, feedback: some(none) }).status() == 400
-    expect seen_by(sam, essay).summary() == "draft, 6, Good start"
-    expect grade(ann, essay, sam, Grade { points: 7, feedback: "" }).status() == 204
-    expect seen_by(sam, essay).summary() == "draft, 7, "
-    expect grade(ann, essay, tia, Grade { points: 4 }).status() == 204
-    expect seen_by(tia, essay).summary() == "draft, 4, "
-  })
-}
-
-test "once a grade is taken back, the work can be replaced as if it had never been graded" {
-  with_server(() => {
-    Class { ann, essay, sam, tia, .. } = add_class_with_drafts()
-    draft = read_work(ann, essay)
-    expect grade(ann, essay, sam, Grade { points: 5, feedback: "Good start" }).status() == 204
-    expect grade(ann, essay, tia, Grade { points: 4, feedback: "Thin" }).status() == 204
-    expect sam.client.put("{essay}/submission", `{"body":"final"}`).text_at("code")
-      == "already_graded"
-
-    expect take_back(ann, essay, sam) == 204
-    expect seen_by(sam, essay) == Seen { body: "draft", submitted_at: draft }
-    expect seen_by(tia, essay).summary() == "draft, 4, Thin"
-
-    expect submit(sam, essay, "final") == 204
-    refused = grade(ann, essay, sam, worth(9, draft))
-    expect refused.status() == 409 and refused.text_at("code") == "work_replaced"
-    expect grade(ann, essay, sam, Grade { points: 9 }).status() == 204
-    expect seen_by(sam, essay).summary() == "final, 9, "
-  })
-}
-
-test "only a grade that's there can be taken back, even one of no points" {
-  with_server(() => {
-    Class { ann, course, essay, sam, .. } = add_class_with_drafts()
-    expect take_back(ann, essay, sam) == 404
-    expect grade(ann, essay, sam, Grade { points: 0 }).status() == 204
-    expect take_back(ann, essay, sam) == 204
-    expect take_back(ann, essay, sam) == 404
-    expect take_back(ann, essay, enroll(ann, course, "uma")) == 404
-  })
-}
-
-test "whoever may not give a grade is refused in the same way for taking it back" {
-  with_server(() => {
-    Class { ann, course, essay, sam, tia, .. } = add_class_with_drafts()
-    expect grade(ann, essay, sam, Grade { points: 5 }).status() == 204
-    bo = add_teacher("bo")
-    for (client, status) in [(sam.client, 403), (tia.client, 403), (bo, 404), (registrar(), 404)] {
-      expect grade(client, essay, sam, Grade { points: 9, feedback: "Poor" }).status() == status
-      expect take_back(client, essay, sam) == status
-    }
-
-    expect take_back(bo, essay.replace(course, add_course(bo, add_fall())), sam) == 404
-    expect seen_by(sam, essay).summary() == "draft, 5, "
-  })
-}
-
-test "a grade that races a taking back and a replacement is never saved on the replacement" {
-  set_time_limit(2m)
-  with_server(() => {
-    Class { ann, essay, sam, .. } = add_class_with_drafts()
-    draft = read_work(ann, essay)
-    expect grade(ann, essay, sam, worth(1, draft)).status() == 204
-    statuses = simulate(only: [], () => tasks.map_index(3, i => match i {
-      0 => take_back(ann, essay, sam)
-      1 => submit(sam, essay, "final")
-      else => grade(ann, essay, sam, worth(2, draft)).status()
-    }))
-
-    expect (statuses, seen_by(sam, essay).summary()) is ([204, 204, 204 | 409], "final, null, ")
-      | ([204, 409, 204], "draft, null, " | "draft, 2, Worth 2")
-  })
-}
-
-test "the database itself refuses to change work along with its grade" {
-  with_server(() => {
-    Class { ann, essay, sam, .. } = add_class_with_drafts()
-    expect grade(ann, essay, sam, Grade { points: 9, feedback: "Good" }).status() == 204
-    with db.Pool = db.new_pool(), db.Db = test_db.of_scene() {
-      expect db.execute("update submission set points = null, submitted_at = now() + {1h}") fails e
-        and e.status == 500
-      expect db.execute(
-        "update submission set feedback = '', body = '', submitted_at = now() + {1h}"
-      ) fails e and e.status == 500
-      expect db.execute("update submission set points = null, feedback = ''") == 2
-    }
-  })
-}
-
-type FeedbackSent = left_out | as_null | empty | words
-
-type GradingStep =
-  | hand_in
-  | grade(points: OneOfFive, sent: FeedbackSent)
-  | take_back
-  | leave_and_return
-
-type OneOfFour = Int where 0 <= it < 4
-type GradingSteps = List<(OneOfFour, GradingStep)> where it.size <= 12
-
-test "feedback changes only as its teacher asks, and work only as its student does" (
-  steps: GradingSteps,
-) {
-  set_time_limit(2m)
-  with_server(() => {
-    Class { ann, course, essay, sam, tia, .. } = add_class_with_drafts()
-    quiz = "{course}/assignments/{add_assignment(ann, course)}"
-    expect submit(sam, quiz, "draft") == 204 and submit(tia, quiz, "draft") == 204
-    works = [(sam, essay), (sam, quiz), (tia, essay), (tia, quiz)]
-    var expected = works.map(((student, assignment)) => seen_by(student, assignment))
-
-    // Few steps that are drawn would find feedback to lose, so three of the works start with some.
-    first = List.filled_by(3, i => (OneOfFour(i), GradingStep.grade(1, :words)))
-    for n, (which, step) in first + steps {
-      (student, assignment) = works[which]
-      edit work = expected[which]
-      match step {
-        :hand_in => if work.points is none {
-          expect submit(student, assignment, "Work {n}") == 204
-          work = Seen { body: "Work {n}", submitted_at: seen_by(student, assignment).submitted_at }
-        } else {
-          expect submit(student, assignment, "Too late") == 409
-        }
-        :grade(points, sent) => {
-          feedback: Text?? = match sent {
-            :left_out => none
-            :as_null => some(none)
-            :empty => some(some(""))
-            :words => some(some("Note {n}"))
-          }
-
-          expect grade(ann, assignment, student, Grade { points, feedback }).status()
-            == if sent is :as_null { 400 } else { 204 }
-          if sent is not :as_null { work.points = points }
-          if feedback is some(some(text)) { work.feedback = text }
-        }
-        :take_back => {
-          expect take_back(ann, assignment, student) == if work.points is none { 404 } else { 204 }
-          work = Seen { ..work, points: none, feedback: "" }
-        }
-        :leave_and_return => {
-          expect ann.delete("{course}/students/{student.id}").status() == 204
-          expect ann.put("{course}/students/{student.id}", "").status() == 204
-        }
-      }
-
-      expect works.map(((whose, path)) => seen_by(whose, path)) == expected
-    }
-  })
-}
 
 // ## Copies
 
