@@ -8,7 +8,8 @@ import server/test_db
 import ./helpers/replies { column }
 import ./helpers/school {
   Draft, add_assignment, add_course, add_fall, add_module, add_prerequisite, add_rubric,
-  add_teacher, add_term, enroll, post_assignment, server_keys, with_server,
+  add_teacher, add_term, add_whole_fall, enroll, post_assignment, post_module, server_keys,
+  with_server,
 }
 
 with scenarios
@@ -33,6 +34,18 @@ test "a teacher writes and orders modules, and students read them" {
     expect column(sam.get("{course}/outline"), "prerequisites", "required_id") == [cells]
     expect ann.delete("{course}/modules/{cells}").status() == 204
     expect sam.get("{course}/outline").json_at("prerequisites") == "[]"
+  })
+}
+
+test "a title's limit counts characters, and a body's counts bytes" {
+  with_server(() => {
+    ann = add_teacher("ann")
+    course = add_course(ann, add_whole_fall())
+    expect post_module(ann, course, "é".repeat(200)).status() == 201
+    expect post_module(ann, course, "é".repeat(201)).status() == 400
+    expect post_module(ann, course, "").status() == 400
+    expect post_module(ann, course, "Cells", "é".repeat(15_000)).status() == 201
+    expect post_module(ann, course, "Cells", "é".repeat(15_000) + "a").status() == 400
   })
 }
 

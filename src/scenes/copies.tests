@@ -5,12 +5,14 @@ import keys
 import tasks
 import server/scenarios { Reply, TestClient, set_peer, wait }
 import server/test_db
+import ../samples
 import ./helpers/class { Grade, grade, submit }
-import ./helpers/copying { CopyRequest, add_copy, post_copy }
-import ./helpers/replies { column }
+import ./helpers/copying { CopyRequest, add_copy, post_copy, raw_json }
+import ./helpers/replies { column, entries }
 import ./helpers/school {
   Draft, add_assignment, add_course, add_fall, add_module, add_prerequisite, add_rubric, add_spring,
-  add_teacher, add_term, course_path, enroll, schedule, server_keys, set_holiday, with_server,
+  add_teacher, add_term, add_whole_fall, add_whole_spring, course_path, enroll, schedule,
+  server_keys, set_holiday, with_server,
 }
 
 with scenarios
@@ -185,6 +187,47 @@ test "a link with percent-escapes in its id leads to the copy too" {
   })
 }
 
+test "a link that was already dead stays as it is, and isn't reported" {
+  with_server(() => {
+    (ann, spring) = (add_teacher("ann"), add_whole_spring())
+    course = add_course(ann, add_whole_fall())
+    (deleted, lab) = (add_module(ann, course, "Cells"), add_rubric(ann, course, "Lab"))
+    essay = add_assignment(ann, course, Draft { body: "{deleted} {lab}" })
+    expect ann.delete("{course}/modules/{deleted}").status() == 204
+
+    first = add_copy(ann, course, CopyRequest { term_id: spring, assignments: [essay] })
+    (outline, report) = (ann.get("{first}/outline"), ann.get("{first}/copy-report"))
+    new_essay = outline.text_at("assignments.0.id")
+    expect ann.get("{first}/assignments/{new_essay}").text_at("body") == "{deleted} missing"
+    expect outline.json_at("rubrics") == "[]"
+    expect column(report, "broken_links", "missing_title") == ["Lab"]
+    expect report.json_at("broken_links.0.linked_from") == json.encode([new_essay])
+
+    second = post_copy(ann, first, CopyRequest { term_id: spring, assignments: [new_essay] })
+    expect second.json_at("report.broken_links") == "[]"
+  })
+}
+
+test "a report stays as it was, whatever becomes of the copy or the old course" {
+  with_server(() => {
+    (ann, spring) = (add_teacher("ann"), add_whole_spring())
+    course = add_course(ann, add_whole_fall())
+    final = add_assignment(ann, course, Draft { title: "Final", due_on: "2026-12-11" })
+    copied = add_copy(ann, course, CopyRequest { term_id: spring, assignments: [final] })
+    report = ann.get("{copied}/copy-report")
+    expect entries(report, "unplaced_deadlines", "unplaced", ["title", "was_due_on"])
+      == ["unplaced: Final, 2026-12-11"]
+
+    exam = "{copied}/assignments/{report.text_at("unplaced_deadlines.0.assignment_id")}"
+    expect ann.patch(exam, `{"title":"Exam","due_on":"2027-04-28"}`).status() == 204
+    expect ann.get("{copied}/copy-report").body == report.body
+    for path in [exam, course] {
+      expect ann.delete(path).status() == 204
+      expect ann.get("{copied}/copy-report").body == report.body
+    }
+  })
+}
+
 test "a copy outlives its original, and can be copied in turn" {
   with_server(() => {
     ann = add_teacher("ann")
@@ -221,6 +264,50 @@ test "a refused copy leaves nothing behind" {
     expect post_copy(ann, biology.course, nothing).text_at("code") == "nothing_chosen"
     expect ann.get("/courses").int_at("items.size") == 2
     expect ann.get("{biology.course}/copy-report").status() == 404
+  })
+}
+
+test "a copy's weekdays are checked first, then its choice, and then its term" {
+  with_server(() => {
+    (ann, fall) = (add_teacher("ann"), add_whole_fall())
+    course = add_course(ann, fall)
+    quiz = add_assignment(ann, course, Draft { title: "Quiz" })
+    nothing = CopyRequest { term_id: fall + 1 }
+    backward = raw_json(`{"weekdays":{"monday":"wednesday"}}`)
+    for (request, code) in [
+      (CopyRequest { ..nothing, by_week: backward }, "days_out_of_order"),
+      (nothing, "nothing_chosen"),
+      (CopyRequest { ..nothing, assignments: [quiz, "{samples.id(1)}"] }, "unknown_piece"),
+      (CopyRequest { ..nothing, assignments: [quiz] }, "unknown_term"),
+    ] {
+      reply = post_copy(ann, course, request)
+      expect reply.status() == 422 and reply.text_at("code") == code
+    }
+
+    expect ann.get("/courses").int_at("items.size") == 1
+  })
+}
+
+test "a copy's key is refused for a different request, and still gets the first one's reply" {
+  with_server(() => {
+    ann = add_teacher("ann")
+    course = add_course(ann, add_whole_fall())
+    request = CopyRequest {
+      term_id: add_whole_spring(),
+      assignments: [add_assignment(ann, course)],
+    }
+
+    retrying = ann.with_header("idempotency-key", "k")
+    first = post_copy(retrying, course, request)
+    expect first.status() == 201
+
+    other = post_copy(retrying, course, CopyRequest { ..request, title: "Botany" })
+    expect other.status() == 409 and other.text_at("code") == "key_reused"
+    expect not other.header("x-key-conflict").is_empty()
+
+    again = post_copy(retrying, course, request)
+    expect again.status() == 201 and again.body == first.body
+    expect ann.get("/courses").int_at("items.size") == 2
   })
 }
 

@@ -176,6 +176,20 @@ test "only a grade that's there can be taken back, even one of no points" {
   })
 }
 
+test "a grade can be given and taken back while its student is unenrolled" {
+  with_server(() => {
+    Class { ann, course, essay, sam, .. } = add_class_with_drafts()
+    expect ann.delete("{course}/students/{sam.id}").status() == 204
+    expect grade(ann, essay, sam, Grade { points: 5, feedback: "Thin" }).status() == 204
+    expect take_back(ann, essay, sam) == 204
+    expect grade(ann, essay, sam, Grade { points: 6 }).status() == 204
+    expect sam.client.get("{essay}/submission").status() == 404
+
+    expect ann.put("{course}/students/{sam.id}", "").status() == 204
+    expect seen_by(sam, essay).summary() == "draft, 6, "
+  })
+}
+
 test "whoever may not give a grade is refused in the same way for taking it back" {
   with_server(() => {
     Class { ann, course, essay, sam, tia, .. } = add_class_with_drafts()

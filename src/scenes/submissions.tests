@@ -1,11 +1,12 @@
 // Students' work: who sees it, and when it may change.
+import json
 import keys
 import server/db
-import server/scenarios
+import server/scenarios { wait }
 import server/test_db
 import ./helpers/class { Class, Grade, add_class, add_class_with_drafts, grade, submit }
 import ./helpers/replies { column }
-import ./helpers/school { add_person, registrar, server_keys, with_server }
+import ./helpers/school { add_person, enroll, registrar, server_keys, with_server }
 
 with scenarios
 with Keys, keys.KeyChecks = server_keys()
@@ -41,6 +42,23 @@ test "a registrar sees no course, work or grade with their own token" {
 
       expect grade(staff, essay, sam, Grade { points: 9, feedback: "Poor" }).status() == 404
     }
+  })
+}
+
+test "submissions are listed a page at a time, in the order of their students' accounts" {
+  with_server(() => {
+    Class { ann, course, essay, sam, tia, .. } = add_class()
+    uma = enroll(ann, course, "uma")
+    for (student, work) in [(uma, "By Uma"), (tia, "By Tia"), (sam, "By Sam")] {
+      expect submit(student, essay, work) == 204
+      wait(1s)
+    }
+
+    first = ann.get("{essay}/submissions?limit=2")
+    expect column(first, "items", "body") == ["By Sam", "By Tia"]
+    last = ann.get("{essay}/submissions?limit=2&after={first.text_at("next")}")
+    expect column(last, "items", "body") == ["By Uma"]
+    expect json.parse(last.body).at("next").opt_text() is none
   })
 }
 

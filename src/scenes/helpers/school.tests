@@ -87,9 +87,12 @@ pub fn enroll(teacher: TestClient, course: Str, name: Str) -> Person {
 
 // ## A course's content
 
-pub fn add_module(teacher: TestClient, course: Str, title: Str, body: Str = "") -> Text {
+pub fn post_module(teacher: TestClient, course: Str, title: Str, body: Str = "") -> Reply {
   teacher.post("{course}/modules", json.object().put("title", title).put("body", body).finish())
-    .text_at("id")
+}
+
+pub fn add_module(teacher: TestClient, course: Str, title: Str, body: Str = "") -> Text {
+  post_module(teacher, course, title, body).text_at("id")
 }
 
 pub fn add_prerequisite(teacher: TestClient, course: Str, module_id: Str, required_id: Str) -> Int {
