@@ -84,7 +84,7 @@ pub fn Placing.new(by_week: ByWeek?, from: Calendar, to: Calendar, picked: Conte
 pub fn Placing.new_day(self, original: Assignment) -> Date? {
   match self {
     :by_meeting(from, to) => calendar.matching_meeting(try original.details.due_on, from, to)
-    :by_week(schedule) => schedule.new_day(try original.deadline())
+    :by_week(schedule) => schedule.day_after_holding(try original.deadline())
   }
 }
 
@@ -178,7 +178,7 @@ pub fn Copier.copy_of(self, picked: Content) -> Content {
         none
       }
       :by_week(schedule) => if original.deadline() is some(deadline) {
-        schedule.new_day(deadline)
+        schedule.day_after_holding(deadline)
       } else {
         none
       }
@@ -191,7 +191,7 @@ pub fn Copier.copy_of(self, picked: Content) -> Content {
       match @placing {
         :by_meeting(_, to) => to.meetings.has(day)
         :by_week(schedule) => {
-          to = schedule.plan.to
+          to = schedule.to
           to.first <= day <= to.last and not to.holidays.has(day)
         }
       }

@@ -161,7 +161,7 @@ pub proof fn no_deadline_moves_unreported(
     if copier.placing is :by_week(schedule) and old_day(original, copier.placing) is some(due) {
       id = copied.assignments[i].id
       match copied.assignments[i].details.due_on {
-        some(day) => schedule.plan.is_as_asked(due, day) or any entry in report.moved_deadlines {
+        some(day) => schedule.is_as_asked(due, day) or any entry in report.moved_deadlines {
           entry.assignment_id == id and entry.was_due_on == due and entry.due_on == day
         }
         none => any entry in report.unplaced_deadlines {
@@ -201,7 +201,8 @@ spec fn is_moved(assignment: Assignment, copier: Copier) -> Bool {
   opaque
   copier.placing is :by_week(schedule)
     and assignment.deadline() is some(deadline)
-    and schedule.moved_day(deadline) is not none
+    and schedule.day_after_holding(deadline) is some(day)
+    and not schedule.is_as_asked(deadline.chosen, day)
 }
 
 // The chosen day and the new one, if a copy by week has moved the assignment's deadline.
@@ -214,7 +215,8 @@ fn moved_days(assignment: Assignment, copier: Copier) -> (Date, Date)? {
 
   :by_week(schedule) = copier.placing else return none
   deadline = try assignment.deadline()
-  (deadline.chosen, try schedule.moved_day(deadline))
+  day = try schedule.day_after_holding(deadline)
+  if schedule.is_moved(deadline.chosen, day) { (deadline.chosen, day) } else { none }
 }
 
 // Whether `title` is that of the piece with this old id, once its links are rewired.

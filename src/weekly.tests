@@ -17,9 +17,12 @@ fn spring(more_holidays: [Str] = []) -> Calendar {
   )
 }
 
+fn never_postponed(day: Date) -> Deadline { Deadline { chosen: day, due_on: day } }
+
 fn placed(deadlines: [Str], by_week: ByWeek = ByWeek {}, to: Calendar = spring()) -> Text {
-  plan = Plan(by_week, fall(), to, deadlines.map(date))
-  deadlines.map(due => plan.new_day(date(due)).map(day => "{day}") else "none").join(" ")
+  all = deadlines.map(due => never_postponed(date(due)))
+  schedule = Schedule(by_week, fall(), to, all)
+  all.map(each => schedule.day_after_holding(each).map(day => "{day}") else "none").join(" ")
 }
 
 test "a deadline keeps its teaching week and its weekday, and breaks aren't counted" {
@@ -90,8 +93,8 @@ fn scheduled(deadlines: [(Str, Str)], by_week: ByWeek = ByWeek {}) -> List<Text>
 
   schedule = Schedule(by_week, fall(), spring(), all)
   all.map(each => {
-    day = schedule.new_day(each).map(it => "{it}") else "none"
-    schedule.moved_day(each).map(it => "moved to {it}") else day
+    day = schedule.day_after_holding(each) else return "none"
+    if schedule.is_moved(each.chosen, day) { "moved to {day}" } else { "{day}" }
   })
 }
 
@@ -161,19 +164,20 @@ test "any deadlines are placed and moved as the model says" (copies: [model.Week
   for wanted in copies {
     outcomes = wanted.outcomes()
 
-    // A plan doesn't rely on the deadlines' order.
-    plan = Plan(
+    // A schedule doesn't rely on the deadlines' order.
+    schedule = Schedule(
       options_of(wanted),
       calendar_from(old_monday, wanted.from, wanted.from.holidays()),
       calendar_from(new_monday, wanted.to, wanted.to.holidays()),
-      outcomes.reversed().map(each => days_after(old_monday, each.was)),
+      outcomes.reversed().map(each => never_postponed(days_after(old_monday, each.was))),
     )
 
     for outcome in outcomes {
       (due, now) =
         (days_after(old_monday, outcome.was), outcome.now.map(it => days_after(new_monday, it)))
-      expect plan.new_day(due) == now
-      expect plan.moved_day(due) == if outcome.is_moved { now } else { none }
+      expect schedule.day_after_waiting(due) == now
+      expect schedule.day_after_holding(never_postponed(due)) == now
+      if now is some(day) { expect schedule.is_moved(due, day) == outcome.is_moved }
     }
   }
 }
@@ -212,8 +216,10 @@ test "after any late holidays and edits, deadlines are scheduled as the model sa
 
       for (deadline, outcome) in outcomes {
         now = outcome.now.map(day => days_after(new_monday, day))
-        expect schedule.new_day(deadline) == now
-        expect schedule.moved_day(deadline) == if outcome.is_moved { now } else { none }
+        expect schedule.day_after_holding(deadline) == now
+        if now is some(day) {
+          expect schedule.is_moved(deadline.chosen, day) == outcome.is_moved
+        }
       }
     }
   }
