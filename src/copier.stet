@@ -80,12 +80,59 @@ pub fn Placing.new(by_week: ByWeek?, from: Calendar, to: Calendar, picked: Conte
   :by_week(weekly.Schedule(options, from, to, picked.deadlines()))
 }
 
+// What a copy does with an assignment's deadline. One that's `moved` is placed too, but on a day
+// that the teacher should check.
+pub type Outcome =
+  | no_deadline
+  | placed(due_on: Date)
+  | moved(was_due_on: Date, due_on: Date)
+  | unplaced(was_due_on: Date)
+
+pub fn Placing.outcome(self, original: Assignment) -> Outcome {
+  claim (result is :no_deadline) == (@old_day(original) is none)
+  claim (result is :moved(_, _)) == @moves(original)
+  claim if result is :moved(was, _) | :unplaced(was) { @old_day(original) == some(was) }
+
+  deadline = original.deadline() else return :no_deadline
+  match self {
+    :by_meeting(from, to) => {
+      due_on = deadline.due_on else return :unplaced(deadline.chosen)
+      :placed(calendar.matching_meeting(due_on, from, to) else return :unplaced(due_on))
+    }
+    :by_week(schedule) => {
+      day = schedule.day_after_holding(deadline) else return :unplaced(deadline.chosen)
+      if schedule.is_moved(deadline.chosen, day) {
+        :moved(deadline.chosen, day)
+      } else {
+        :placed(day)
+      }
+    }
+  }
+}
+
 // It's none if the assignment has no deadline to go from, or that doesn't fit.
 pub fn Placing.new_day(self, original: Assignment) -> Date? {
-  match self {
-    :by_meeting(from, to) => calendar.matching_meeting(try original.details.due_on, from, to)
-    :by_week(schedule) => schedule.day_after_holding(try original.deadline())
+  match @outcome(original) {
+    :placed(day) | :moved(_, day) => day
+    :no_deadline | :unplaced(_) => none
   }
+}
+
+// For claims, the day that a report should give as `was_due_on`.
+pub spec fn Placing.old_day(self, original: Assignment) -> Date? {
+  match self {
+    :by_meeting(_, _) => original.details.due_on else original.postponed_from
+    :by_week(_) => original.postponed_from else original.details.due_on
+  }
+}
+
+// For claims, whether a copy by week puts the deadline anywhere but where the teacher asked.
+pub spec fn Placing.moves(self, original: Assignment) -> Bool {
+  opaque
+  self is :by_week(schedule)
+    and original.deadline() is some(deadline)
+    and schedule.day_after_holding(deadline) is some(day)
+    and not schedule.is_as_asked(deadline.chosen, day)
 }
 
 // No copy puts an assignment before one that's due earlier in the old course.

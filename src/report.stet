@@ -4,7 +4,7 @@ import json { Json }
 import time { Date }
 import uuid { Uuid }
 import ./content { Assignment, Content }
-import ./copier { Copier, Placing }
+import ./copier { Copier }
 import ./links
 import ./selection { Choice }
 
@@ -25,39 +25,24 @@ pub data Report {
 pub Report is Json { is_saved = true }
 
 pub fn Report.new(whole: Content, choice: Choice, picked: Content, copier: Copier) -> Report {
-  // A deadline is listed just when the copy doesn't have it.
-  claim every each in picked.assignments {
-    if old_day(each, copier.placing) is some(due) and copier.placing.new_day(each) is none {
-      any entry in result.unplaced_deadlines {
-        entry.assignment_id == copier.id(each.id) and entry.was_due_on == due
-      }
-    }
-  }
-
-  claim every entry in result.unplaced_deadlines {
-    any each in picked.assignments {
-      copier.placing.new_day(each) is none
-        and old_day(each, copier.placing) == some(entry.was_due_on)
-    }
-  }
-
-  // It's listed once, in order and under its own title, and nothing else is.
+  // Each deadline that the copy doesn't have is listed once, in order and under its own title, and
+  // nothing else is.
   spec unplaced = picked.assignments.filter(each => loses_deadline(each, copier))
   claim result.unplaced_deadlines.size == unplaced.size
   claim every i, original in unplaced {
     entry = result.unplaced_deadlines[i]
     entry.assignment_id == copier.id(original.id)
-      and some(entry.was_due_on) == old_day(original, copier.placing)
+      and some(entry.was_due_on) == copier.placing.old_day(original)
       and is_title_of(entry.title, original.id, whole, copier)
   }
 
   // So is each that a copy by week has moved, with its old day and its new one.
-  spec moved = picked.assignments.filter(each => is_moved(each, copier))
+  spec moved = picked.assignments.filter(each => copier.placing.moves(each))
   claim result.moved_deadlines.size == moved.size
   claim every i, original in moved {
     entry = result.moved_deadlines[i]
     entry.assignment_id == copier.id(original.id)
-      and some(entry.was_due_on) == old_day(original, copier.placing)
+      and some(entry.was_due_on) == copier.placing.old_day(original)
       and some(entry.due_on) == copier.placing.new_day(original)
       and is_title_of(entry.title, original.id, whole, copier)
   }
@@ -105,7 +90,7 @@ pub fn Report.new(whole: Content, choice: Choice, picked: Content, copier: Copie
       }
     }),
     unplaced_deadlines: picked.assignments.filter_map(each => {
-      was_due_on = try unplaced_day(each, copier)
+      :unplaced(was_due_on) = copier.placing.outcome(each) else return none
       UnplacedDeadline {
         assignment_id: copier.id(each.id),
         title: title_of(titles, each.id),
@@ -113,7 +98,7 @@ pub fn Report.new(whole: Content, choice: Choice, picked: Content, copier: Copie
       }
     }),
     moved_deadlines: picked.assignments.filter_map(each => {
-      (was_due_on, due_on) = try moved_days(each, copier)
+      :moved(was_due_on, due_on) = copier.placing.outcome(each) else return none
       MovedDeadline {
         assignment_id: copier.id(each.id),
         title: title_of(titles, each.id),
@@ -158,7 +143,7 @@ pub proof fn no_deadline_moves_unreported(
 ) {
   require copied == copier.copy_of(picked), report == Report(whole, choice, picked, copier)
   claim every i, original in picked.assignments {
-    if copier.placing is :by_week(schedule) and old_day(original, copier.placing) is some(due) {
+    if copier.placing is :by_week(schedule) and copier.placing.old_day(original) is some(due) {
       id = copied.assignments[i].id
       match copied.assignments[i].details.due_on {
         some(day) => schedule.is_as_asked(due, day) or any entry in report.moved_deadlines {
@@ -176,47 +161,8 @@ spec fn has_chosen_day(assignment: Assignment) -> Bool {
   assignment.details.due_on is not none or assignment.postponed_from is not none
 }
 
-// The day that a report gives as `was_due_on`.
-spec fn old_day(assignment: Assignment, placing: Placing) -> Date? {
-  match placing {
-    :by_meeting(_, _) => assignment.details.due_on else assignment.postponed_from
-    :by_week(_) => assignment.postponed_from else assignment.details.due_on
-  }
-}
-
 spec fn loses_deadline(assignment: Assignment, copier: Copier) -> Bool {
   has_chosen_day(assignment) and copier.placing.new_day(assignment) is none
-}
-
-// The day to report, if the assignment's deadline doesn't reach the copy.
-fn unplaced_day(assignment: Assignment, copier: Copier) -> Date? {
-  claim (result is not none) == loses_deadline(assignment, copier)
-
-  if copier.placing.new_day(assignment) is not none { return none }
-  deadline = try assignment.deadline()
-  if copier.placing is :by_week(_) { deadline.chosen } else { deadline.due_on else deadline.chosen }
-}
-
-spec fn is_moved(assignment: Assignment, copier: Copier) -> Bool {
-  opaque
-  copier.placing is :by_week(schedule)
-    and assignment.deadline() is some(deadline)
-    and schedule.day_after_holding(deadline) is some(day)
-    and not schedule.is_as_asked(deadline.chosen, day)
-}
-
-// The chosen day and the new one, if a copy by week has moved the assignment's deadline.
-fn moved_days(assignment: Assignment, copier: Copier) -> (Date, Date)? {
-  claim (result is not none) == is_moved(assignment, copier)
-  claim if result is some((was, now)) {
-    old_day(assignment, copier.placing) == some(was)
-      and copier.placing.new_day(assignment) == some(now)
-  }
-
-  :by_week(schedule) = copier.placing else return none
-  deadline = try assignment.deadline()
-  day = try schedule.day_after_holding(deadline)
-  if schedule.is_moved(deadline.chosen, day) { (deadline.chosen, day) } else { none }
 }
 
 // Whether `title` is that of the piece with this old id, once its links are rewired.
