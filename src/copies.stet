@@ -1,14 +1,13 @@
 // Copies a course in one transaction, so there's either a whole copy with its report, or none.
 import error
 import json { Json }
-import sql { Row }
 import uuid { Uuid }
 import server/db { Db, Tx }
 import server/http { Created }
 import server/row
 import server/verbs { Verbs }
-import ./access { Instructor, Member }
-import ./content { Assignment, Content, Module, Prerequisite, Rubric }
+import ./access { Instructor }
+import ./content { Content }
 import ./copier { Copier, Placing }
 import ./courses { NewCourse }
 import ./database
@@ -17,6 +16,7 @@ import ./fields { MeetingDays, Title }
 import ./links
 import ./report { Report }
 import ./selection { Choice }
+import ./storage
 import ./weekly { ByWeek }
 
 // The largest course has about 40 MB of text.
@@ -55,7 +55,9 @@ spec fn is_set_up(
   whole: Content,
   picked: Content,
 ) -> Bool {
-  (any load(member, _) returned loaded { identical(member, source.member) and loaded == whole })
+  (any storage.load(member, _) returned loaded {
+    identical(member, source.member) and loaded == whole
+  })
     and (any courses.create(_, _, id, _) returned _ { id == used.new_course })
     and (any access.Teacher.as_instructor_of(_, _, id) returned found {
       id == used.new_course and identical(found, some(destination))
@@ -81,11 +83,11 @@ fn copy_course(
   claim access.own_submissions never called and access.all_submissions never called
 
   // It writes nothing but the new course and what's saved in it.
-  claim never uses Db.write except [courses.create, save]
+  claim never uses Db.write except [courses.create, storage.save]
 
   // No course is made until the choice has been checked against the old course's pieces.
   claim before courses.create(_, _, _, _) {
-    any load(_, _) returned whole { checked_choice(request, whole) returned _ }
+    any storage.load(_, _) returned whole { checked_choice(request, whole) returned _ }
   }
 
   // Nor is one made if the weekdays' replacements could swap two deadlines.
@@ -98,7 +100,7 @@ fn copy_course(
     teacher.id == source.teacher.id
       and new.term_id == request.term_id
       and new.meets_on == (request.meets_on else source.member.course.meets_on)
-      and any load(_, _) returned whole {
+      and any storage.load(_, _) returned whole {
         picked = selection.select(whole, request.choice())
         targets = copier.link_targets(source.member.course.id, id, whole, picked)
         new.title == links.rewire(request.title else source.member.course.title, targets)
@@ -107,9 +109,9 @@ fn copy_course(
   }
 
   // What's saved is the copy of what was chosen, and the report on that same copy.
-  claim before save(destination, _, copied, report) {
+  claim before storage.save(destination, _, copied, report) {
     any Copier.copy_of(used, picked) returned made {
-      made == copied and any load(_, _) returned whole {
+      made == copied and any storage.load(_, _) returned whole {
         picked == selection.select(whole, request.choice())
           and is_set_up(used, request.by_week, source, destination, whole, picked)
           and report == Report(whole, request.choice(), picked, used)
@@ -118,8 +120,8 @@ fn copy_course(
   }
 
   // No text that's saved mentions the old course, or any of its pieces.
-  claim before save(_, _, copied, _) {
-    any load(member, _) returned whole {
+  claim before storage.save(_, _, copied, _) {
+    any storage.load(member, _) returned whole {
       identical(member, source.member) and every piece: Uuid, text: Text {
         if copied.has_text(piece, text) { is_free_of(text, source.member.course.id, whole) }
       }
@@ -129,8 +131,8 @@ fn copy_course(
   // A request that succeeds has made one course and filled it, and answers with that one.
   claim if succeeds {
     courses.create.calls.size == 1
-      and save.calls.size == 1
-      and save returned _
+      and storage.save.calls.size == 1
+      and storage.save returned _
       and any courses.create(_, _, id, _) returned _ { id == result.reply }
   }
 
@@ -139,7 +141,7 @@ fn copy_course(
   }
 
   old_course = source.member.course
-  whole = load(source.member, edit tx)
+  whole = storage.load(source.member, edit tx)
   choice = checked_choice(request, whole)
   picked = selection.select(whole, choice)
 
@@ -174,7 +176,7 @@ fn copy_course(
     no_links_leaves_no_old_id(text, to_new_course.targets, old_course.id, whole)
   }
 
-  save(destination, edit tx, copied, Report(whole, choice, picked, to_new_course))
+  storage.save(destination, edit tx, copied, Report(whole, choice, picked, to_new_course))
   http.Noted { note: (), reply: new_course }
 }
 
@@ -228,66 +230,13 @@ fn checked_choice(request: CopyRequest, whole: Content) -> Choice {
   choice
 }
 
-// Rows are loaded in the outline's order, and saved in that order. So deadlines that come to share
-// a meeting are still listed as they were.
-fn load(member: Member, edit tx: Tx) -> Content {
-  Content {
-    modules: tx.all<Module>("select * from {access.modules(member)} order by position, seq"),
-    prerequisites: tx.all<Prerequisite>(
-      "select * from {access.prerequisites(member)} order by seq"
-    ),
-    rubrics: tx.all<Rubric>("select * from {access.rubrics(member)} order by seq"),
-    assignments: tx.all<Assignment>(
-      "select * from {access.assignments(member)} order by due_on, postponed_from, seq"
-    ),
-  }
-}
-
-fn save(instructor: Instructor, edit tx: Tx, copied: Content, take report: Report) {
-  // Each list is sent to the database whole, and so is the report.
-  claim if succeeds {
-    (any Tx.insert_all<access.Modules, sql.OneOwner, Module>(_, _, items, _) returned _ {
-      items == copied.modules
-    })
-      and (any Tx.insert_all<access.Prerequisites, sql.OneOwner, Prerequisite>(
-        _, _, items, _,
-      ) returned _ { items == copied.prerequisites })
-      and (any Tx.insert_all<access.Rubrics, sql.OneOwner, Rubric>(_, _, items, _) returned _ {
-        items == copied.rubrics
-      })
-      and (any Tx.insert_all<access.Assignments, sql.OneOwner, Assignment>(
-        _, _, items, _,
-      ) returned _ { items == copied.assignments })
-      and (any Tx.insert<access.CopyReports, sql.OneOwner, SavedReport>(_, _, saved) returned _ {
-        saved.report.value == old report
-      })
-  }
-
-  // Nothing else is written.
-  claim never uses Db.write except [Tx.insert_all, Tx.insert]
-  claim Tx.insert_all.calls.size <= 4 and Tx.insert.calls.size <= 1
-
-  _ = tx.insert_all(access.editable_modules(instructor), copied.modules)
-  _ = tx.insert_all(access.editable_prerequisites(instructor), copied.prerequisites)
-  _ = tx.insert_all(access.editable_rubrics(instructor), copied.rubrics)
-  _ = tx.insert_all(access.editable_assignments(instructor), copied.assignments)
-  tx.insert(access.copy_reports(instructor), SavedReport { report: json.AsText(report) })
-}
-
-data SavedReport is Row { report: json.AsText<Report> }
-
-fn find_report(instructor: Instructor, edit tx: Tx) -> Report? {
-  saved = try tx.one<SavedReport>("select report from {access.copy_reports(instructor)}")
-  saved.report.value
-}
-
 data Copied is Json { id: Uuid, report: Report }
 
 fn show_copy(source: Instructor, edit tx: Tx, id: Uuid) -> Created<Copied>? {
   destination = try source.teacher.as_instructor_of(edit tx, id)
-  Created(Copied { id, report: try find_report(destination, edit tx) })
+  Created(Copied { id, report: try storage.find_report(destination, edit tx) })
 }
 
 fn show_report(instructor: Instructor, edit tx: Tx) -> Report {
-  error.found(find_report(instructor, edit tx))
+  error.found(storage.find_report(instructor, edit tx))
 }

@@ -14,6 +14,13 @@ pub fn add_routes(edit router: http.Router<Text>) {
   router.query("GET /courses/:course/outline", show_outline)
 }
 
+// The order of each list, for an `order by`. A copy is loaded in this order too. Each ends with
+// `seq`, the order in which rows were added, so the copy breaks ties as the old course did.
+pub const module_order: Sql = "position, seq"
+pub const prerequisite_order: Sql = "seq"
+pub const rubric_order: Sql = "seq"
+pub const assignment_order: Sql = "due_on, postponed_from, seq"
+
 data Heading is Json, Row { id: Uuid, title: Text }
 
 data AssignmentHeading is Row {
@@ -37,15 +44,17 @@ data Outline is Json {
 fn show_outline(member: Member, edit tx: Tx) -> Outline {
   Outline {
     modules: tx.all<Heading>(
-      "select id, title from {access.modules(member)} order by position, seq"
+      "select id, title from {access.modules(member)} order by {module_order}"
     ),
     prerequisites: tx.all<Prerequisite>(
-      "select * from {access.prerequisites(member)} order by seq"
+      "select * from {access.prerequisites(member)} order by {prerequisite_order}"
     ),
-    rubrics: tx.all<Heading>("select id, title from {access.rubrics(member)} order by seq"),
+    rubrics: tx.all<Heading>(
+      "select id, title from {access.rubrics(member)} order by {rubric_order}"
+    ),
     assignments: tx.all<AssignmentHeading>("""
       select id, title, module_id, rubric_id, due_on, postponed_from from {access.assignments(member)}
-      order by due_on, postponed_from, seq
+      order by {assignment_order}
       """),
   }
 }
