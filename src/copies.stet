@@ -87,7 +87,11 @@ fn copy_course(
 
   // No course is made until the choice has been checked against the old course's pieces.
   claim before courses.create(_, _, _, _) {
-    any storage.load(_, _) returned whole { checked_choice(request, whole) returned _ }
+    any storage.load(_, _) returned whole {
+      any Choice.check_against(choice, course) returned _ {
+        choice == request.choice() and course == whole
+      }
+    }
   }
 
   // Nor is one made if the weekdays' replacements could swap two deadlines.
@@ -142,7 +146,13 @@ fn copy_course(
 
   old_course = source.member.course
   whole = storage.load(source.member, edit tx)
-  choice = checked_choice(request, whole)
+  choice = Choice {
+    modules: request.modules,
+    assignments: request.assignments,
+    rubrics: request.rubrics,
+  }
+
+  choice.check_against(whole)
   picked = selection.select(whole, choice)
 
   new_course = uuid.v4(Random.bytes(16))
@@ -199,35 +209,6 @@ proof fn no_links_leaves_no_old_id(
     }
 
   claim is_free_of(text, old_course, whole)
-}
-
-fn checked_choice(request: CopyRequest, whole: Content) -> Choice {
-  // Any choice of the course's own pieces is accepted, unless it's empty.
-  claim succeeds
-    == (request.modules.size + request.assignments.size + request.rubrics.size > 0
-      and (every id in request.modules { whole.has_module(id) })
-      and (every id in request.assignments {
-        any each in whole.assignments { each.id == id }
-      })
-      and (every id in request.rubrics { whole.has_rubric(id) }))
-
-  claim if succeeds { result == request.choice() }
-
-  if request.modules.is_empty() and request.assignments.is_empty() and request.rubrics.is_empty() {
-    fail error.new(422, "Choose a module, an assignment or a rubric.", code: "nothing_chosen")
-  }
-
-  choice = Choice {
-    modules: request.modules,
-    assignments: request.assignments,
-    rubrics: request.rubrics,
-  }
-
-  if not choice.is_all_in(whole) {
-    fail error.new(422, "Something that was chosen isn't in this course.", code: "unknown_piece")
-  }
-
-  choice
 }
 
 data Copied is Json { id: Uuid, report: Report }

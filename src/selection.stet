@@ -1,11 +1,31 @@
-// Decides which of a course's pieces go into a copy.
+// Checks a teacher's choice, and decides which of a course's pieces go into a copy.
+import error
 import uuid { Uuid }
 import ./content { Assignment, AssignmentDetails, Content, Prerequisite }
 
 // The pieces that the teacher picked. They may be in any order, and may repeat.
 pub data Choice { modules: List<Uuid>, assignments: List<Uuid>, rubrics: List<Uuid> }
 
-pub fn Choice.is_all_in(self, course: Content) -> Bool {
+pub fn Choice.check_against(self, course: Content) {
+  // Any choice of the course's own pieces is accepted, unless it's empty.
+  claim succeeds
+    == (@modules.size + @assignments.size + @rubrics.size > 0
+      and (every id in @modules { course.has_module(id) })
+      and (every id in @assignments {
+        any each in course.assignments { each.id == id }
+      })
+      and (every id in @rubrics { course.has_rubric(id) }))
+
+  if @modules.is_empty() and @assignments.is_empty() and @rubrics.is_empty() {
+    fail error.new(422, "Choose a module, an assignment or a rubric.", code: "nothing_chosen")
+  }
+
+  if not @is_all_in(course) {
+    fail error.new(422, "Something that was chosen isn't in this course.", code: "unknown_piece")
+  }
+}
+
+fn Choice.is_all_in(self, course: Content) -> Bool {
   @modules.all(id => course.modules.any(module => module.id == id))
     and @assignments.all(id => course.assignments.any(assignment => assignment.id == id))
     and @rubrics.all(id => course.rubrics.any(rubric => rubric.id == id))
