@@ -10,10 +10,10 @@ import ./access { Instructor }
 import ./content { Content }
 import ./copier { Copier, Placing }
 import ./courses { NewCourse }
-import ./database
 import ./deadlines
 import ./fields { MeetingDays, Title }
 import ./links
+import ./long_writes
 import ./report { Report }
 import ./selection { Choice }
 import ./storage
@@ -23,7 +23,7 @@ import ./weekly { ByWeek }
 pub const max_cpu = 10s
 
 pub fn add_routes(edit router: http.Router<Text>) {
-  options = http.Options { cpu: max_cpu, memory: 512 << 20, time_limit: database.long_write_limit }
+  options = http.Options { cpu: max_cpu, memory: 512 << 20, time_limit: long_writes.time_limit }
   router.with(options, group => {
     group.change_then("POST /courses/:course/copies", copy_course, show_copy)
     group.query("GET /courses/:course/copy-report", show_report)

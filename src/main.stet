@@ -14,6 +14,7 @@ import ./assignments
 import ./copies
 import ./courses
 import ./database
+import ./long_writes
 import ./modules
 import ./outline
 import ./rubrics
@@ -52,8 +53,8 @@ fn main() {
   // Transactions behave as if they ran one at a time, across all copies of the server. So what a
   // handler has checked is still true when it commits.
   var opened = db.open_from_settings(db.all_serializable())
-  opened.max_write_pause = database.max_write_pause
-  opened.max_attempts = database.max_attempts
+  opened.max_write_pause = long_writes.max_pause
+  opened.max_attempts = long_writes.max_attempts
 
   // Its transaction is idle while a copy computes.
   opened.idle_transaction_timeout = copies.max_cpu

@@ -8,9 +8,9 @@ import server/http { Created, SignedIn }
 import server/row
 import server/verbs { Verbs }
 import ./access { Registrar, Term }
-import ./database
 import ./deadlines
 import ./fields { Paging, Title }
+import ./long_writes
 
 pub fn add_routes(edit router: http.Router<Text>) {
   router.query("GET /terms", list_terms)
@@ -20,7 +20,7 @@ pub fn add_routes(edit router: http.Router<Text>) {
   router.change("DELETE /terms/:id/holidays/:day", delete_holiday)
 
   // It may postpone deadlines in every course of the school.
-  router.with(http.Options { time_limit: database.long_write_limit }, group => {
+  router.with(http.Options { time_limit: long_writes.time_limit }, group => {
     group.change("PUT /terms/:id/holidays/:day", set_holiday)
   })
 }

@@ -6,7 +6,7 @@ import datetime
 
 from school import EVERY_DAY, add_teacher, add_term, call, colleague_at_work, running_server, skip_without_psql, sql, timed
 
-# Seconds. Each is long enough to lose to an edit, and neither counts toward a turn (src/database.stet).
+# Seconds. Each is long enough to lose to an edit, and neither counts toward a turn (src/long_writes.stet).
 EARLY, LATE = 0.15, 1.2
 TRIES = [EARLY] * 3 + [LATE, EARLY] * 8
 
