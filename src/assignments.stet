@@ -20,11 +20,11 @@ pub fn add_routes(edit router: http.Router<Text>) {
 const max_assignments = 1_000
 
 fn check_details(member: Member, edit tx: Tx, details: AssignmentDetails) {
-  if details.module_id is some(id) and tx.find<Added>(access.modules(member), id) is none {
+  if details.module_id is some(id) and not fields.has_row(edit tx, access.modules(member), id) {
     fail error.new(422, "This course has no such module.", code: "unknown_module")
   }
 
-  if details.rubric_id is some(id) and tx.find<Added>(access.rubrics(member), id) is none {
+  if details.rubric_id is some(id) and not fields.has_row(edit tx, access.rubrics(member), id) {
     fail error.new(422, "This course has no such rubric.", code: "unknown_rubric")
   }
 

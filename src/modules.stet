@@ -45,7 +45,9 @@ fn delete_module(instructor: Instructor, edit tx: Tx, id: Uuid) {
 
 fn add_prerequisite(instructor: Instructor, edit tx: Tx, id: Uuid, required: Uuid) {
   for module_id in [id, required] {
-    _ = error.found(tx.find<Added>(access.modules(instructor.member), module_id))
+    if not fields.has_row(edit tx, access.modules(instructor.member), module_id) {
+      fail error.not_found()
+    }
   }
 
   if is_needed_for(instructor.member, edit tx, id, required) {

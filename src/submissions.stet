@@ -7,7 +7,7 @@ import server/db { Page, Tx }
 import server/http
 import server/verbs { Verbs }
 import ./access { Instructor, Member, Student }
-import ./fields { Added, Body, Paging, Points }
+import ./fields { Body, Paging, Points }
 
 pub fn add_routes(edit router: http.Router<Text>) {
   router.change("PUT /courses/:course/assignments/:id/submission", submit)
@@ -28,7 +28,7 @@ data Submission is Row {
 Submission is Json { writes_null = true }
 
 fn check_assignment(member: Member, edit tx: Tx, id: Uuid) {
-  _ = error.found(tx.find<Added>(access.assignments(member), id))
+  if not fields.has_row(edit tx, access.assignments(member), id) { fail error.not_found() }
 }
 
 fn find_own(student: Student, edit tx: Tx, id: Uuid) -> Submission? {
