@@ -6,6 +6,34 @@ pub type Days = List<Day> where it.size <= 4
 pub type Weekday = Int where 0 <= it < 7
 pub type Weekdays = List<Weekday> where 1 <= it.size <= 4
 
+// ## Calendars
+
+pub data Calendar { first: Int = 0, last: Int, weekdays: Weekdays, holidays: List<Int> = [] }
+
+fn Calendar.has(self, day: Int) -> Bool { @first <= day <= @last }
+
+// Whether the server accepts a deadline on this day.
+fn Calendar.is_open(self, day: Int) -> Bool { @has(day) and not @holidays.has(day) }
+
+// The server refuses a holiday that's outside the term, so any such day is left out.
+fn Calendar.with_holidays(self, days: [Int]) -> Calendar {
+  Calendar { ..self, holidays: days.filter(day => @has(day)) }
+}
+
+fn Calendar.meetings(self) -> List<Int> {
+  List.filled_by(@last + 1, day => day).filter(day => @is_open(day) and @weekdays.has(day % 7))
+}
+
+fn Calendar.teaching_weeks(self) -> List<Int> { Set.of(@meetings().map(day => day / 7)).keys() }
+
+fn matching_meeting(due: Int, from: Calendar, to: Calendar) -> Int? {
+  before = from.meetings()
+  passed = before.count(day => day < due)
+  if passed < before.size { to.meetings().get(passed) } else { none }
+}
+
+// ## Copies of a whole course
+
 pub type Module = m0 | m1 | m2
 pub type Rubric = r0 | r1
 pub type Assignment = a0 | a1 | a2 | a3
@@ -46,27 +74,21 @@ pub fn Plan.prerequisites(self) -> List<(Module, Module)> {
   })
 }
 
-pub fn Plan.new_last_day(self) -> Int { 20 - @days_cut_from_new_term }
+pub fn Plan.old_calendar(self) -> Calendar {
+  Calendar { last: 20, weekdays: @old_weekdays }.with_holidays(@old_holidays.map(day => Int(day)))
+}
+
+pub fn Plan.new_calendar(self) -> Calendar {
+  Calendar {
+    last: 20 - @days_cut_from_new_term,
+    weekdays: @new_weekdays else @old_weekdays,
+  }.with_holidays(@new_holidays.map(day => Int(day)))
+}
 
 // The server refuses a deadline on a holiday, so such an assignment has none.
 pub fn Plan.due(self, assignment: Assignment) -> Day? {
   day = try @assignments[Int(assignment)].due
   if @old_holidays.has(day) { none } else { day }
-}
-
-fn meetings(last_day: Int, weekdays: [Weekday], holidays: [Day]) -> List<Int> {
-  List
-    .filled_by(last_day + 1, day => day)
-    .filter(
-      day => weekdays.any(weekday => weekday == day % 7) and not holidays.any(off => off == day)
-    )
-}
-
-fn Plan.moved(self, due: Int) -> Int? {
-  before = meetings(20, @old_weekdays, @old_holidays)
-  after = meetings(@new_last_day(), @new_weekdays else @old_weekdays, @new_holidays)
-  passed = before.count(day => day < due)
-  if passed < before.size { after.get(passed) } else { none }
 }
 
 fn Plan.has_module(self, module: Module) -> Bool { @modules[Int(module)].is_chosen }
@@ -138,7 +160,7 @@ pub fn Plan.expected(self) -> List<Text> {
     rubric = plan.rubric.map(its => "<{its.name}>") else "null"
     var due = "null"
     if @due(assignment) is some(was) {
-      match @moved(was) {
+      match matching_meeting(was, @old_calendar(), @new_calendar()) {
         some(day) => due = "new day {day}"
         none => lines.push("unplaced: <{name}>, {@title(name)}, old day {was}")
       }
@@ -167,7 +189,13 @@ pub data Timetable { weekdays: Weekdays, deadlines: Days }
 pub fn Timetable.after(self, holidays: [Day]) -> List<Int?> {
   var deadlines: List<Int?> = @deadlines.map(day => some(Int(day)))
   for at, holiday in holidays {
-    deadlines = postponed(deadlines, holiday, meetings(20, @weekdays, holidays[..=at]))
+    calendar = Calendar {
+      last: 20,
+      weekdays: @weekdays,
+      holidays: holidays[..=at].map(day => Int(day)),
+    }
+
+    deadlines = postponed(deadlines, holiday, calendar.meetings())
   }
 
   deadlines
@@ -198,7 +226,7 @@ pub type Events = List<Event> where it.size <= 10
 // The day that the teacher chose, and where holidays have left it.
 data Deadline { chosen: Int?, due: Int? }
 
-pub type Week { weekdays: Weekdays, holidays: List<Day>, deadlines: List<Deadline> }
+pub type Week { weekdays: Weekdays, holidays: List<Int>, deadlines: List<Deadline> }
 
 pub fn Week.new(weekdays: Weekdays, days: [Weekday]) -> Week {
   Week { weekdays, holidays: [], deadlines: days.map(day => Deadline { chosen: day, due: day }) }
@@ -217,8 +245,11 @@ pub fn Week.apply(edit self, event: Event) -> Bool {
     :edit_body(_) => {}
     :declare_holiday(holiday) => {
       @holidays.push(holiday)
-      moved =
-        postponed(@deadlines.map(each => each.due), holiday, meetings(6, @weekdays, @holidays))
+      moved = postponed(
+        @deadlines.map(each => each.due),
+        holiday,
+        Calendar { last: 6, weekdays: @weekdays, holidays: @holidays }.meetings(),
+      )
       for i, due in moved { @deadlines[i].due = due }
     }
     :remove_holiday(holiday) => {
@@ -240,7 +271,10 @@ pub data CopiedDeadlines {
 
 // A copy of every assignment, into a week with no holidays.
 pub fn Week.copied(self) -> CopiedDeadlines {
-  (before, after) = (meetings(6, @weekdays, @holidays), meetings(6, @weekdays, []))
+  (before, after) = (
+    Calendar { last: 6, weekdays: @weekdays, holidays: @holidays }.meetings(),
+    Calendar { last: 6, weekdays: @weekdays }.meetings(),
+  )
   outline = Assignment.all.sorted_by(each => {
     Deadline { chosen, due } = @deadlines[Int(each)]
     (due else 7, if chosen == due { 7 } else { chosen else 7 })
@@ -268,18 +302,10 @@ pub type TermDay = Int where 0 <= it < 28
 pub type TermDays = List<TermDay> where it.size <= 8
 pub data Term { first: Weekday, days_cut: Weekday, weekdays: Weekdays, days_off: TermDays }
 
-pub fn Term.last(self) -> Int { 27 - @days_cut }
-fn Term.has(self, day: Int) -> Bool { @first <= day <= @last() }
-pub fn Term.holidays(self) -> List<Int> { @days_off.map(day => Int(day)).filter(day => @has(day)) }
-
-fn Term.meetings(self, holidays: [Int]) -> List<Int> {
-  List
-    .filled_by(28, day => day)
-    .filter(day => @has(day) and @weekdays.has(day % 7) and not holidays.has(day))
-}
-
-fn teaching_weeks(meeting_days: [Int]) -> List<Int> {
-  [0, 1, 2, 3].filter(week => meeting_days.any(day => day / 7 == week))
+pub fn Term.calendar(self) -> Calendar {
+  Calendar { first: @first, last: 27 - @days_cut, weekdays: @weekdays }.with_holidays(
+    @days_off.map(day => Int(day))
+  )
 }
 
 pub type Shift = Int where -2 <= it <= 2
@@ -295,10 +321,7 @@ pub data WeeklyCopy {
 
 // The old course's deadlines, in order. The server refuses any on a holiday or outside the term.
 pub fn WeeklyCopy.deadlines(self) -> List<Int> {
-  @days_due[..]
-    .map(day => Int(day))
-    .filter(day => @from.has(day) and not @from.holidays().has(day))
-    .sorted()
+  @days_due[..].map(day => Int(day)).filter(day => @from.calendar().is_open(day)).sorted()
 }
 
 pub fn WeeklyCopy.is_chosen(self, due: Int) -> Bool { not @left_behind.any(day => day == due) }
@@ -312,14 +335,13 @@ pub data Outcome { was: Int, now: Int? = none, is_moved: Bool = false }
 
 // What becomes of each chosen deadline, in order.
 pub fn WeeklyCopy.outcomes(self) -> List<Outcome> {
-  @outcomes_of(@deadlines().filter(due => @is_chosen(due)), @from.holidays())
+  @outcomes_of(@deadlines().filter(due => @is_chosen(due)), @from.calendar())
 }
 
 // The days are in order.
-fn WeeklyCopy.outcomes_of(self, days: [Int], old_holidays: [Int]) -> List<Outcome> {
-  new_meetings = @to.meetings(@to.holidays())
-  (old_weeks, new_weeks) =
-    (teaching_weeks(@from.meetings(old_holidays)), teaching_weeks(new_meetings))
+fn WeeklyCopy.outcomes_of(self, days: [Int], from: Calendar) -> List<Outcome> {
+  to = @to.calendar()
+  (old_weeks, new_weeks) = (from.teaching_weeks(), to.teaching_weeks())
   var outcomes = List<Outcome>(), latest_wait = 0
   for was in days {
     var counts_as = was
@@ -331,10 +353,10 @@ fn WeeklyCopy.outcomes_of(self, days: [Int], old_holidays: [Int]) -> List<Outcom
     if old_weeks.find(counts_as / 7) is some(number)
         and new_weeks.get(number + @shift) is some(week) {
       asked = week * 7 + @replacements()[counts_as % 7]
-      if asked < @to.first or @to.holidays().has(asked) {
-        outcome.now = new_meetings.filter(day => day > asked).min()
+      if asked < to.first or to.holidays.has(asked) {
+        outcome.now = to.meetings().filter(day => day > asked).min()
         latest_wait = outcome.now else latest_wait
-      } else if asked <= @to.last() {
+      } else if asked <= to.last {
         outcome.now = max(asked, latest_wait)
       }
 
@@ -361,7 +383,7 @@ pub type Change =
 
 pub type Changes = List<Change> where it.size <= 5
 
-pub type Course { wanted: WeeklyCopy, pub readonly holidays: List<Int>, deadlines: List<Deadline> }
+pub type Course { wanted: WeeklyCopy, pub readonly calendar: Calendar, deadlines: List<Deadline> }
 
 pub fn Course.new(wanted: WeeklyCopy) -> Course {
   deadlines = wanted.days_due[..].map(day => {
@@ -369,7 +391,7 @@ pub fn Course.new(wanted: WeeklyCopy) -> Course {
     Deadline { chosen: due, due }
   })
 
-  Course { wanted, holidays: wanted.from.holidays(), deadlines }
+  Course { wanted, calendar: wanted.from.calendar(), deadlines }
 }
 
 pub fn Course.due(self, slot: Int) -> Int? { @deadlines[slot].due }
@@ -379,20 +401,20 @@ pub fn Course.apply(edit self, change: Change) -> Int? {
   match change {
     :snow_on_due_day(slot) => {
       day = try @due(slot)
-      @holidays.push(day)
-      moved = postponed(@deadlines.map(each => each.due), day, @wanted.from.meetings(@holidays))
+      @calendar.holidays.push(day)
+      moved = postponed(@deadlines.map(each => each.due), day, @calendar.meetings())
       for i, due in moved { @deadlines[i].due = due }
       day
     }
     :remove_holiday_on_chosen_day(slot) => {
       day = try @deadlines[slot].chosen
-      if not @holidays.has(day) { return none }
-      @holidays.retain(each => each != day)
+      if not @calendar.holidays.has(day) { return none }
+      @calendar.holidays.retain(each => each != day)
       day
     }
     :set_after_chosen_day(slot, other, gap) => {
       day = (try @deadlines[other].chosen) + gap
-      if not @wanted.from.has(day) or @holidays.has(day) { return none }
+      if not @calendar.is_open(day) { return none }
       if @due(slot) != day { @deadlines[slot] = Deadline { chosen: day, due: day } }
       day
     }
@@ -407,7 +429,7 @@ pub fn Course.copied(self, slots: [Int]) -> List<(Int, Outcome?)> {
     (due else 28, if chosen == due { 28 } else { chosen else 28 })
   })
 
-  usual = @wanted.outcomes_of(slots.filter_map(slot => @deadlines[slot].chosen).sorted(), @holidays)
+  usual = @wanted.outcomes_of(slots.filter_map(slot => @deadlines[slot].chosen).sorted(), @calendar)
   var copied = List<(Int, Outcome?)>(), latest = 0
   for slot in outline {
     Deadline { chosen, due } = @deadlines[slot]

@@ -132,12 +132,12 @@ test "a deadline is only held if two would really swap" {
     == ["2027-04-26", "2027-04-28"]
 }
 
-fn calendar_from(monday: Str, term: model.Term, holidays: [Int]) -> Calendar {
+fn calendar_from(monday: Str, modeled: model.Calendar) -> Calendar {
   Calendar(
-    days_after(monday, term.first),
-    days_after(monday, term.last()),
-    term.weekdays.map(day => Weekday.all[day]),
-    holidays.map(day => days_after(monday, day)),
+    days_after(monday, modeled.first),
+    days_after(monday, modeled.last),
+    modeled.weekdays.map(day => Weekday.all[day]),
+    modeled.holidays.map(day => days_after(monday, day)),
   )
 }
 
@@ -167,8 +167,8 @@ test "any deadlines are placed and moved as the model says" (copies: [model.Week
     // A schedule doesn't rely on the deadlines' order.
     schedule = Schedule(
       options_of(wanted),
-      calendar_from(old_monday, wanted.from, wanted.from.holidays()),
-      calendar_from(new_monday, wanted.to, wanted.to.holidays()),
+      calendar_from(old_monday, wanted.from.calendar()),
+      calendar_from(new_monday, wanted.to.calendar()),
       outcomes.reversed().map(each => never_postponed(days_after(old_monday, each.was))),
     )
 
@@ -209,8 +209,8 @@ test "after any late holidays and edits, deadlines are scheduled as the model sa
       // A schedule doesn't rely on the deadlines' order.
       schedule = Schedule(
         options_of(wanted),
-        calendar_from(old_monday, wanted.from, course.holidays),
-        calendar_from(new_monday, wanted.to, wanted.to.holidays()),
+        calendar_from(old_monday, course.calendar),
+        calendar_from(new_monday, wanted.to.calendar()),
         outcomes.reversed().map(each => each.0),
       )
 

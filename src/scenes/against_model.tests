@@ -26,11 +26,15 @@ fn names_of(weekdays: [model.Weekday]) -> List<Text> {
   weekdays.map(day => copy weekday_names[day])
 }
 
+fn add_modeled_term(calendar: model.Calendar, day_name: fn(Int) -> Text) -> Int {
+  id = add_term(day_name(calendar.first), day_name(calendar.last))
+  for day in calendar.holidays { expect set_holiday(id, day_name(day)).status() == 204 }
+  id
+}
+
 // Builds the plan's course, and returns the id of each piece by its name.
 fn add_planned_course(teacher: TestClient, plan: Plan) -> Map<Text, Text> {
-  holidays = plan.old_holidays.map(day => old_day(day))
-  term = add_term(old_day(0), old_day(20), holidays.map(day => day[..]))
-  course = add_course(teacher, term)
+  course = add_course(teacher, add_modeled_term(plan.old_calendar(), old_day))
   var ids = Map<Text, Text>()
   ids["course"] = course.trim_prefix("/courses/")
   for each in model.Module.all { ids[each.name] = add_module(teacher, course, "Untitled") }
@@ -71,12 +75,11 @@ fn add_planned_course(teacher: TestClient, plan: Plan) -> Map<Text, Text> {
 }
 
 fn copy_as_planned(teacher: TestClient, plan: Plan, ids: Map<Text, Text>) -> Reply {
-  holidays = plan.new_holidays.filter(day => day <= plan.new_last_day()).map(day => new_day(day))
   modules = model.Module.all.filter(each => plan.modules[Int(each)].is_chosen)
   rubrics = model.Rubric.all.filter(each => plan.rubrics[Int(each)].is_chosen)
   assignments = model.Assignment.all.filter(each => plan.assignments[Int(each)].is_chosen)
   post_copy(teacher, "/courses/{ids["course"]}", CopyRequest {
-    term_id: add_term(new_day(0), new_day(plan.new_last_day()), holidays.map(day => day[..])),
+    term_id: add_modeled_term(plan.new_calendar(), new_day),
     meets_on: plan.new_weekdays.map(days => names_of(days)),
     modules: modules.map(each => copy ids[each.name]),
     rubrics: rubrics.map(each => copy ids[each.name]),
@@ -217,12 +220,6 @@ test "whatever has happened to a course, each deadline that's set is in its copy
   })
 }
 
-fn add_planned_term(term: model.Term, day_name: fn(Int) -> Text) -> Int {
-  id = add_term(day_name(term.first), day_name(term.last()))
-  for day in term.holidays() { expect set_holiday(id, day_name(day)).status() == 204 }
-  id
-}
-
 fn weekly_request(wanted: model.WeeklyCopy, term: Int, ids: [Text]) -> CopyRequest {
   var weekdays = json.object()
   for day, replacement in wanted.replacements() {
@@ -246,7 +243,7 @@ test "a copy by week, between any terms, is what the model says" (wanted: model.
   set_time_limit(2m)
   with_server(() => {
     ann = add_teacher("ann")
-    course = add_course(ann, add_planned_term(wanted.from, old_day))
+    course = add_course(ann, add_modeled_term(wanted.from.calendar(), old_day))
     expect set_weekdays(ann, course, wanted.from.weekdays).status() == 204
     var ids: List<Text> = [add_assignment(ann, course, Draft { title: "Undated" })]
     for due in wanted.deadlines().reversed() {
@@ -254,7 +251,7 @@ test "a copy by week, between any terms, is what the model says" (wanted: model.
       if wanted.is_chosen(due) { ids.push(id) }
     }
 
-    request = weekly_request(wanted, add_planned_term(wanted.to, new_day), ids)
+    request = weekly_request(wanted, add_modeled_term(wanted.to.calendar(), new_day), ids)
     outcomes = wanted.outcomes()
     unplaced = outcomes.filter(each => each.now is none)
     expect deadlines_in(ann, post_copy(ann, course, request))
@@ -292,8 +289,8 @@ test "after any late holidays and edits, a copy by week is what the model says, 
 ) {
   set_time_limit(2m)
   with_server(() => {
-    (ann, term) = (add_teacher("ann"), add_planned_term(wanted.from, old_day))
-    (course, next_term) = (add_course(ann, term), add_planned_term(wanted.to, new_day))
+    (ann, term) = (add_teacher("ann"), add_modeled_term(wanted.from.calendar(), old_day))
+    (course, next_term) = (add_course(ann, term), add_modeled_term(wanted.to.calendar(), new_day))
     expect set_weekdays(ann, course, wanted.from.weekdays).status() == 204
     var modeled = model.Course(wanted)
     ids = List.filled_by(8, slot => {
