@@ -182,124 +182,12 @@ pub fn Plan.expected(self) -> List<Text> {
   lines
 }
 
-// A course's weekdays, and the deadline of each of its assignments.
-pub data Timetable { weekdays: Weekdays, deadlines: Days }
-
-// Where the deadlines end up once these holidays have been declared, one after another.
-pub fn Timetable.after(self, holidays: [Day]) -> List<Int?> {
-  var deadlines: List<Int?> = @deadlines.map(day => some(Int(day)))
-  for at, holiday in holidays {
-    calendar = Calendar {
-      last: 20,
-      weekdays: @weekdays,
-      holidays: holidays[..=at].map(day => Int(day)),
-    }
-
-    deadlines = postponed(deadlines, holiday, calendar.meetings())
-  }
-
-  deadlines
-}
-
-fn postponed(take deadlines: List<Int?>, holiday: Int, meeting_days: [Int]) -> List<Int?> {
-  if not deadlines.has(some(holiday)) { return deadlines }
-  next = meeting_days.first_where(day => day > holiday).map(day => copy day)
-  for edit due in deadlines {
-    day = due else continue
-    if day == holiday or (next is some(meeting) and holiday < day < meeting) { due = next }
-  }
-
-  deadlines
-}
-
-// What can happen to a course before it's copied. Its term is one week, so that deadlines and
-// holidays often meet.
-pub type Event =
-  | set_deadline(Assignment, Weekday?)
-  | edit_body(Assignment)
-  | declare_holiday(Weekday)
-  | remove_holiday(Weekday)
-  | meet_on(Weekdays)
-
-pub type Events = List<Event> where it.size <= 10
-
-// The day that the teacher chose, and where holidays have left it.
-data Deadline { chosen: Int?, due: Int? }
-
-pub type Week { weekdays: Weekdays, holidays: List<Int>, deadlines: List<Deadline> }
-
-pub fn Week.new(weekdays: Weekdays, days: [Weekday]) -> Week {
-  Week { weekdays, holidays: [], deadlines: days.map(day => Deadline { chosen: day, due: day }) }
-}
-
-// Returns false if the server should refuse it.
-pub fn Week.apply(edit self, event: Event) -> Bool {
-  match event {
-    :set_deadline(assignment, wanted) => {
-      if wanted is some(day) and @holidays.has(day) { return false }
-      due = wanted.map(day => Int(day))
-      if due != @deadlines[Int(assignment)].due {
-        @deadlines[Int(assignment)] = Deadline { chosen: due, due }
-      }
-    }
-    :edit_body(_) => {}
-    :declare_holiday(holiday) => {
-      @holidays.push(holiday)
-      moved = postponed(
-        @deadlines.map(each => each.due),
-        holiday,
-        Calendar { last: 6, weekdays: @weekdays, holidays: @holidays }.meetings(),
-      )
-      for i, due in moved { @deadlines[i].due = due }
-    }
-    :remove_holiday(holiday) => {
-      if not @holidays.has(holiday) { return false }
-      @holidays.retain(day => day != holiday)
-    }
-    :meet_on(weekdays) => @weekdays = weekdays
-  }
-
-  true
-}
-
-// Each list is in the old outline's order.
-pub data CopiedDeadlines {
-  placed: List<(Assignment, Int)> = [],
-  undated: List<Assignment> = [],
-  reported: List<(Assignment, Int)> = [],
-}
-
-// A copy of every assignment, into a week with no holidays.
-pub fn Week.copied(self) -> CopiedDeadlines {
-  (before, after) = (
-    Calendar { last: 6, weekdays: @weekdays, holidays: @holidays }.meetings(),
-    Calendar { last: 6, weekdays: @weekdays }.meetings(),
-  )
-  outline = Assignment.all.sorted_by(each => {
-    Deadline { chosen, due } = @deadlines[Int(each)]
-    (due else 7, if chosen == due { 7 } else { chosen else 7 })
-  })
-
-  var copied = CopiedDeadlines {}
-  for assignment in outline {
-    Deadline { chosen, due } = @deadlines[Int(assignment)]
-    if due is some(day) and before.find_where(meeting => day <= meeting) is some(number) {
-      copied.placed.push((assignment, after[number]))
-      continue
-    }
-
-    copied.undated.push(assignment)
-    if chosen is some(day) { copied.reported.push((assignment, due else day)) }
-  }
-
-  copied
-}
-
 // ## Copies by week
 
-// A term of two to four weeks, which may start and end on any weekday.
 pub type TermDay = Int where 0 <= it < 28
 pub type TermDays = List<TermDay> where it.size <= 8
+
+// A term of two to four weeks, which may start and end on any weekday.
 pub data Term { first: Weekday, days_cut: Weekday, weekdays: Weekdays, days_off: TermDays }
 
 pub fn Term.calendar(self) -> Calendar {
@@ -331,6 +219,7 @@ pub fn WeeklyCopy.replacements(self) -> List<Weekday> {
   (@new_weekdays else [0, 1, 2, 3, 4, 5, 6]).sorted()
 }
 
+// What a copy does with a deadline. If `now` is none, it's reported as unplaced.
 pub data Outcome { was: Int, now: Int? = none, is_moved: Bool = false }
 
 // What becomes of each chosen deadline, in order.
@@ -369,69 +258,129 @@ fn WeeklyCopy.outcomes_of(self, days: [Int], from: Calendar) -> List<Outcome> {
   outcomes
 }
 
-// ## Copies by week, after late holidays
+// ## A course under late holidays and edits
 
-// One of a WeeklyCopy's assignments.
-pub type Slot = Int where 0 <= it < 8
-pub type Gap = Int where 0 <= it <= 3
+// The day that the teacher chose, and where holidays have left it.
+data Deadline { chosen: Int?, due: Int? }
 
-// Each names its day by an assignment's, so that deadlines and holidays often meet.
-pub type Change =
-  | snow_on_due_day(Slot)
-  | remove_holiday_on_chosen_day(Slot)
-  | set_after_chosen_day(Slot, Slot, Gap)
+// An assignment is known by its slot, which is its place in `deadlines`.
+pub type Course { pub readonly calendar: Calendar, deadlines: List<Deadline> }
 
-pub type Changes = List<Change> where it.size <= 5
-
-pub type Course { wanted: WeeklyCopy, pub readonly calendar: Calendar, deadlines: List<Deadline> }
-
-pub fn Course.new(wanted: WeeklyCopy) -> Course {
-  deadlines = wanted.days_due[..].map(day => {
-    due = if wanted.deadlines().has(day) { some(Int(day)) } else { none }
+// It has an assignment for each day, with no deadline if the server would refuse that day.
+pub fn Course.new(calendar: Calendar, days: [Int]) -> Course {
+  deadlines = days.map(day => {
+    due = if calendar.is_open(day) { some(day) } else { none }
     Deadline { chosen: due, due }
   })
 
-  Course { wanted, calendar: wanted.from.calendar(), deadlines }
+  Course { calendar, deadlines }
 }
 
+pub fn WeeklyCopy.old_course(self) -> Course {
+  Course(@from.calendar(), @days_due[..].map(day => Int(day)))
+}
+
+pub fn Course.slots(self) -> List<Int> { List.filled_by(@deadlines.size, slot => slot) }
 pub fn Course.due(self, slot: Int) -> Int? { @deadlines[slot].due }
 
-// Returns the change's day. If it has none, or the server would refuse it, nothing changes.
-pub fn Course.apply(edit self, change: Change) -> Int? {
-  match change {
-    :snow_on_due_day(slot) => {
-      day = try @due(slot)
-      @calendar.holidays.push(day)
-      moved = postponed(@deadlines.map(each => each.due), day, @calendar.meetings())
-      for i, due in moved { @deadlines[i].due = due }
-      day
-    }
-    :remove_holiday_on_chosen_day(slot) => {
-      day = try @deadlines[slot].chosen
-      if not @calendar.holidays.has(day) { return none }
-      @calendar.holidays.retain(each => each != day)
-      day
-    }
-    :set_after_chosen_day(slot, other, gap) => {
-      day = (try @deadlines[other].chosen) + gap
-      if not @calendar.is_open(day) { return none }
-      if @due(slot) != day { @deadlines[slot] = Deadline { chosen: day, due: day } }
-      day
-    }
+pub fn Course.declare_holiday(edit self, holiday: Int) {
+  @calendar.holidays.push(holiday)
+  if not @deadlines.any(each => each.due == holiday) { return }
+  next = @calendar.meetings().filter(day => day > holiday).min()
+  for edit each in @deadlines {
+    day = each.due else continue
+    if day == holiday or (next is some(meeting) and holiday < day < meeting) { each.due = next }
   }
 }
 
-// What becomes of each of these assignments, in the old outline's order. It's none for one that has
-// never had a deadline.
-pub fn Course.copied(self, slots: [Int]) -> List<(Int, Outcome?)> {
-  outline = slots.sorted_by(slot => {
-    Deadline { chosen, due } = @deadlines[slot]
-    (due else 28, if chosen == due { 28 } else { chosen else 28 })
-  })
+// A course that takes steps has eight assignments.
+pub type Slot = Int where 0 <= it < 8
+pub type Gap = Int where 0 <= it <= 3
 
-  usual = @wanted.outcomes_of(slots.filter_map(slot => @deadlines[slot].chosen).sorted(), @calendar)
-  var copied = List<(Int, Outcome?)>(), latest = 0
-  for slot in outline {
+// What can happen to a course before it's copied. A `Weekday` is that day of the term's first week.
+// The last three name their day by an assignment's, so that deadlines and holidays often meet even
+// in a longer term.
+pub type Step =
+  | set_deadline(Slot, Weekday?)
+  | edit_body(Slot)
+  | declare_holiday(Weekday)
+  | remove_holiday(Weekday)
+  | meet_on(Weekdays)
+  | snow_on_due_day(Slot)
+  | remove_holiday_on_chosen_day(Slot)
+  | set_after_chosen_day(Slot, other: Slot, Gap)
+
+pub type Steps = List<Step> where it.size <= 12
+
+// The day that a step names, if any.
+pub fn Course.day_of(self, step: Step) -> Int? {
+  match step {
+    :set_deadline(_, day) => Int(try day)
+    :declare_holiday(day) | :remove_holiday(day) => Int(day)
+    :snow_on_due_day(slot) => @due(slot)
+    :remove_holiday_on_chosen_day(slot) => @deadlines[slot].chosen
+    :set_after_chosen_day(_, other, gap) => (try @deadlines[other].chosen) + gap
+    :edit_body(_) | :meet_on(_) => none
+  }
+}
+
+// Returns false if the server should refuse it, and then nothing changes.
+pub fn Course.apply(edit self, step: Step) -> Bool {
+  named = @day_of(step)
+  match step {
+    :set_deadline(slot, _) | :set_after_chosen_day(slot, _, _) => {
+      if named is some(day) and not @calendar.is_open(day) { return false }
+      if named != @due(slot) { @deadlines[slot] = Deadline { chosen: named, due: named } }
+    }
+    :declare_holiday(_) | :snow_on_due_day(_) => {
+      day = named else return false
+      if not @calendar.has(day) { return false }
+      @declare_holiday(day)
+    }
+    :remove_holiday(_) | :remove_holiday_on_chosen_day(_) => {
+      day = named else return false
+      if not @calendar.holidays.has(day) { return false }
+      @calendar.holidays.retain(each => each != day)
+    }
+    :edit_body(_) => {}
+    :meet_on(weekdays) => @calendar.weekdays = weekdays
+  }
+
+  true
+}
+
+// A key to sort by, since an outline lists no day after every day.
+pub fn none_last(day: Int?) -> Int { day else Int.max_value() }
+
+// By deadline, then by the day that it was postponed from, and then as they were added.
+fn Course.in_outline_order(self, slots: [Int]) -> List<Int> {
+  slots.sorted_by(slot => {
+    Deadline { chosen, due } = @deadlines[slot]
+    postponed_from = if chosen == due { none } else { chosen }
+    (none_last(due), none_last(postponed_from))
+  })
+}
+
+// What becomes of each slot's deadline in a copy, in the old outline's order. It's none for an
+// assignment with no chosen day.
+pub type Outcomes = List<(Int, Outcome?)>
+
+pub fn Course.copied_by_meeting(self, to: Calendar) -> Outcomes {
+  @in_outline_order(@slots()).map(slot => {
+    Deadline { chosen, due } = @deadlines[slot]
+    outcome = match due {
+      some(was) => some(Outcome { was, now: matching_meeting(was, @calendar, to) })
+      none => chosen.map(was => Outcome { was })
+    }
+
+    (slot, outcome)
+  })
+}
+
+pub fn Course.copied_by_week(self, wanted: WeeklyCopy, slots: [Int]) -> Outcomes {
+  usual = wanted.outcomes_of(slots.filter_map(slot => @deadlines[slot].chosen).sorted(), @calendar)
+  var copied = Outcomes(), latest = 0
+  for slot in @in_outline_order(slots) {
     Deadline { chosen, due } = @deadlines[slot]
     var outcome = usual.filter(each => each.was == chosen).pop()
 

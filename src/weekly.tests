@@ -185,19 +185,18 @@ test "any deadlines are placed and moved as the model says" (copies: [model.Week
 // Each deadline in turn is snowed out, and the next is then set a few days after its chosen day.
 test "after any late holidays and edits, deadlines are scheduled as the model says" (
   copies: [model.WeeklyCopy; 8],
-  changes: model.Changes,
+  steps: model.Steps,
 ) {
-  slots = List.filled_by(8, slot => slot)
   for wanted in copies {
     for slot in 0..8 {
-      var course = model.Course(wanted)
-      snow: List<model.Change> = [
+      var course = wanted.old_course()
+      snow: List<model.Step> = [
         :snow_on_due_day(slot),
         :set_after_chosen_day((slot + 1) % 8, slot, 1 + slot % 3),
       ]
-      for change in snow + changes { _ = course.apply(change) }
+      for step in snow + steps { _ = course.apply(step) }
 
-      outcomes = course.copied(slots).filter_map(((each, outcome)) => {
+      outcomes = course.copied_by_week(wanted, course.slots()).filter_map(((each, outcome)) => {
         deadline = Deadline {
           chosen: days_after(old_monday, (try outcome).was),
           due_on: course.due(each).map(day => days_after(old_monday, day)),

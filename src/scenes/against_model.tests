@@ -3,7 +3,7 @@ import json
 import keys
 import server/scenarios { Reply, TestClient }
 import ../content
-import ../model { Piece, Plan, Timetable }
+import ../model { Piece, Plan }
 import ../samples { days_after }
 import ./helpers/copying { CopyRequest, copy_deadlines, deadlines_in, post_copy }
 import ./helpers/replies { column, entries, fields_of }
@@ -31,6 +31,12 @@ fn add_modeled_term(calendar: model.Calendar, day_name: fn(Int) -> Text) -> Int 
   for day in calendar.holidays { expect set_holiday(id, day_name(day)).status() == 204 }
   id
 }
+
+fn set_weekdays(teacher: TestClient, course: Str, weekdays: model.Weekdays) -> Reply {
+  teacher.patch(course, json.object().put("meets_on", names_of(weekdays)).finish())
+}
+
+// ## Copies of a whole course
 
 // Builds the plan's course, and returns the id of each piece by its name.
 fn add_planned_course(teacher: TestClient, plan: Plan) -> Map<Text, Text> {
@@ -154,71 +160,7 @@ test "a copy of any course, into any term, is what the model says" (plan: Plan) 
   })
 }
 
-test "late holidays move each course's deadlines as the model says" (
-  timetables: [Timetable; 3],
-  holidays: model.Days,
-) {
-  set_time_limit(2m)
-  with_server(() => {
-    (ann, term) = (add_teacher("ann"), add_term(old_day(0), old_day(20)))
-    paths = timetables.map(timetable => {
-      course = add_course(ann, term)
-      expect set_weekdays(ann, course, timetable.weekdays).status() == 204
-      timetable.deadlines.map(day => {
-        "{course}/assignments/{add_assignment(ann, course, Draft { due_on: old_day(day) })}"
-      })
-    })
-
-    for day in holidays { expect set_holiday(term, old_day(day)).status() == 204 }
-    for i, timetable in timetables {
-      expect paths[i].map(path => fields_of(ann.get(path), "", ["due_on"]))
-        == timetable.after(holidays).map(due => due.map(day => old_day(day)) else "null")
-    }
-  })
-}
-
-fn set_weekdays(teacher: TestClient, course: Str, weekdays: model.Weekdays) -> Reply {
-  teacher.patch(course, json.object().put("meets_on", names_of(weekdays)).finish())
-}
-
-test "whatever has happened to a course, each deadline that's set is in its copy or its report" (
-  weekdays: model.Weekdays,
-  days: [model.Weekday; 4],
-  events: model.Events,
-  snowed_out: model.Assignment,
-) {
-  set_time_limit(2m)
-  with_server(() => {
-    (ann, term) = (add_teacher("ann"), add_term(old_day(0), old_day(6)))
-    (course, next_term) = (add_course(ann, term), add_term(new_day(0), new_day(6)))
-    expect set_weekdays(ann, course, weekdays).status() == 204
-    ids = model.Assignment.all.map(each => {
-      add_assignment(ann, course, Draft { title: each.name, due_on: old_day(days[Int(each)]) })
-    })
-
-    var week = model.Week(weekdays, days)
-
-    // Few holidays that are drawn would fall on a deadline, so one always does.
-    for event in [model.Event.declare_holiday(days[Int(snowed_out)])] + events {
-      reply = match event {
-        :set_deadline(each, day) => {
-          set_deadline(ann, course, ids[Int(each)], day.map(it => old_day(it)))
-        }
-        :edit_body(each) => ann.patch("{course}/assignments/{ids[Int(each)]}", `{"body":"New"}`)
-        :declare_holiday(day) => set_holiday(term, old_day(day))
-        :remove_holiday(day) => registrar().delete("/terms/{term}/holidays/{old_day(day)}")
-        :meet_on(others) => set_weekdays(ann, course, others)
-      }
-
-      expect (reply.status() == 204) == week.apply(event)
-      expected = week.copied()
-      expect copy_deadlines(ann, course, next_term, ids)
-        == expected.placed.map(((each, day)) => "{each.name} {new_day(day)}")
-          + expected.undated.map(each => "{each.name} null")
-          + expected.reported.map(((each, day)) => "unplaced: {each.name}, {old_day(day)}")
-    }
-  })
-}
+// ## Copies by week
 
 fn weekly_request(wanted: model.WeeklyCopy, term: Int, ids: [Text]) -> CopyRequest {
   var weekdays = json.object()
@@ -265,12 +207,46 @@ test "a copy by week, between any terms, is what the model says" (wanted: model.
   })
 }
 
+// ## A course under late holidays and edits
+
+// A course on the server, and its model. `ids` has the assignment in each slot.
+data Twin { teacher: TestClient, term: Int, course: Text, ids: List<Text>, modeled: model.Course }
+
+fn add_twin(teacher: TestClient, term: Int, modeled: model.Course) -> Twin {
+  course = add_course(teacher, term)
+  expect set_weekdays(teacher, course, modeled.calendar.weekdays).status() == 204
+  ids = modeled.slots().map(slot => {
+    due_on = modeled.due(slot).map(day => old_day(day))
+    add_assignment(teacher, course, Draft { title: "a{slot}", due_on })
+  })
+
+  Twin { teacher, term, course, ids, modeled }
+}
+
+// Takes the step in both, unless it's about a holiday and names no day.
+fn Twin.apply(edit self, step: model.Step) {
+  day = @modeled.day_of(step).map(it => old_day(it))
+  reply = match step {
+    :set_deadline(slot, _) | :set_after_chosen_day(slot, _, _) => {
+      set_deadline(@teacher, @course, @ids[slot], day)
+    }
+    :declare_holiday(_) | :snow_on_due_day(_) => set_holiday(@term, day else return)
+    :remove_holiday(_) | :remove_holiday_on_chosen_day(_) => {
+      registrar().delete("/terms/{@term}/holidays/{day else return}")
+    }
+    :edit_body(slot) => @teacher.patch("{@course}/assignments/{@ids[slot]}", `{"body":"New"}`)
+    :meet_on(weekdays) => set_weekdays(@teacher, @course, weekdays)
+  }
+
+  expect (reply.status() == 204) == @modeled.apply(step)
+}
+
 // The model's outcomes, in the words of `deadlines_in`.
-fn in_words(outcomes: [(Int, model.Outcome?)]) -> List<Text> {
+fn in_words(outcomes: model.Outcomes) -> List<Text> {
   var days = List<(Int, Text)>(), unplaced = List<Text>(), moved = List<Text>()
   for (slot, outcome) in outcomes {
     now = outcome?.now
-    days.push((now else 28, "a{slot} {now.map(day => new_day(day)) else "null"}"))
+    days.push((model.none_last(now), "a{slot} {now.map(day => new_day(day)) else "null"}"))
     model.Outcome { was, is_moved, .. } = outcome else continue
     match now {
       none => unplaced.push("unplaced: a{slot}, {old_day(was)}")
@@ -281,45 +257,80 @@ fn in_words(outcomes: [(Int, model.Outcome?)]) -> List<Text> {
   days.sorted_by(each => each.0).map(each => copy each.1) + unplaced + moved
 }
 
+test "late holidays move each course's deadlines as the model says" (
+  courses: [(model.Weekdays, model.Days); 3],
+  holidays: model.Days,
+) {
+  set_time_limit(2m)
+  with_server(() => {
+    (ann, term) = (add_teacher("ann"), add_term(old_day(0), old_day(20)))
+    var twins = courses.map(((weekdays, days)) => {
+      calendar = model.Calendar { last: 20, weekdays }
+      add_twin(ann, term, model.Course(calendar, days.map(day => Int(day))))
+    })
+
+    for day in holidays {
+      expect set_holiday(term, old_day(day)).status() == 204
+      for edit twin in twins { twin.modeled.declare_holiday(day) }
+    }
+
+    for Twin { course, ids, modeled, .. } in twins {
+      expect ids.map(id => fields_of(ann.get("{course}/assignments/{id}"), "", ["due_on"]))
+        == modeled.slots().map(slot => modeled.due(slot).map(day => old_day(day)) else "null")
+    }
+  })
+}
+
+// Each term is one week, so that deadlines and holidays often meet.
+test "whatever has happened to a course, each deadline that's set is in its copy or its report" (
+  weekdays: model.Weekdays,
+  days: [model.Weekday; 8],
+  steps: model.Steps,
+  snowed_out: model.Slot,
+) {
+  set_time_limit(2m)
+  with_server(() => {
+    (ann, term) = (add_teacher("ann"), add_term(old_day(0), old_day(6)))
+    next_term = add_term(new_day(0), new_day(6))
+    week = model.Calendar { last: 6, weekdays }
+    var twin = add_twin(ann, term, model.Course(week, days.map(day => Int(day))))
+
+    // Few holidays that are drawn would fall on a deadline, so one always does.
+    for step in [model.Step.snow_on_due_day(snowed_out)] + steps {
+      twin.apply(step)
+      next_week = model.Calendar { ..twin.modeled.calendar, holidays: [] }
+      expect copy_deadlines(ann, twin.course, next_term, twin.ids)
+        == in_words(twin.modeled.copied_by_meeting(next_week))
+    }
+  })
+}
+
 test "after any late holidays and edits, a copy by week is what the model says, and changes nothing" (
   wanted: model.WeeklyCopy,
   snowed_out: model.Slot,
   gap: model.Gap,
-  changes: model.Changes,
+  steps: model.Steps,
 ) {
   set_time_limit(2m)
   with_server(() => {
     (ann, term) = (add_teacher("ann"), add_modeled_term(wanted.from.calendar(), old_day))
-    (course, next_term) = (add_course(ann, term), add_modeled_term(wanted.to.calendar(), new_day))
-    expect set_weekdays(ann, course, wanted.from.weekdays).status() == 204
-    var modeled = model.Course(wanted)
-    ids = List.filled_by(8, slot => {
-      due_on = modeled.due(slot).map(day => old_day(day))
-      add_assignment(ann, course, Draft { title: "a{slot}", due_on })
-    })
+    next_term = add_modeled_term(wanted.to.calendar(), new_day)
+    var twin = add_twin(ann, term, wanted.old_course())
+    slots =
+      twin.modeled.slots().filter(slot => slot == 0 or wanted.is_chosen(wanted.days_due[slot]))
+    request = weekly_request(wanted, next_term, slots.map(slot => copy twin.ids[slot]))
 
-    slots = List
-      .filled_by(8, slot => slot)
-      .filter(slot => slot == 0 or wanted.is_chosen(wanted.days_due[slot]))
-    request = weekly_request(wanted, next_term, slots.map(slot => copy ids[slot]))
-
-    // Few changes that are drawn would set a deadline ahead of a postponed one, so these try to.
-    first: List<model.Change> = [
+    // Few steps that are drawn would set a deadline ahead of a postponed one, so these try to.
+    first: List<model.Step> = [
       :snow_on_due_day(snowed_out),
       :set_after_chosen_day(0, snowed_out, gap),
     ]
-    for change in first + changes {
-      day = old_day(modeled.apply(change) else continue)
-      reply = match change {
-        :snow_on_due_day(_) => set_holiday(term, day)
-        :remove_holiday_on_chosen_day(_) => registrar().delete("/terms/{term}/holidays/{day}")
-        :set_after_chosen_day(slot, _, _) => set_deadline(ann, course, ids[slot], day)
-      }
-
-      expect reply.status() == 204
-      before = ann.get("{course}/outline").body
-      expect deadlines_in(ann, post_copy(ann, course, request)) == in_words(modeled.copied(slots))
-      expect ann.get("{course}/outline").body == before
+    for step in first + steps {
+      twin.apply(step)
+      before = ann.get("{twin.course}/outline").body
+      expect deadlines_in(ann, post_copy(ann, twin.course, request))
+        == in_words(twin.modeled.copied_by_week(wanted, slots))
+      expect ann.get("{twin.course}/outline").body == before
     }
   })
 }
