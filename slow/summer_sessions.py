@@ -9,10 +9,9 @@ import datetime
 import os
 import sys
 import threading
-import time
 
 sys.path.insert(0, os.path.join(os.path.dirname(__file__), "..", "test"))
-from school import EVERY_DAY, REGISTRAR, add_person, add_teacher, call, connect, fill_terms, running_server, sql
+from school import REGISTRAR, add_course, add_person, add_teacher, call, call_and_time, connect, fill_terms, running_server, sql
 
 FALL = datetime.date(2026, 8, 31)
 SNOW_DAY = "2026-10-07"
@@ -35,12 +34,6 @@ def fill_large_terms():
     return fall
 
 
-def seconds(*request, **options):
-    start = time.monotonic()
-    call(*request, **options)
-    return time.monotonic() - start
-
-
 def changed_deadlines():
     """An assignment's title has the day that it was first due."""
     return sql("""
@@ -53,12 +46,12 @@ def changed_deadlines():
 def snow_day(fall, what):
     """Returns how long it takes to declare the holiday, and to remove it."""
     path = f"/terms/{fall}/holidays/{SNOW_DAY}"
-    declaring = seconds(REGISTRAR, "PUT", path, {"name": "Snow"}, status=204)
+    _, declaring = call_and_time(REGISTRAR, "PUT", path, {"name": "Snow"}, status=204)
     moved = changed_deadlines()
     assert sum(int(line.split("|")[3]) for line in moved if line.startswith(f"Due {SNOW_DAY}")) == COURSES, moved
     assert HAS_HISTORY or moved == [f"Due {SNOW_DAY}|2026-10-09|{SNOW_DAY}|{COURSES}"], moved
 
-    removing = seconds(REGISTRAR, "DELETE", path, status=204)
+    _, removing = call_and_time(REGISTRAR, "DELETE", path, status=204)
     assert changed_deadlines() == moved
     print(f"{what}: {declaring:.2f} s to declare it, and {removing:.2f} s to remove it", flush=True)
     return declaring, removing
@@ -75,7 +68,7 @@ def classes_at_work(fall, count):
     done = threading.Event()
 
     def add_class():
-        course = "/courses/" + call(ann, "POST", "/courses", {"title": "Art", "term_id": fall, "meets_on": EVERY_DAY})["id"]
+        course = add_course(ann, fall, "Art")
         call(ann, "PUT", f"{course}/students/{sam_id}")
         essay = f"{course}/assignments/" + call(ann, "POST", f"{course}/assignments", {"title": "Essay"})["id"]
         return [
@@ -88,7 +81,8 @@ def classes_at_work(fall, count):
     def work(n, requests):
         own, waits = connect(), []
         while not done.wait(1 if waits else n / count):
-            waits.append(seconds(*requests[(n + len(waits)) % len(requests)], connection=own))
+            _, seconds = call_and_time(*requests[(n + len(waits)) % len(requests)], connection=own)
+            waits.append(seconds)
         return waits
 
     classes = [add_class() for _ in range(count)]

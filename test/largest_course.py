@@ -4,7 +4,7 @@ works. Prints the times."""
 import datetime
 import os
 
-from school import EVERY_DAY, REGISTRAR, TITLE, add_teacher, add_term, call, colleague_at_work, running_server, timed
+from school import REGISTRAR, TITLE, add_course, add_teacher, add_term, call, colleague_at_work, running_server, timed
 
 # How many of the modules before it each one requires. slow/every_prerequisite.sh asks for all.
 REACH = int(os.environ.get("REACH", 10))
@@ -24,8 +24,8 @@ def largest_course():
         call(REGISTRAR, "PUT", f"/terms/{new_term}/holidays/{day}", {"name": TITLE})
     meetings = new_days[::2]
 
-    course_id = call(ann, "POST", "/courses", {"title": TITLE, "term_id": old_term, "meets_on": EVERY_DAY})["id"]
-    course = f"/courses/{course_id}"
+    course = add_course(ann, old_term, TITLE)
+    course_id = course.removeprefix("/courses/")
     ids = [course_id]
 
     # Each text is nothing but links to the pieces before it.

@@ -4,7 +4,7 @@
 A large copy's do that by chance. Here a trigger makes a small copy's do it every time."""
 import datetime
 
-from school import EVERY_DAY, add_teacher, add_term, call, colleague_at_work, running_server, skip_without_psql, sql, timed
+from school import add_course, add_teacher, add_term, call, colleague_at_work, running_server, skip_without_psql, sql, timed
 
 # Seconds. Each is long enough to lose to an edit, and neither counts toward a turn (src/long_writes.stet).
 EARLY, LATE = 0.15, 1.2
@@ -25,7 +25,7 @@ def slow_down_tries():
 def mixed_tries():
     ann = add_teacher("Ann")
     term, days = add_term(datetime.date(2031, 1, 1))
-    course = "/courses/" + call(ann, "POST", "/courses", {"title": "Drill", "term_id": term, "meets_on": EVERY_DAY})["id"]
+    course = add_course(ann, term, "Drill")
     drill = call(ann, "POST", f"{course}/assignments", {"title": "Drill", "due_on": days[0]})["id"]
 
     with colleague_at_work(term, days[-2:]):

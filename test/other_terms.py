@@ -9,7 +9,7 @@ import os
 import random
 import time
 
-from school import REGISTRAR, add_person, add_teacher, call, fill_terms, running_server, skip_without_psql, sql
+from school import REGISTRAR, add_course, add_person, add_teacher, call, fill_terms, running_server, skip_without_psql, sql
 
 SEED = int(os.environ.get("SEED", 5))
 FALL = datetime.date(2026, 8, 31)
@@ -56,7 +56,7 @@ def add_a_term_by_mistake():
 
 def teach_a_course(term):
     ann, (sam_id, sam) = add_teacher("Ann"), add_person("Sam", "student")
-    course = "/courses/" + call(ann, "POST", "/courses", {"title": "Art", "term_id": term, "meets_on": ["monday"]})["id"]
+    course = add_course(ann, term, "Art", ["monday"])
     call(ann, "PUT", f"{course}/students/{sam_id}")
     module = call(ann, "POST", f"{course}/modules", {"title": "Color"})["id"]
     essay = f"{course}/assignments/" + call(ann, "POST", f"{course}/assignments", {"title": "Essay", "module_id": module})["id"]

@@ -33,10 +33,16 @@ def call(token, method, path, body=None, status=None, connection=connection):
     return json.loads(text) if text else None
 
 
-def timed(what, *request):
+def call_and_time(*request, **options):
+    """Returns the reply, and the seconds that it took."""
     start = time.monotonic()
-    reply = call(*request)
-    print(f"{what}: {time.monotonic() - start:.2f} s", flush=True)
+    reply = call(*request, **options)
+    return reply, time.monotonic() - start
+
+
+def timed(what, *request):
+    reply, seconds = call_and_time(*request)
+    print(f"{what}: {seconds:.2f} s", flush=True)
     return reply
 
 
@@ -63,6 +69,11 @@ def add_person(name, role):
 
 def add_teacher(name):
     return add_person(name, "teacher")[1]
+
+
+def add_course(teacher, term, title, meets_on=EVERY_DAY):
+    """Returns its path."""
+    return "/courses/" + call(teacher, "POST", "/courses", {"title": title, "term_id": term, "meets_on": meets_on})["id"]
 
 
 def skip_without_psql():
@@ -119,15 +130,15 @@ def fill_terms(starts, days, courses, deadlines, meets_on=("monday,wednesday,fri
 def colleague_at_work(term, days):
     """Meanwhile another teacher keeps moving a deadline of their own, and is never refused."""
     bo = add_teacher("Bo")
-    course = call(bo, "POST", "/courses", {"title": "Art", "term_id": term, "meets_on": EVERY_DAY})["id"]
-    essay = call(bo, "POST", f"/courses/{course}/assignments", {"title": "Essay"})["id"]
+    course = add_course(bo, term, "Art")
+    essay = call(bo, "POST", f"{course}/assignments", {"title": "Essay"})["id"]
     done = threading.Event()
 
     def work():
         own, edits = connect(), 0
         while not done.wait(0.1):
             edits += 1
-            call(bo, "PATCH", f"/courses/{course}/assignments/{essay}", {"due_on": days[edits % len(days)]}, connection=own)
+            call(bo, "PATCH", f"{course}/assignments/{essay}", {"due_on": days[edits % len(days)]}, connection=own)
 
     with concurrent.futures.ThreadPoolExecutor() as pool:
         working = pool.submit(work)

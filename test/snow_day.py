@@ -3,7 +3,7 @@
 import datetime
 import os
 
-from school import EVERY_DAY, REGISTRAR, add_teacher, add_term, call, colleague_at_work, running_server, timed
+from school import REGISTRAR, add_course, add_teacher, add_term, call, colleague_at_work, running_server, timed
 
 # Each course has 1,000 deadlines on the first day. slow/two_snow_days.sh asks for more of both.
 COURSES = int(os.environ.get("COURSES", 50))
@@ -13,7 +13,7 @@ SNOW_DAYS = int(os.environ.get("SNOW_DAYS", 1))
 def snow_day():
     cy = add_teacher("Cy")
     term, days = add_term(datetime.date(2031, 1, 1))
-    course = "/courses/" + call(cy, "POST", "/courses", {"title": "Drill", "term_id": term, "meets_on": EVERY_DAY})["id"]
+    course = add_course(cy, term, "Drill")
     drills = [call(cy, "POST", f"{course}/assignments", {"title": "Drill", "due_on": days[0]})["id"] for _ in range(1_000)]
     copies = [call(cy, "POST", f"{course}/copies", {"term_id": term, "assignments": drills})["id"] for _ in range(COURSES - 1)]
 
