@@ -1,19 +1,28 @@
 # Next Term's Course Copy
 
-An HTTP service on Postgres that copies chosen parts of a class into a new term. It adds the rubrics
-that they need, points links at the new copies, puts each deadline at the matching class meeting or
-in the matching week, and reports what didn't carry over. NOTES.md has its rules and limits.
+Teachers rebuild the same course every term. This HTTP service does that for them, by copying the
+parts of a class that they choose into a new term. It adds the rubrics that those parts need, points
+links at the new copies, and puts each deadline at the matching class meeting or in the matching
+week. It then reports what didn't carry over.
+
+A registrar sets up the accounts, terms and holidays. Students read their own courses and hand in
+work, which their teachers grade. The data is kept in Postgres. NOTES.md has the rules that must
+always hold, and the finer rules and limits.
 
 ## Running it
-Build it with `stet build`, and start it on Postgres 14 or later. It makes its own tables, and
-listens on 127.0.0.1:8080 unless HOST or PORT is set.
+You need Stet, Postgres 14 or later, Python 3, OpenSSL and curl 7.82 or later. Paste these commands
+into a shell in this folder. They build the server, start it on a development database that's made
+for you, and wait until it's listening on 127.0.0.1:8080. If it doesn't start, server.log says why.
 
+    stet build
     export REGISTRAR_TOKEN=$(openssl rand -hex 16)
-    DATABASE_URL=postgres://user:password@localhost/courses tmp/main &
+    kit/bin/with-database tmp/main > server.log 2>&1 &
+    server=$!
+    curl -fs --retry 60 --retry-delay 1 --retry-all-errors -o /dev/null 127.0.0.1:8080/healthz
 
-The registrar adds a teacher and two terms. The teacher then builds a course, and copies it:
+The registrar adds a teacher, two terms and a holiday:
 
-    api() { curl -sS -X "$2" "127.0.0.1:8080$3" -H "Authorization: Bearer $1" ${4:+--json "$4"}; }
+    api() { curl -sS -X "$2" "127.0.0.1:8080$3" -H "Authorization: Bearer $1" --json "$4"; }
     get() { python3 -c "import json, sys; print(json.load(sys.stdin)['$1'])"; }
     R=$REGISTRAR_TOKEN
 
@@ -23,20 +32,54 @@ The registrar adds a teacher and two terms. The teacher then builds a course, an
     spring=$(api $R POST /terms '{"name": "Spring", "starts_on": "2027-01-11", "ends_on": "2027-04-30"}' | get id)
     api $R PUT /terms/$spring/holidays/2027-01-18 '{"name": "Martin Luther King Day"}'
 
+The teacher builds a fall course with one assignment, and copies its module into the spring:
+
     old=$(api $T POST /courses '{"title": "Biology", "term_id": '$fall', "meets_on": ["monday", "wednesday"]}' | get id)
     lab=$(api $T POST /courses/$old/rubrics '{"title": "Lab", "criteria": [{"description": "Method", "points": 5}]}' | get id)
     cells=$(api $T POST /courses/$old/modules '{"title": "Cells"}' | get id)
-    api $T POST /courses/$old/assignments '{"title": "Onion", "due_on": "2026-09-07",
-      "module_id": "'$cells'", "rubric_id": "'$lab'", "body": "Read /courses/'$old'/modules/'$cells'"}'
+    onion=$(api $T POST /courses/$old/assignments '{"title": "Onion", "due_on": "2026-09-07",
+      "module_id": "'$cells'", "rubric_id": "'$lab'", "body": "Read /courses/'$old'/modules/'$cells'"}' | get id)
 
     new=$(api $T POST /courses/$old/copies '{"term_id": '$spring', "modules": ["'$cells'"]}' | get id)
-    api $T GET /courses/$new/outline        # Onion is due at the third meeting, now 2027-01-20
-    api $T GET /courses/$new/copy-report    # The Lab rubric was added
+    api $T GET /courses/$new/outline | python3 -m json.tool
+    api $T GET /courses/$new/copy-report | python3 -m json.tool
+
+Onion was due at the fall's third meeting. The spring's second Monday is a holiday, so its third
+meeting is on Wednesday, 2027-01-20. The report says that the Lab rubric was added, since Onion needs
+it. Here are both replies, with their ids left out:
+
+```json
+{
+  "modules": [{"id": "…", "title": "Cells"}],
+  "prerequisites": [],
+  "rubrics": [{"id": "…", "title": "Lab"}],
+  "assignments": [
+    {"id": "…", "title": "Onion", "module_id": "…", "rubric_id": "…",
+     "due_on": "2027-01-20", "postponed_from": null}
+  ]
+}
+{
+  "added_rubrics": [{"rubric_id": "…", "title": "Lab"}],
+  "dropped_prerequisites": [],
+  "unplaced_deadlines": [],
+  "moved_deadlines": [],
+  "broken_links": []
+}
+```
+
+When you've finished, `kill $server` stops the server and its database. To use a database that you
+already have, set `DATABASE_URL` to a URL such as `postgres://user:password@localhost/courses`, and
+run `tmp/main`. It makes its own tables. Set `HOST` or `PORT` to have it listen somewhere else.
 
 ## Copying
 `POST /courses/:course/copies` takes a `term_id`, and lists of the `modules`, `assignments` and
-`rubrics` to copy. `title` and `meets_on` are the old course's unless they're given. A module brings
-its assignments, and an assignment brings its rubric but not its module.
+`rubrics` to copy, with at least one piece among them. `title` and `meets_on` are the old course's
+unless they're given. A module brings its assignments, and an assignment brings its rubric but not
+its module.
+
+Unless you copy by week, each deadline goes to the meeting with the same number, and holidays aren't
+counted in either term. A deadline between two meetings goes with the one that follows it, so a
+Saturday's and a Sunday's can end up on the same Monday. One after the last meeting doesn't fit.
 
 A link is any mention of the course's id or one of its pieces', in a title, a body or a criterion.
 It gets the copy's id, or the word `missing` if its target is left behind.
@@ -54,7 +97,8 @@ The reply has the new course's `id` and its `report`:
 A deadline is unplaced if it doesn't fit, as when it has no matching meeting. Both lists of deadlines
 are in the old outline's order.
 
-**Which day a copy goes from** matters once a late holiday has postponed a deadline, or taken it.
+A holiday that's declared late postpones that day's deadlines to the next meeting, or takes them away
+if the class doesn't meet again. **Which day a copy goes from** then matters.
 - By week, it goes from the day that you chose, which is the old outline's `postponed_from`, even if
   the holiday has been removed. That day is its `was_due_on` in either list. Once you set another
   day, it goes from that one.
@@ -88,13 +132,8 @@ After the last two, or if you sent no key, or a day has passed, **look in `GET /
 copy again.** If you had no reply, first give the copy its two minutes to finish.
 
 A try that fails in any other way saves nothing. Copies are neither rationed nor queued, so a busy
-server may answer 503 with a `Retry-After` header, and the copy can then be sent again.
-
-A large copy that keeps losing to other writes gets a turn alone. The database library doesn't count
-losses toward that turn while the tries last under a quarter of a second and over a second in
-alternation, which a large copy's sometimes do. So the server allows 32 tries instead of 10, and the
-pattern is all but sure to break in time. A copy can still get a 503 if another write takes over half
-a second to finish just as the copy's last try is due.
+server may answer 503 with a `Retry-After` header, above all to a large copy while others are writing.
+The copy can then be sent again.
 
 ## Copying by week
 By default, a deadline goes to the meeting with the same number, which suits work that's tied to
@@ -103,15 +142,20 @@ review on Sunday. Choose it too if the class will meet more or less often, or to
 week. Each deadline then keeps its teaching week and its weekday, whether or not the class meets that
 day. Teaching weeks run from Monday to Sunday, and one with no meeting isn't counted.
 
-To go on with the course above:
+To go on with the example above, copy the course by week. Onion is due on the Monday of week 2, which
+is a holiday in the spring. So the report's `moved_deadlines` lists it, with a `was_due_on` of
+2026-09-07 and a `due_on` of 2027-01-20:
 
     new=$(api $T POST /courses/$old/copies '{"term_id": '$spring', "modules": ["'$cells'"], "by_week": {}}' | get id)
-    api $T GET /courses/$new/copy-report    # Week 2's Monday is a holiday, so Onion moved to 2027-01-20
+    api $T GET /courses/$new/copy-report | python3 -m json.tool
+
+This copy starts a week further on, and meets on other days. Its outline has Onion due on the Tuesday
+of week 1, which is 2027-01-12:
 
     new=$(api $T POST /courses/$old/copies '{"term_id": '$spring', "modules": ["'$cells'"],
       "meets_on": ["tuesday", "thursday"],
       "by_week": {"shift": -1, "weekdays": {"monday": "tuesday", "wednesday": "thursday"}}}' | get id)
-    api $T GET /courses/$new/outline        # Onion is due on week 1's Tuesday, 2027-01-12
+    api $T GET /courses/$new/outline | python3 -m json.tool
 
 - `shift`, from -200 to 200, is added to each week's number. With -8, week 9 becomes week 1.
 - `weekdays` replaces the days that it names, once each, and `meets_on` replaces none. Several may
