@@ -45,8 +45,8 @@ The teacher builds a fall course with one assignment, and copies its module into
     api $T GET /courses/$new/copy-report | python3 -m json.tool
 
 Onion was due at the fall's third meeting. The spring's second Monday is a holiday, so its third
-meeting is on Wednesday, 2027-01-20. The report says that the Lab rubric was added, since Onion needs
-it. Here are both replies, with their ids left out:
+meeting is on Wednesday, 2027-01-20. The report says that the Lab rubric was added, since Onion
+needs it. Here are both replies, with their ids left out:
 
 ```json
 {
@@ -94,11 +94,11 @@ The reply has the new course's `id` and its `report`:
 | `broken_links` | `missing_title`, and the ids of the pieces that it's `linked_from` |
 | `added_rubrics` | `rubric_id` and `title` of one that was needed but not chosen |
 
-A deadline is unplaced if it doesn't fit, as when it has no matching meeting. Both lists of deadlines
-are in the old outline's order.
+A deadline is unplaced if it doesn't fit, as when it has no matching meeting. Both lists of
+deadlines are in the old outline's order.
 
-A holiday that's declared late postpones that day's deadlines to the next meeting, or takes them away
-if the class doesn't meet again. **Which day a copy goes from** then matters.
+A holiday that's declared late postpones that day's deadlines to the next meeting, or takes them
+away if the class doesn't meet again. **Which day a copy goes from** then matters.
 - By week, it goes from the day that you chose, which is the old outline's `postponed_from`, even if
   the holiday has been removed. That day is its `was_due_on` in either list. Once you set another
   day, it goes from that one.
@@ -108,12 +108,12 @@ if the class doesn't meet again. **Which day a copy goes from** then matters.
 Either way, the old course keeps its deadlines, and the copy starts with no `postponed_from`.
 
 A copy counts meetings and teaching weeks by the calendar as it is now. So a cancelled meeting
-makes the later deadlines of a copy a meeting earlier. By week, only a week with no meeting left does
-anything like that, and makes them a week earlier.
+makes the later deadlines of a copy a meeting earlier. By week, only a week with no meeting left
+does anything like that, and makes them a week earlier.
 
 ## If a copy fails
-**Send each copy with an `Idempotency-Key` of its own.** A copy may have been saved, whole, after any
-of these:
+**Send each copy with an `Idempotency-Key` of its own.** A copy may have been saved, whole, after
+any of these:
 
 | Failure | As when |
 |-|-|
@@ -124,33 +124,33 @@ of these:
 | 409 `already_done`, with an `x-already-done` header | It was saved, and has since been deleted |
 | Any other 4xx with an `x-partly-done` or `x-key-conflict` header | The key was used for a different request |
 
-After the first four, **send the same request again with the same key,** within a day. You get 201 and
-just one new course, whether or not the first try was saved. If the repeat fails too, keep that key.
-Its failure, even one with a `Retry-After`, doesn't say that the first try saved nothing.
+After the first four, **send the same request again with the same key,** within a day. You get 201
+and just one new course, whether or not the first try was saved. If the repeat fails too, keep that
+key. Its failure, even one with a `Retry-After`, doesn't say that the first try saved nothing.
 
 After the last two, or if you sent no key, or a day has passed, **look in `GET /courses` before you
 copy again.** If you had no reply, first give the copy its two minutes to finish.
 
 A try that fails in any other way saves nothing. Copies are neither rationed nor queued, so a busy
-server may answer 503 with a `Retry-After` header, above all to a large copy while others are writing.
-The copy can then be sent again.
+server may answer 503 with a `Retry-After` header, above all to a large copy while others are
+writing. The copy can then be sent again.
 
 ## Copying by week
 By default, a deadline goes to the meeting with the same number, which suits work that's tied to
-lessons. **Choose `by_week` if your course has a weekly rhythm,** such as a draft on Saturday and its
-review on Sunday. Choose it too if the class will meet more or less often, or to start at a later
-week. Each deadline then keeps its teaching week and its weekday, whether or not the class meets that
-day. Teaching weeks run from Monday to Sunday, and one with no meeting isn't counted.
+lessons. **Choose `by_week` if your course has a weekly rhythm,** such as a draft on Saturday and
+its review on Sunday. Choose it too if the class will meet more or less often, or to start at a
+later week. Each deadline then keeps its teaching week and its weekday, whether or not the class
+meets that day. Teaching weeks run from Monday to Sunday, and one with no meeting isn't counted.
 
-To go on with the example above, copy the course by week. Onion is due on the Monday of week 2, which
-is a holiday in the spring. So the report's `moved_deadlines` lists it, with a `was_due_on` of
+To go on with the example above, copy the course by week. Onion is due on the Monday of week 2,
+which is a holiday in the spring. So the report's `moved_deadlines` lists it, with a `was_due_on` of
 2026-09-07 and a `due_on` of 2027-01-20:
 
     new=$(api $T POST /courses/$old/copies '{"term_id": '$spring', "modules": ["'$cells'"], "by_week": {}}' | get id)
     api $T GET /courses/$new/copy-report | python3 -m json.tool
 
-This copy starts a week further on, and meets on other days. Its outline has Onion due on the Tuesday
-of week 1, which is 2027-01-12:
+This copy starts a week further on, and meets on other days. Its outline has Onion due on the
+Tuesday of week 1, which is 2027-01-12:
 
     new=$(api $T POST /courses/$old/copies '{"term_id": '$spring', "modules": ["'$cells'"],
       "meets_on": ["tuesday", "thursday"],
@@ -167,9 +167,10 @@ Monday of the next teaching week. One whose new day is a holiday, or before the 
 next meeting, and so does any that it would overtake. A deadline is unplaced if there's no such
 meeting, if either course lacks its teaching week, or if its day is after the term.
 
-Going back to the chosen day needs no entry, but it never swaps two deadlines. If Wednesday's quiz
-was postponed to Monday, and you then set a study guide for the Friday between, a copy of both holds
-the quiz to the guide's day, and lists it as moved.
+Going back to the chosen day needs no entry, but it never swaps two deadlines. One that would land
+before another that's now due earlier is held to that one's new day. If Wednesday's quiz was
+postponed to Monday, and you then set a study guide for the Friday between, a copy of both holds the
+quiz to the guide's day, and lists it as moved.
 
 ## Grading
 **Send `submitted_at` with each grade,** exactly as the list of submissions gave it, with all of its
@@ -177,12 +178,12 @@ digits. If the student has replaced that work, the grade gets 409 `work_replaced
 changes. Read the new work, and grade that. The same goes for correcting a grade. Without
 `submitted_at`, a grade goes on whatever work is there, even if you haven't read it.
 
-A grade that leaves out `feedback` keeps the feedback that's there. Text replaces it, `""` clears it,
-and a null gets 400.
+A grade that leaves out `feedback` keeps the feedback that's there. Text replaces it, `""` clears
+it, and a null gets 400.
 
 **To take a grade back,** send `DELETE` to its path. That removes the points and the feedback, and
-leaves the work and its `submitted_at` as they are. The student can then replace the work. If there's
-no such work, or it has no grade, the answer is 404.
+leaves the work and its `submitted_at` as they are. The student can then replace the work. If
+there's no such work, or it has no grade, the answer is 404.
 
 ## Routes
 Send a bearer token, and JSON. A write that's repeated with the same `Idempotency-Key` header is
@@ -210,27 +211,41 @@ done once. A list with `items` and `next` takes `?after=` and `?limit=`. Below, 
 | `GET /healthz` | Anyone | |
 
 ## What's proved, and what isn't
-**Proved,** of the code that works out a copy:
+This is how each promise in SPEC.md is kept. The proofs cover the code that works out a copy. That
+the right rows are read for it, and that it's saved as it was sent, is only tested.
+
+| Promise | How it's checked |
+|-|-|
+| A copy has what you chose, and the rubrics that it needs. | This is proved. |
+| A shared rubric is copied exactly once. | This is proved. |
+| Links lead to the new copies. | This is proved, except in a text where that would spell an old id. |
+| A copy never points back into the old course. | This is proved of its texts, for the spellings of an id that the server reads. The database checks its modules and rubrics. |
+| Each deadline goes to the matching meeting. | This is proved. |
+| Deadlines keep their order. | This is proved, except of one that a late holiday has taken away. |
+| No deadline lands on a holiday. | This is proved, and the database checks it on every write. |
+| The report lists dropped prerequisites, and deadlines that don't fit. | This is proved. |
+| A copy has no student's work or grades. | It's proved that copying never calls the two functions that give them out. |
+| Students see only their own courses. | This is only tested. |
+
+The rest of this page has the details, and the limits of each.
+
+### Proved of a copy's deadlines
 - A class meets on just its weekdays within the term, and never on a holiday. Its teaching weeks are
   just those with a meeting.
-- Without `by_week`, each deadline goes to the meeting with the same number, and one between meetings
-  counts as the next. If there's no such meeting, its copy has no deadline. Two never swap, and only
-  come to share a day if no meeting had separated them.
-- By week, each deadline goes from the day that you chose, even if a holiday postponed it or took it.
-  It lands in the teaching week and on the weekday that you asked for, or else the report lists it,
-  with the day that you chose. None lands on a holiday or outside the term.
-- By week, two deadlines that are now due on different days never swap. Two that now share a day keep
-  the order of the days that you chose. One that a holiday took has no place in that order, so it may
-  land before one that used to be due earlier.
-- By week, a deadline in a week with no meeting counts as due on the next teaching week's Monday.
-- By week, a deadline fits if both courses have its week, and the day that you asked for is in the
-  term and isn't a holiday. Only two things put it on another day:
-  - It waits for the next meeting if that day is a holiday or before the term, or if another that
-    waits would overtake it.
-  - If it would land before one that's now due earlier, it's held to that one's new day.
+- Without `by_week`, each deadline goes to the matching meeting, or is unplaced if there's none. Two
+  never swap, and only come to share a day if no meeting had separated them.
+- By week, each deadline goes from the day that you chose, by the rules under "Copying by week". It
+  lands in the teaching week and on the weekday that you asked for, or else the report lists it. It
+  waits, is held or is unplaced only if those rules say so, and is never on a holiday or outside the
+  term.
+- By week, two deadlines that are now due on different days never swap. Two that now share a day
+  keep the order of the days that you chose. One that a holiday took has no place in that order, so
+  it may land before one that used to be due earlier.
 - If a copied assignment has a deadline, or had one until a late holiday took it, then its copy has
   a deadline or is in the report. That a holiday records the day that was chosen, and that only the
   teacher clears it, is only tested.
+
+### Proved of a copy's pieces and its report
 - The copy has just the chosen pieces, their modules' assignments and the rubrics that those need.
   A rubric is copied once, and every assignment that shared it refers to that copy.
 - Every module or rubric that a copied assignment or prerequisite refers to is in the copy, given
@@ -242,72 +257,66 @@ done once. A list with `items` and `next` takes `?after=` and `?limit=`. Below, 
 - Each piece keeps its position, its points and its texts. In a text, a link gets the id of its
   target's copy, or `missing`, and every other byte stays. The exception is a text in which that
   would happen to spell an old id. The old id is proved to be gone, but the rest is only tested.
-- The report has one entry for each deadline that's lost or that a copy by week moved, each
-  prerequisite that's dropped and each rubric that's added, with the right ids, titles and days, and
-  no others. It has one for each piece that's left behind and that a copied piece links to, with just
-  the pieces that link to it.
+- The report has just one entry for each deadline that's unplaced or moved, each prerequisite that's
+  dropped and each rubric that's added, with the right ids, titles and days. It has one for each
+  piece that's left behind and that a copied piece links to, with just the pieces that link to it.
 
-**Proved,** of the copy route:
-- It checks the choice before it makes a course. That check refuses just a choice that's empty, or
-  has a piece that isn't the course's.
-- It makes no course if the days as replaced go backward.
-- It asks for one new course, for this teacher, in the term and on the days that were requested.
-- It moves deadlines from the old course's calendar to the new one's, by week just if that was asked
-  for. Each calendar is made from that course's weekdays, and the dates and holidays that were read
-  for its term.
+### Proved of the requests
+- **A copy** makes no course if the days as replaced go backward, or before its choice is checked.
+  That check refuses just a choice that's empty, or has a piece that isn't the course's.
+- It asks for one new course, for this teacher, in the term and on the days that were requested. It
+  goes by week just if that was asked for. Each course's calendar is made from its own weekdays, and
+  the dates and holidays that were read for its term.
 - If it succeeds, it has sent the database the whole copy of what it loaded, and the report on that.
   Its only other write is the step that makes the new course. That this step changes nothing else,
   such as your old course, isn't proved.
-- It never calls the two functions that give out students' work, even through another.
+- **A late holiday** postpones a deadline only to the next meeting, and no two swap. It takes one
+  away only if that's on the holiday, and the class doesn't meet again. It moves none that's before
+  the holiday, or at or after the next meeting. This is proved of the rule, given the course's
+  calendar with that holiday in it. Finding the deadlines, using the right calendar for each course
+  and saving the new days are only tested.
+- **A grade** with a `submitted_at` is written only if that's the time that was just read for this
+  student and assignment. That the right work is read and graded, that it can't be replaced in
+  between, and that a matching grade is accepted, are only tested.
 
-**Proved,** of the rule for a late holiday, given the course's calendar with that holiday in it:
-- A postponed deadline goes to the next meeting, and no two swap.
-- A deadline is taken away only if it's on the holiday, and the class doesn't meet again.
-- One that's before the holiday, or at or after the next meeting, isn't moved.
+### Where the proofs stop
+They're about calls that return, so they don't rule out a panic, which would fail the request and
+save nothing. They can't see what a SQL statement does. So it's only tested that the right rows are
+read, that the course and its rows are saved as sent and belong together, and that the reply shows
+the saved report. It's also only tested that a valid copy is accepted, and that a copy and its
+report keep the old outline's order. A copy's ids are hashes, and nothing proves that those differ.
 
-Finding the deadlines, using the right calendar for each course and saving the new days are only
-tested.
+### Checked by the compiler and the database
+The compiler checks that no statement names the table of students' work, and that only the routes
+for handing in and grading call the two functions that give it out. Nothing would stop a third from
+being added to src/access.stet.
 
-**Proved,** of the grade route: a grade with a `submitted_at` is written only if that's the time that
-was just read for this student and assignment. That the right work is read and graded, that it can't
-be replaced in between, and that a matching grade is accepted, are only tested.
+On every write, the database checks that no deadline is on a holiday or outside its term, and that
+no prerequisites form a circle. No two pieces of a kind can share an id, and no assignment or
+prerequisite can refer to another course's module or rubric. No update can change a student's work
+without giving it a later `submitted_at`, or change both the work and its points or feedback.
 
-**Where the proofs stop.** They're about calls that return, so they don't rule out a panic, which
-would fail the request and save nothing. They can't see what a SQL statement does. So it's only
-tested that the right rows are read, that the course and its rows are saved as sent and belong
-together, and that the reply shows the saved report. It's also only tested that a valid copy is
-accepted, and that a copy and its report keep the old outline's order. A copy's ids are hashes, and
-nothing proves that those differ.
-
-**Checked by the compiler.** No statement can name the table of students' work, and only the routes
-for handing in and grading can call the two functions that give it out. Nothing would stop a third
-from being added to src/access.stet.
-
-**Checked by the database, on every write.** No deadline is on a holiday or outside its term. No
-prerequisites form a circle. No two pieces of a kind share an id, and no assignment or prerequisite
-refers to another course's module or rubric. No update changes a student's work without giving it a
-later `submitted_at`, and none changes both the work and its points or feedback.
-
-**Only tested.**
-- That the server agrees with a plain model, on copies of small generated courses, on copies by week,
-  on late holidays, and on the deadlines of a copy after holidays, edits and changes of meeting days.
-  For a copy by week after holidays and edits, that the old outline is unchanged too.
-- How `by_week` is read from a request, and that a report from before `moved_deadlines` still opens.
-- That a grade is saved on just the work that it names, over generated hand-ins, with a clock that
-  jumps, after a grade is taken back, and when it races a replacement.
-- That feedback changes only when it's sent or its grade is taken back, over generated steps.
-- Who may see and change what, on every route but the one for tokens, which has a scene of its own.
-- That no reply to a student depends on a classmate's work or grade, or on a copy of their course.
-  That covers the reads, and the writes that involve work or the course as a whole. The tests of
-  work try a student who has handed in their own, and one who hasn't.
-- That a copy is made whole and once, despite crashes, retries and a holiday that's declared
-  meanwhile. That one which was saved gets 201 or a failure that's listed under "If a copy fails", and
-  never a 503 with `Retry-After`.
-- That a holiday, a new term or a course's everyday requests read at most ten rows for each of their
-  own, and 50,000 more, beside generated terms of many shapes. slow/summer_sessions.py, which is run
-  only on demand, times a holiday for 20,000 courses beside up to 150 other terms. Declaring it takes
-  2 to 4 seconds, and removing it 0.1. Both tests keep the database's statistics up to date.
-- That the largest course, of 40 MB, can be copied, and a holiday can postpone 50,000 deadlines,
-  while another teacher is working. Each takes 3 to 7 seconds, and longer if it has to wait its turn.
-  The copy has to succeed the first time that it's sent. So does a small one whose tries are made to
-  lose early and late, in alternation, 19 times.
+### Only tested
+`stet test --scripts` runs these tests. Most are in src/scenes, and the largest are in test/.
+- The server agrees with a plain model on small generated courses, copied by meeting and by week,
+  after late holidays, edits and changes of meeting days. A copy by week leaves the old outline
+  alone.
+- `by_week` is read correctly, and a report from before `moved_deadlines` still opens.
+- A grade is saved on just the work that it names, even if the clock jumps, a grade is taken back or
+  it races a replacement. Feedback changes only when it's sent or its grade is taken back.
+- Callers see and change only what they may, on every route but the one for tokens, which has a test
+  of its own.
+- No reply to a student depends on a classmate's work or grade, or on a copy of their course. That
+  covers the reads, and the writes that involve work or the course as a whole, for a student who has
+  handed in work and one who hasn't.
+- A copy is made whole and once, despite crashes, retries and a holiday that's declared meanwhile.
+  One that was saved gets 201 or a failure that's listed under "If a copy fails", and never a 503
+  with `Retry-After`.
+- A holiday, a new term or a course's everyday requests read at most ten rows for each of their own,
+  and 50,000 more, whatever the shapes of the generated terms beside them. slow/summer_sessions.py,
+  which is run only on demand, times a holiday for 20,000 courses beside up to 150 other terms.
+  Declaring it takes 2 to 4 seconds, and removing it 0.1. Both tests keep the database's statistics
+  up to date.
+- While another teacher is working, the largest course, of 40 MB, is copied the first time that it's
+  sent, and a holiday postpones 50,000 deadlines. Each takes 3 to 7 seconds, and longer if it has to
+  wait its turn. A small copy also succeeds after losing to other writes 19 times.
