@@ -13,7 +13,8 @@
 7. As a student I see only my own courses, and no other student sees my work or grades.
 8. My copy keeps the titles, bodies, positions and points of what I chose. Only its links change.
 9. No deadline is outside its term, and no prerequisites form a circle. The database refuses both.
-10. A grade that names the work that I read is never saved on other work, even after a grade has been
+10. A grade that names the work that I read is never saved on other work, even after a grade has
+been
     taken back.
 11. My feedback changes only when I send other feedback or take the grade back, and neither changes
     a student's work.
@@ -24,11 +25,13 @@ These are the ones that neither SPEC.md nor README.md gives.
 ### Terms and deadlines
 - A term's dates can't be changed. A holiday belongs to one term, and is inside it.
 - A deadline is a day, with no time. A teacher may put it on any day of the term but a holiday.
-- A late holiday isn't refused. Any deadline that a postponed one would overtake is postponed with it.
+- A late holiday isn't refused. Any deadline that a postponed one would overtake is postponed with
+  it.
 - Removing a holiday or changing a course's meeting days moves no deadline, since students may have
   been told the new day. Nor does it give back one that a holiday took.
 - Sending the `due_on` that an assignment already has, even a null, leaves its `postponed_from`. So
-  to choose the day to which it was postponed, or to be rid of one that was taken, first set another.
+  to choose the day to which it was postponed, or to be rid of one that was taken, first set
+  another.
 
 ### Copies
 - A copy always makes a new course, for the same teacher and with no students. It may be in any
@@ -38,9 +41,10 @@ These are the ones that neither SPEC.md nor README.md gives.
 - A report is as it was when the copy was made. It has no entry for a deadline just because the old
   course's holidays or meeting days had changed.
 - By week, only a deadline that's copied and fits can make another wait, or hold it. One that's held
-  by several goes to the latest of their days. One that a holiday took is never held, and holds none.
-- By week, a deadline in a week with no meeting is replaced as a Monday is. It's listed as moved even
-  if it ends up on its own weekday.
+  by several goes to the latest of their days. One that a holiday took is never held, and holds
+  none.
+- By week, a deadline in a week with no meeting is replaced as a Monday is. It's listed as moved
+  even if it ends up on its own weekday.
 - In `by_week`, a null `shift`, `weekdays` or day gets 400.
 
 ### Links and prerequisites
@@ -49,8 +53,8 @@ These are the ones that neither SPEC.md nor README.md gives.
   course, even as `missing`.
 - The id of another course or of a deleted piece is copied as it is, and so is an id in a spelling
   that the server doesn't read.
-- A link's new id is written plainly. If a new id and the digits beside it happen to spell an old id,
-  that becomes `missing` too, and isn't reported.
+- A link's new id is written plainly. If a new id and the digits beside it happen to spell an old
+  id, that becomes `missing` too, and isn't reported.
 - A prerequisite is shown to students, and locks nothing. It's removed with either of its modules.
   When a copy drops one, the module doesn't inherit the prerequisites of the one that's left behind.
 
